@@ -1,0 +1,102 @@
+// The supervisor's plan, which says what each counter does at each time of the day.
+import ./clock { Hours, Mark, minutes_a_day, step }
+
+pub const counter_count = 5
+
+pub type Counter = Int where 0 <= it < counter_count
+
+// The three lines that visitors wait in.
+pub table Line | label: Str     | singular: Str {
+  appointments | "Appointments" | "appointment"
+  walk_ins     | "Walk-ins"     | "walk-in"
+  collections  | "Collections"  | "collection"
+}
+
+pub table Duty | label: Str     | line: Line? {
+  appointments | "Appointments" | some(:appointments)
+  walk_ins     | "Walk-ins"     | some(:walk_ins)
+  collections  | "Collections"  | some(:collections)
+  rest         | "Break"        | none
+  closed       | "Closed"       | none
+}
+
+pub data Block { counter: Counter, duty: Duty, from: Mark, to: Mark } where from < to
+
+pub fn Block.has(self, minute: Int) -> Bool { @from <= minute < @to }
+pub fn Block.length(self) -> Int { @to - @from }
+
+const cells_a_day = minutes_a_day / step
+
+// A counter has one duty for each five minutes, so blocks can't overlap, and two that touch and
+// have the same duty are one block. What's drawn outside the hours is kept, in case they widen.
+pub type Plan { pub hours: Hours, cells: [[Duty; cells_a_day]; counter_count] }
+
+// Later blocks are drawn over earlier ones.
+pub fn Plan.new(hours: Hours, blocks: [Block]) -> Plan {
+  var plan = Plan { hours, cells: [[Duty.closed; cells_a_day]; counter_count] }
+  for block in blocks { plan.draw(block) }
+
+  plan
+}
+
+pub fn Plan.duty_at(self, counter: Counter, minute: Int) -> Duty {
+  if @hours.has(minute) { @cells[counter][minute / step] } else { :closed }
+}
+
+// Gives the block's time to its duty, and changes nothing else.
+pub fn Plan.draw(edit self, block: Block) {
+  claim @hours == old @hours
+  claim every counter: Counter {
+    every minute in @hours.start()..@hours.end() {
+      is_inside = counter == block.counter and block.has(minute)
+      @duty_at(counter, minute)
+        == if is_inside { block.duty } else { (old self).duty_at(counter, minute) }
+    }
+  }
+
+  first = block.from / step
+  for cell in first..block.to / step {
+    invariant @hours == old @hours
+    invariant every counter: Counter {
+      every other in 0..cells_a_day {
+        is_drawn = counter == block.counter and first <= other < cell
+        @cells[counter][other] == if is_drawn { block.duty } else { (old @cells)[counter][other] }
+      }
+    }
+
+    @cells[block.counter][cell] = block.duty
+  }
+}
+
+// Returns the stretch that starts at `from`, and lasts until the counter's duty changes.
+pub fn Plan.block_from(self, counter: Counter, from: Mark) -> Block {
+  require @hours.has(from)
+  claim result.counter == counter and result.from == from and result.to <= @hours.end()
+  claim every minute in from..result.to { @duty_at(counter, minute) == result.duty }
+  claim result.to == @hours.end() or @duty_at(counter, result.to) != result.duty
+
+  duty = @duty_at(counter, from)
+  var to = from + step
+  while to < @hours.end() and @duty_at(counter, to) == duty { to += step }
+
+  Block { counter, duty, from, to }
+}
+
+// Returns a counter's blocks in order, without the times when it's closed.
+pub fn Plan.blocks_of(self, counter: Counter) -> List<Block> {
+  var blocks = List<Block>(), from = @hours.start()
+  while from < @hours.end() {
+    block = @block_from(counter, from)
+    from = block.to
+    if block.duty != :closed { blocks.push(block) }
+  }
+
+  blocks
+}
+
+pub fn Plan.blocks(self) -> List<Block> {
+  var blocks = List<Block>()
+  for counter in 0..counter_count { blocks.append(@blocks_of(counter)) }
+
+  blocks
+}
