@@ -1,6 +1,8 @@
 // Short ways to write the plans and times that tests need.
+import random
 import ./clock { Hours }
-import ./plan { Block, Counter, Duty, Plan }
+import ./plan { Block, Counter, Duty, Line, Plan }
+import ./visit { Visitor }
 
 // Reads a time that's written as 945 for 09:45.
 pub fn at(time: Int) -> Int { time / 100 * 60 + time % 100 }
@@ -11,3 +13,20 @@ pub fn block(counter: Counter, duty: Duty, from: Int, to: Int) -> Block {
 
 // A plan for an office that's open from 09:00 to 12:00.
 pub fn morning(blocks: [Block]) -> Plan { Plan(Hours { opens: 9, closes: 12 }, blocks) }
+
+// Makes up a morning with many short blocks, and enough visitors that they tie and have to wait.
+pub fn busy_morning(seed: u32) -> (Plan, List<Visitor>) {
+  var rng = random.new(seed), plan = morning([]), visitors = List<Visitor>()
+  for _ in 0..rng.below(40) {
+    from = at(830) + 5 * rng.below(42)
+    duty = Duty.all[rng.below(Duty.all.size)]
+    plan.draw(Block { counter: rng.below(5), duty, from, to: from + 5 * rng.between(1, 20) })
+  }
+
+  for _ in 0..rng.below(70) {
+    line = Line.all[rng.below(Line.all.size)]
+    visitors.push(Visitor { line, arrives: at(900) + rng.below(180), needs: rng.between(1, 25) })
+  }
+
+  (plan, visitors.sorted_by(visitor => visitor.arrives))
+}

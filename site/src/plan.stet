@@ -43,6 +43,10 @@ pub fn Plan.duty_at(self, counter: Counter, minute: Int) -> Duty {
   if @hours.has(minute) { @cells[counter][minute / step] } else { :closed }
 }
 
+pub fn Plan.starts_break(self, counter: Counter, minute: Int) -> Bool {
+  @duty_at(counter, minute) == :rest and @duty_at(counter, minute - 1) != :rest
+}
+
 // Gives the block's time to its duty, and changes nothing else.
 pub fn Plan.draw(edit self, block: Block) {
   claim @hours == old @hours
