@@ -1,4 +1,6 @@
 import ./helpers { at, block, morning }
+import ./plan { Line, counter_count }
+import ./visit { Outcome, Spell }
 
 fn comes(line: Line, time: Int, needs: Int) -> Visitor {
   Visitor { line, arrives: at(time), needs }
