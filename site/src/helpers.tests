@@ -1,6 +1,7 @@
 // Short ways to write the plans and times that tests need.
 import random
 import ./clock { Hours }
+import ./demand { Demand, Flow }
 import ./plan { Block, Counter, Duty, Line, Plan }
 import ./visit { Visitor }
 
@@ -29,4 +30,17 @@ pub fn busy_morning(seed: u32) -> (Plan, List<Visitor>) {
   }
 
   (plan, visitors.sorted_by(visitor => visitor.arrives))
+}
+
+// The same numbers come in every hour, evenly spaced. Walk-ins need 10 minutes, collections 4, and
+// appointments 12 in slots of 15.
+pub fn steady(walk_ins: Int = 0, collections: Int = 0, appointments: Int = 0) -> Demand {
+  Demand {
+    walk_ins: Flow { arrivals: [walk_ins; 24], minutes: 10 },
+    collections: Flow { arrivals: [collections; 24], minutes: 4 },
+    appointments_wanted: appointments,
+    appointment_minutes: 12,
+    slot_length: 15,
+    variety: :clockwork,
+  }
 }
