@@ -1,10 +1,6 @@
-import ./helpers { at, block, morning }
+import ./helpers { at, block, comes, morning }
 import ./plan { Line, counter_count }
 import ./visit { Outcome, Spell }
-
-fn comes(line: Line, time: Int, needs: Int) -> Visitor {
-  Visitor { line, arrives: at(time), needs }
-}
 
 fn spell(counter: Counter, from: Int, to: Int) -> Spell {
   Spell { counter, from: at(from), to: at(to) }

@@ -12,6 +12,10 @@ pub fn block(counter: Counter, duty: Duty, from: Int, to: Int) -> Block {
   Block { counter, duty, from: at(from), to: at(to) }
 }
 
+pub fn comes(line: Line, time: Int, needs: Int) -> Visitor {
+  Visitor { line, arrives: at(time), needs }
+}
+
 // A plan for an office that's open from 09:00 to 12:00.
 pub fn morning(blocks: [Block]) -> Plan { Plan(Hours { opens: 9, closes: 12 }, blocks) }
 

@@ -43,6 +43,17 @@ pub fn Plan.duty_at(self, counter: Counter, minute: Int) -> Duty {
   if @hours.has(minute) { @cells[counter][minute / step] } else { :closed }
 }
 
+// Whether any counter is given over to this line.
+pub fn Plan.is_staffed(self, line: Line, minute: Int) -> Bool {
+  claim result == any counter: Counter { @duty_at(counter, minute).line == some(line) }
+
+  for counter in 0..counter_count {
+    if @duty_at(counter, minute).line == some(line) { return true }
+  }
+
+  false
+}
+
 pub fn Plan.starts_break(self, counter: Counter, minute: Int) -> Bool {
   @duty_at(counter, minute) == :rest and @duty_at(counter, minute - 1) != :rest
 }
