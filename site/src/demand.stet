@@ -38,8 +38,18 @@ pub type SampleDay = Int where 1 <= it <= sample_days
 
 pub const sample_days = 20
 
+// How many people the day brings in all.
+pub spec fn Demand.headcount(self, hours: Hours) -> Int {
+  @appointments_wanted
+    + @walk_ins.arrivals[hours.opens..hours.closes].sum()
+    + @collections.arrivals[hours.opens..hours.closes].sum()
+}
+
 // Returns the day's walk-ins and collections, in no particular order.
 pub fn Demand.unbooked_visitors(self, hours: Hours, day: SampleDay) -> List<Visitor> {
+  claim result.size + @appointments_wanted == @headcount(hours)
+  claim every visitor in result { hours.has(visitor.arrives) }
+
   var visitors = List<Visitor>()
   for hour in hours.opens..hours.closes {
     visitors.append(@visitors_in(hour, :walk_ins, @walk_ins, day))
@@ -51,6 +61,9 @@ pub fn Demand.unbooked_visitors(self, hours: Hours, day: SampleDay) -> List<Visi
 
 // Each hour of each line has its own random numbers, so changing one leaves the others alone.
 fn Demand.visitors_in(self, hour: Int, line: Line, flow: Flow, day: SampleDay) -> List<Visitor> {
+  claim result.size == flow.arrivals[hour]
+  claim every visitor in result { hour * 60 <= visitor.arrives < hour * 60 + 60 }
+
   var rng = random.stream(day, hour * Line.all.size + Int(line))
   count = flow.arrivals[hour]
   List.filled_by(count, i => {

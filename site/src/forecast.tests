@@ -1,0 +1,31 @@
+import ./helpers { at, block, morning, steady }
+
+test "each way of being turned away is counted" {
+  plan = morning([
+    block(0, :walk_ins, 900, 1200), block(1, :appointments, 900, 1000),
+    block(2, :collections, 900, 1100),
+  ])
+  result =
+    forecast(Setup { plan, demand: steady(walk_ins: 12, collections: 3, appointments: 5) }, 1)
+
+  // The counter gets through 18 walk-ins, and the 19th comes at 10:30.
+  expect result.last_admission == at(1030)
+  expect result.tally == Tally { served: 18 + 4 + 6, no_slot: 1, stopped_at_door: 18, sent_home: 3 }
+  expect result.tally.turned_away() == 22
+}
+
+test "an empty plan turns everyone away" {
+  demand = steady(walk_ins: 2, collections: 1, appointments: 7)
+  expect forecast(Setup { plan: morning([]), demand }, 1).tally
+    == Tally { served: 0, no_slot: 7, stopped_at_door: 6, sent_home: 3 }
+}
+
+test "any two plans meet the same walk-ins and collections" (first: u32, second: u32) {
+  demand = Demand { ..steady(walk_ins: 9, collections: 4, appointments: 6), variety: :erratic }
+  [one, other] = [first, second].map(seed => {
+    result = forecast(Setup { plan: helpers.busy_morning(seed).0, demand }, 3)
+    result.visits.map(visit => visit.visitor).filter(visitor => visitor.line != :appointments)
+  }) else panic("there are two plans")
+
+  expect one == other and one.size == 39
+}
