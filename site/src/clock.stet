@@ -17,6 +17,7 @@ pub data Hours { opens: Hour, closes: Hour } where opens < closes
 
 pub fn Hours.start(self) -> Mark { @opens * 60 }
 pub fn Hours.end(self) -> Mark { @closes * 60 }
+pub fn Hours.length(self) -> Int { @end() - @start() }
 pub fn Hours.has(self, minute: Int) -> Bool { @start() <= minute < @end() }
 
 pub fn time_text(minute: Int) -> Text {
