@@ -1,0 +1,31 @@
+.app { --gutter: .85rem; --margin: max(1.25rem, (100% - 104rem) / 2) }
+
+.cover {
+  display: flex;
+  align-items: center;
+  gap: .75rem;
+  padding: .55rem var(--margin);
+  background: var(--cover);
+  color: #f8eedb;
+}
+
+.cover img { width: 2.25rem }
+.cover hgroup { display: flex; flex: 1; align-items: baseline; gap: 1rem }
+.cover h1 { color: var(--gold); font-size: 1.5rem }
+.cover p { margin: 0; color: inherit; opacity: .85 }
+
+main {
+  display: grid;
+  grid-template-columns: minmax(0, 1fr);
+  gap: var(--gutter);
+  padding: var(--gutter) var(--margin) 2rem;
+}
+
+@media (width < 900px) {
+  .cover p { display: none }
+}
+
+@media (width < 640px) {
+  .app { --gutter: .6rem; --margin: .6rem }
+  .cover h1 { font-size: 1.1rem }
+}

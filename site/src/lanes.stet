@@ -1,0 +1,67 @@
+// A lane for each counter, with the blocks that are drawn on it and, under them, how the day went.
+import ./axis { place, width }
+import ./clock { span_text }
+import ./plan { Block, Counter, counter_count }
+import ./planner
+import ./visit { Spell }
+
+pub view Lanes() {
+  for counter in 0..counter_count {
+    <div class="band" role="group" aria-label="Counter {counter + 1}">
+      <span class="band-label"><span class="wide-only">"Counter "</span>{counter + 1}</span>
+      <Lane counter={counter}/>
+    </div>
+  }
+}
+
+view Lane(counter: Counter) {
+  <div class="track lane" id="lane-{counter + 1}">
+    for block in planner.plan.blocks_of(counter) key block.from { <DrawnBlock block={block}/> }
+    <Played counter={counter}/>
+  </div>
+}
+
+view DrawnBlock(block: Block) {
+  live delay = planner.today.rests.first_where(rest => rest.planned == block)?.delay() else 0
+
+  <div
+    class="block"
+    data-duty={block.duty.name}
+    aria-label={describe(block)}
+    style.left="{place(planner.hours, block.from)}%"
+    style.width="{width(planner.hours, block.from, block.to)}%"
+  >
+    <b>{block.duty.label}</b>
+    if @delay > 0 {
+      <span class="delay">"{@delay} min late"</span>
+    } else {
+      <span class="times">{span_text(block.from, block.to)}</span>
+    }
+  </div>
+}
+
+pub fn describe(block: Block) -> Text {
+  "Counter {block.counter + 1}, {block.duty.label}, {span_text(block.from, block.to)}"
+}
+
+// Each service and break where it really fell, which shows the overruns and the idle time.
+view Played(counter: Counter) {
+  <div class="played" aria-hidden="true">
+    for i, visit in planner.today.visits key i {
+      if visit.outcome is :served(service) and service.counter == counter {
+        <Stretch spell={service} data-duty={visit.visitor.line.name}/>
+      }
+    }
+    for i, rest in planner.today.rests key i {
+      if rest.taken.counter == counter { <Stretch spell={rest.taken} data-duty="rest"/> }
+    }
+  </div>
+}
+
+view Stretch(spell: Spell, ...i) {
+  <i
+    style.left="{place(planner.hours, spell.from)}%"
+    style.width="{width(planner.hours, spell.from, spell.to)}%"
+    ...
+  ></i>
+}

@@ -1,0 +1,24 @@
+.summary {
+  display: grid;
+  grid-template-columns: repeat(4, minmax(0, 1fr));
+  gap: var(--gutter);
+  margin: 0;
+}
+
+.panel { padding-block: .7rem }
+dt { font-weight: 600; color: var(--foreground) }
+dd { margin: 0; color: var(--muted-foreground); font-size: .9rem }
+
+.figure {
+  color: var(--foreground);
+  font: 600 2.1rem/1.2 var(--font-heading);
+  font-variant-numeric: lining-nums tabular-nums;
+}
+
+#last-admission { border-color: var(--primary-text); box-shadow: inset 0 0 0 3px var(--card), inset 0 0 0 4px var(--primary-text) }
+#last-admission :is(dt, .figure) { color: var(--primary-text) }
+
+@media (width < 800px) {
+  .summary { grid-template-columns: repeat(2, minmax(0, 1fr)) }
+  .figure { font-size: 1.7rem }
+}
