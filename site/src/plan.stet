@@ -115,3 +115,7 @@ pub fn Plan.blocks(self) -> List<Block> {
 
   blocks
 }
+
+pub fn Plan.block_at(self, counter: Counter, minute: Int) -> Block? {
+  @blocks_of(counter).first_where(block => block.has(minute))
+}

@@ -1,0 +1,67 @@
+import ./helpers { at, block, morning }
+
+const hours = Hours { opens: 9, closes: 12 }
+const coffee = block(0, :rest, 1000, 1030)
+
+// Walk-ins until the break, and collections after it.
+fn after(change: Edit) -> List<Block> {
+  var plan = morning([block(0, :walk_ins, 900, 1000), coffee, block(0, :collections, 1030, 1200)])
+  change.apply(edit plan)
+  plan.blocks()
+}
+
+test "a break that slides leaves no hole" {
+  expect after(slide(coffee, hours, 15)) == [
+    block(0, :walk_ins, 900, 1015), block(0, :rest, 1015, 1045), block(0, :collections, 1045, 1200),
+  ]
+  expect after(slide(coffee, hours, -15)) == [
+    block(0, :walk_ins, 900, 945), block(0, :rest, 945, 1015), block(0, :collections, 1015, 1200),
+  ]
+}
+
+test "a block that's pushed against closing time keeps its length" {
+  expect after(slide(coffee, hours, 500)) == [
+    block(0, :walk_ins, 900, 1030), block(0, :collections, 1030, 1130), block(0, :rest, 1130, 1200),
+  ]
+}
+
+test "an end can't be pulled past the other one" {
+  expect after(end_at(coffee, hours, at(900))) == [
+    block(0, :walk_ins, 900, 1000), block(0, :rest, 1000, 1005), block(0, :collections, 1005, 1200),
+  ]
+  expect start_at(coffee, hours, at(1100)).block() == block(0, :rest, 1025, 1030)
+}
+
+test "an erased block leaves its counter closed" {
+  expect after(erase(coffee))
+    == [block(0, :walk_ins, 900, 1000), block(0, :collections, 1030, 1200)]
+}
+
+test "a brush snaps to quarters, works in both directions and stops at the hours" {
+  brush = Grip.brush(2, :rest)
+  expect brush.dragged(hours, at(958), at(1033)).block() == block(2, :rest, 1000, 1030)
+  expect brush.dragged(hours, at(1033), at(700)).block() == block(2, :rest, 900, 1030)
+  expect brush.dragged(hours, at(1159), at(1400)).block() == block(2, :rest, 1145, 1200)
+}
+
+test "a block is held by an end or by its middle" {
+  plan = morning([coffee])
+  expect [959, 1002, 1003, 1026, 1027].map(time => grip_at(plan, 0, at(time), 3))
+    == [none, some(:start(coffee)), some(:whole(coffee)), some(:whole(coffee)), some(:end(coffee))]
+}
+
+test "any drag stays within the hours and on its own counter" (
+  seed: u32,
+  counter: Counter,
+  from: u8,
+  to: i16,
+) {
+  before = helpers.busy_morning(seed).0
+  grip = grip_at(before, counter, at(900) + from, 4) else Grip.brush(counter, :rest)
+  change = grip.dragged(hours, at(900) + from, to)
+  var plan = copy before
+  change.apply(edit plan)
+  expect at(900) <= change.block().from and change.block().to <= at(1200)
+  expect plan.blocks().filter(it => it.counter != counter)
+    == before.blocks().filter(it => it.counter != counter)
+}
