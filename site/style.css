@@ -26,6 +26,8 @@ html, body { background: var(--paper) }
 [data-duty="rest"] { --ink: light-dark(#7d756c, #a39b92) }
 [data-duty="closed"] { --ink: var(--input); --wash: transparent }
 
+.swatch { display: inline-block; flex: none; width: .75rem; height: .75rem; border-radius: 3px; background: var(--ink) }
+
 .panel {
   min-width: 0;
   padding: 1rem 1.15rem;

@@ -1,27 +1,33 @@
 // A day planner for a passport desk with five counters.
+import widgets/tooltips
 import ./axis { Axis }
+import ./commands
 import ./lanes { Lanes }
 import ./planner
 import ./summary { Summary }
+import ./toolbars { Actions, Tools }
 
 view Page() {
-  <div class="app">
+  <div class="app" on.keydown={commands.press(event)}>
     <header class="cover">
       <img src="/icon.svg" alt=""/>
       <hgroup>
         <h1>"Counters and the Queue"</h1>
         <p>"Draw the day on five counters, and see who waits."</p>
       </hgroup>
+      <Actions/>
     </header>
     <main>
       <Summary/>
       <Board/>
     </main>
+    <tooltips.Tooltips/>
   </div>
 }
 
 view Board() {
   <section class="panel board" aria-label="The plan" style.--hours={planner.hours.length() / 60}>
+    <Tools/>
     <Axis hours={planner.hours}/>
     <Lanes/>
   </section>

@@ -1,4 +1,5 @@
 // Times of day. Every time in the program is a whole number of minutes since midnight.
+import json { Json }
 
 pub const minutes_a_day = 24 * 60
 
@@ -14,6 +15,7 @@ pub type Hour = Int where earliest_hour <= it <= latest_hour
 
 // The hours between which the office is open.
 pub data Hours { opens: Hour, closes: Hour } where opens < closes
+Hours is Json
 
 pub fn Hours.start(self) -> Mark { @opens * 60 }
 pub fn Hours.end(self) -> Mark { @closes * 60 }

@@ -1,5 +1,6 @@
 // What a typical day brings, and the sample visitors that are made up from it. Nothing here knows
 // about the plan, so redrawing it can't change who comes or how long they need.
+import json { Json }
 import random
 import ./clock { Hours, step }
 import ./plan { Line }
@@ -21,8 +22,11 @@ pub table Variety | label: Str       | spread: F64 {
   erratic         | "Erratic"        | 0.6
 }
 
+Variety is Json
+
 // The people who come without a booking, for each hour from midnight.
 pub data Flow { arrivals: [Arrivals; 24], minutes: ServiceTime }
+Flow is Json
 
 pub data Demand {
   walk_ins: Flow,
@@ -32,6 +36,8 @@ pub data Demand {
   slot_length: SlotLength,
   variety: Variety,
 }
+
+Demand is Json
 
 // Sample days have the same numbers of visitors, who come at other moments with other business.
 pub type SampleDay = Int where 1 <= it <= sample_days

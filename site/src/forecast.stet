@@ -1,4 +1,5 @@
 // Puts it all together: from a plan and a typical day's numbers, to how a sample day goes.
+import json { Json }
 import ./admission
 import ./appointments
 import ./clock { Mark }
@@ -10,6 +11,7 @@ import ./visit { Rest, Spell, Visit, Visitor }
 
 // Everything that the supervisor enters.
 pub data Setup { plan: Plan, demand: Demand }
+Setup is Json
 
 pub data Forecast {
   slots: List<Spell>,

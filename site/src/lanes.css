@@ -1,4 +1,21 @@
-.lane { height: 3.55rem }
+/* A finger draws along a lane, and still scrolls the page up and down. */
+.lane { height: 3.55rem; cursor: crosshair; touch-action: pan-y; user-select: none }
+.moving { cursor: default }
+.moving .block { cursor: grab }
+
+/* The ends of a block, which resize it. */
+.moving .block::before,
+.moving .block::after {
+  position: absolute;
+  inset-block: 0;
+  width: min(8px, 25%);
+  content: "";
+  cursor: ew-resize;
+}
+
+.moving .block::before { left: 0 }
+.moving .block::after { right: 0 }
+.moving .block:hover::before, .moving .block:hover::after { background: var(--ink); opacity: .5 }
 
 .block {
   position: absolute;

@@ -1,6 +1,7 @@
 // A lane for each counter, with the blocks that are drawn on it and, under them, how the day went.
 import ./axis { place, width }
 import ./clock { span_text }
+import ./drawing
 import ./plan { Block, Counter, counter_count }
 import ./planner
 import ./visit { Spell }
@@ -15,7 +16,15 @@ pub view Lanes() {
 }
 
 view Lane(counter: Counter) {
-  <div class="track lane" id="lane-{counter + 1}">
+  <div
+    class="track lane"
+    class.moving={drawing.tool == :move}
+    id="lane-{counter + 1}"
+    on.pointerdown={drawing.press(counter, event)}
+    on.pointermove={drawing.follow(event)}
+    on.pointerup={drawing.release(event)}
+    on.pointercancel={drawing.cancel()}
+  >
     for block in planner.plan.blocks_of(counter) key block.from { <DrawnBlock block={block}/> }
     <Played counter={counter}/>
   </div>

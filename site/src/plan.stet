@@ -1,4 +1,5 @@
 // The supervisor's plan, which says what each counter does at each time of the day.
+import json { Json }
 import ./clock { Hours, Mark, minutes_a_day, step }
 
 pub const counter_count = 5
@@ -20,6 +21,8 @@ pub table Duty | label: Str     | line: Line? {
   closed       | "Closed"       | none
 }
 
+Duty is Json
+
 pub data Block { counter: Counter, duty: Duty, from: Mark, to: Mark } where from < to
 
 pub fn Block.has(self, minute: Int) -> Bool { @from <= minute < @to }
@@ -30,6 +33,7 @@ const cells_a_day = minutes_a_day / step
 // A counter has one duty for each five minutes, so blocks can't overlap, and two that touch and
 // have the same duty are one block. What's drawn outside the hours is kept, in case they widen.
 pub type Plan { pub hours: Hours, cells: [[Duty; cells_a_day]; counter_count] }
+pub Plan is Json
 
 // Later blocks are drawn over earlier ones.
 pub fn Plan.new(hours: Hours, blocks: [Block]) -> Plan {

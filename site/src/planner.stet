@@ -1,9 +1,53 @@
-// The setup that's being worked on, and the forecast that follows from it.
+// The setup that's being worked on, which is saved in the browser, and the forecast that follows
+// from it. Every change goes through `change`, so that it can be undone.
+import storage
+import extra/undo
+import ./edits { Edit }
 import ./example
-import ./forecast { forecast }
+import ./forecast { Setup, forecast }
 
-var setup = example.setup()
+live store = storage.slot("setup", example.setup(), on.outside_change: forget_history())
 
+var history = undo.History<Setup>.new(max_steps: 200)
+
+// An edit that's shown but not yet made, as in the middle of a drag.
+var trial: Edit? = none
+
+pub live saved = @store.value
+pub live setup = with_edit(@saved, @trial)
 pub live plan = @setup.plan
 pub live hours = @plan.hours
 pub live today = forecast(@setup, 1)
+
+pub live can_undo = @history.can_undo()
+pub live can_redo = @history.can_redo()
+
+fn with_edit(take changed: Setup, pending: Edit?) -> Setup {
+  if pending is some(it) { it.apply(edit changed.plan) }
+  changed
+}
+
+pub fn try_out(pending: Edit?) { @trial = pending }
+
+pub fn make(chosen: Edit) { change(it => chosen.apply(edit it.plan)) }
+
+pub fn change(make_change: fn(edit Setup)) { revise(it => @history.change(edit it, make_change)) }
+
+pub fn undo() { revise(it => @history.undo(edit it)) }
+
+pub fn redo() { revise(it => @history.redo(edit it)) }
+
+fn revise(make_change: fn(edit Setup)) {
+  // Another tab may have saved something that this one hasn't heard of yet.
+  @store.read_again()
+  @trial = none
+  var next = copy @saved
+  make_change(edit next)
+  if next != @saved { @store.set(next) }
+}
+
+// Undo would otherwise erase what another tab has done.
+fn forget_history() {
+  @history.clear()
+  @trial = none
+}

@@ -1,0 +1,37 @@
+// The keyboard's shortcuts.
+import widgets/shortcuts { Command }
+import ./drawing { Tool }
+import ./planner
+
+pub type Action = pick(Tool) | undo | redo | cancel_drag
+
+pub const tools: List<Command<Action>> = [
+  Command { id: Action.pick(:brush(:appointments)), label: "Appointments", keys: "a" },
+  Command { id: Action.pick(:brush(:walk_ins)), label: "Walk-ins", keys: "w" },
+  Command { id: Action.pick(:brush(:collections)), label: "Collections", keys: "c" },
+  Command { id: Action.pick(:brush(:rest)), label: "Break", keys: "b" },
+  Command { id: Action.pick(:brush(:closed)), label: "Erase", keys: "e" },
+  Command { id: Action.pick(:move), label: "Move", keys: "m" },
+]
+
+pub const all: List<Command<Action>> = tools + [
+  Command { id: Action.undo, label: "Undo", keys: "mod+z" },
+  Command { id: Action.redo, label: "Redo", keys: "mod+shift+z" },
+  Command { id: Action.cancel_drag, label: "Cancel a drag", keys: "escape" },
+]
+
+var listener = shortcuts.Listener()
+
+pub fn press(event: KeyEvent) {
+  if @listener.press(event, all) is some(chosen) { run(chosen) }
+}
+
+pub fn run(chosen: Action) {
+  drawing.cancel()
+  match chosen {
+    :pick(tool) => drawing.pick(tool)
+    :undo => planner.undo()
+    :redo => planner.redo()
+    :cancel_drag => {}
+  }
+}

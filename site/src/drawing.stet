@@ -1,0 +1,67 @@
+// The tool that's in hand, and the drag that's under way on a lane.
+import ./edits { Grip }
+import ./plan { Counter, Duty, Plan }
+import ./planner
+
+pub type Tool = brush(Duty) | move
+
+pub var tool = Tool.brush(:walk_ins)
+
+// `plan` is the one that the drag began on. If that's replaced meanwhile, the drag is void.
+data Drag { pointer: Int, plan: Plan, grip: Grip, from: Int, from_x: F64, has_moved: Bool = false }
+
+var drag: Drag? = none
+
+// A press that wanders by fewer pixels than this isn't a drag.
+const slack = 4.0
+
+// How many pixels from its end a block is held by that end.
+const edge_reach = 8.0
+
+pub fn pick(chosen: Tool) { @tool = chosen }
+
+pub fn press(counter: Counter, event: PointerEvent) {
+  if event.button != 0 { return }
+  cancel()
+  from = minute_at(event)
+  grip = match @tool {
+    :brush(duty) => Grip.brush(counter, duty)
+    :move => edits.grip_at(planner.plan, counter, from, minutes_in(edge_reach, event)) else return
+  }
+
+  @drag = Drag { pointer: event.id, plan: planner.saved.plan, grip, from, from_x: event.x }
+}
+
+pub fn follow(event: PointerEvent) {
+  if edit @drag is some(held) and held.pointer == event.id {
+    if (event.x - held.from_x).abs() >= slack { held.has_moved = true }
+  }
+
+  if pending_edit(event) is some(pending) { planner.try_out(pending) }
+}
+
+pub fn release(event: PointerEvent) {
+  if @drag?.pointer != event.id { return }
+  if pending_edit(event) is some(pending) { planner.make(pending) }
+  cancel()
+}
+
+pub fn cancel() {
+  @drag = none
+  planner.try_out(none)
+}
+
+fn pending_edit(event: PointerEvent) -> edits.Edit? {
+  held = try @drag
+  if held.pointer != event.id or not held.has_moved or held.plan != planner.saved.plan {
+    return none
+  }
+
+  held.grip.dragged(planner.hours, held.from, minute_at(event))
+}
+
+fn minute_at(event: PointerEvent) -> Int { planner.hours.start() + minutes_in(event.x, event) }
+
+fn minutes_in(pixels: F64, event: PointerEvent) -> Int {
+  (pixels / event.width * F64(planner.hours.length())).floor().to_int_clamped(-1440, 1440)
+}

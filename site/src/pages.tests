@@ -1,0 +1,61 @@
+// Steps that the page tests share.
+import json
+import test_tabs { BrowserTab, css, open_tab }
+import ./forecast { Setup }
+import ./helpers { at, block, morning, steady }
+
+// A clockwork morning that's small enough to work out by hand.
+//
+// A walk-in comes every 10 minutes and needs 12. Counter 1 calls the first five at 09:00, 09:12,
+// 09:24, 09:36 and 09:48, and starts its break on time. From 10:30 it calls eight more, the last at
+// 11:54. That one came at 11:00, so five are stopped at the door from 11:10.
+//
+// Counter 2 has four slots for the five people who want one. Counter 3 serves a collection every 30
+// minutes until 11:00, so the last two are sent home.
+pub fn small_morning() -> Setup {
+  var demand = steady(walk_ins: 6, collections: 2, appointments: 5)
+  demand.walk_ins.minutes = 12
+  plan = morning([
+    block(0, :walk_ins, 900, 1200),
+    block(0, :rest, 1000, 1030),
+    block(1, :appointments, 900, 1000),
+    block(2, :collections, 900, 1100),
+  ])
+  Setup { plan, demand }
+}
+
+pub fn open_with(setup: Setup) -> BrowserTab {
+  tab = open_tab("/")
+  tab.resize(1400, 1000)
+  tab.store(:local, "setup", json.encode(setup))
+  tab.reload()
+  tab
+}
+
+// Puts the pointer on a morning's lane, which is numbered as it is on the page.
+pub fn point_at_time(tab: BrowserTab, lane: Int, time: Int) {
+  target = css("#lane-{lane}")
+  width = tab.bounding_box(target).width
+  tab.point_at(target, width * (F64(at(time) - at(900)) + 0.5) / 180.0, 15.0)
+}
+
+pub fn hold_and_drag(tab: BrowserTab, lane: Int, from: Int, to: Int) {
+  point_at_time(tab, lane, from)
+  tab.pointer_down()
+  point_at_time(tab, lane, to)
+}
+
+pub fn drag(tab: BrowserTab, lane: Int, from: Int, to: Int) {
+  hold_and_drag(tab, lane, from, to)
+  tab.pointer_up()
+}
+
+pub fn blocks(tab: BrowserTab, lane: Int) -> List<Text> {
+  List.filled_by(tab.count(css("#lane-{lane} .block")), i => {
+    label = tab.attribute(css("#lane-{lane} .block:nth-child({i + 1})"), "aria-label") else ""
+    label.replace("Counter {lane}, ", "")
+  })
+}
+
+// The last admission, the longest wait, and the numbers served and turned away.
+pub fn figures(tab: BrowserTab) -> List<Text> { tab.texts(css(".summary .figure")) }
