@@ -21,6 +21,8 @@ main {
   padding: var(--gutter) var(--margin) 2rem;
 }
 
+.timeline { position: relative }
+
 @media (width < 900px) {
   .cover p { display: none }
 }

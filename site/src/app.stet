@@ -1,6 +1,7 @@
 // A day planner for a passport desk with five counters.
 import widgets/tooltips
-import ./axis { Axis }
+import ./axis { Axis, DoorLine }
+import ./charts { QueueChart, WaitChart }
 import ./commands
 import ./lanes { Lanes }
 import ./planner
@@ -28,7 +29,12 @@ view Page() {
 view Board() {
   <section class="panel board" aria-label="The plan" style.--hours={planner.hours.length() / 60}>
     <Tools/>
-    <Axis hours={planner.hours}/>
-    <Lanes/>
+    <div class="timeline">
+      <Axis hours={planner.hours}/>
+      <Lanes/>
+      <QueueChart/>
+      <WaitChart/>
+      <DoorLine hours={planner.hours} time={planner.today.last_admission}/>
+    </div>
   </section>
 }

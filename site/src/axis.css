@@ -9,6 +9,26 @@
 .hours > span { position: absolute; translate: -50% }
 .hours > span:last-child { translate: -75% }
 
+.overlay { position: absolute; inset: 1.4rem 0 0 var(--label-width); pointer-events: none }
+.door { position: absolute; inset-block: 0; border-left: 2px dotted var(--primary-text); translate: -1px }
+
+/* The label sits at the top of the queue's chart, on the side that has room. */
+.door span {
+  position: absolute;
+  top: 18.6rem;
+  right: .3rem;
+  color: var(--primary-text);
+  font-size: .8rem;
+  font-weight: 600;
+  white-space: nowrap;
+}
+
+.door.early span { right: auto; left: 1.5rem }
+
+@media (width < 640px) {
+  .door span { display: none }
+}
+
 @media (width < 800px) {
   .minutes { display: none }
 }

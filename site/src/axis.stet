@@ -1,5 +1,5 @@
 // The time axis that every row of the board shares.
-import ./clock { Hours }
+import ./clock { Hours, time_text }
 
 // How far along the axis a time is, as a percentage. Work that runs past closing stops at the edge.
 pub fn place(hours: Hours, minute: Int) -> F64 {
@@ -17,6 +17,15 @@ pub view Axis(hours: Hours) {
           {hour.zero_pad(2)}<span class="minutes">":00"</span>
         </span>
       }
+    </div>
+  </div>
+}
+
+// A line down the whole board, at the last admission.
+pub view DoorLine(hours: Hours, time: Int) {
+  <div class="overlay" aria-hidden="true">
+    <div class="door" class.early={place(hours, time) < 50.0} style.left="{place(hours, time)}%">
+      <span>"Door shuts {time_text(time)}"</span>
     </div>
   </div>
 }

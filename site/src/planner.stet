@@ -13,11 +13,23 @@ var history = undo.History<Setup>.new(max_steps: 200)
 // An edit that's shown but not yet made, as in the middle of a drag.
 var trial: Edit? = none
 
+// The setup as it was before the latest change, undo or redo.
+var previous: Setup? = none
+
 pub live saved = @store.value
 pub live setup = with_edit(@saved, @trial)
 pub live plan = @setup.plan
 pub live hours = @plan.hours
 pub live today = forecast(@setup, 1)
+
+// What to compare today with. Another day's hours wouldn't fit the same axis.
+live compared = if @setup != @saved { some(@saved) } else { @previous }
+
+pub live before = if @compared is some(it) and it.plan.hours == @hours {
+  forecast(it, 1)
+} else {
+  none
+}
 
 pub live can_undo = @history.can_undo()
 pub live can_redo = @history.can_redo()
@@ -43,11 +55,13 @@ fn revise(make_change: fn(edit Setup)) {
   @trial = none
   var next = copy @saved
   make_change(edit next)
-  if next != @saved { @store.set(next) }
+  if next == @saved { return }
+  @previous = @saved
+  @store.set(next)
 }
 
 // Undo would otherwise erase what another tab has done.
 fn forget_history() {
   @history.clear()
-  @trial = none
+  (@trial, @previous) = (none, none)
 }

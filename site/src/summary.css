@@ -8,6 +8,7 @@
 .panel { padding-block: .7rem }
 dt { font-weight: 600; color: var(--foreground) }
 dd { margin: 0; color: var(--muted-foreground); font-size: .9rem }
+dt + dd { display: flex; align-items: center; gap: .5rem; white-space: nowrap }
 
 .figure {
   color: var(--foreground);

@@ -1,0 +1,67 @@
+import test_tabs { BrowserTab, css }
+import ./forecast { Setup }
+import ./helpers { morning, steady }
+import ./pages { drag, figures, open_with, small_morning }
+
+with test_tabs
+
+// Reads a line's length at a time back from the path that's drawn, on a chart that goes up to 10.
+fn drawn_length(tab: BrowserTab, path: Str, time: Int) -> Int {
+  var length = 0
+  for step in (tab.attribute(css(path), "d") else "").split('H').list()[1..] {
+    (minute, some(y)) = step.cut('V') else panic("a step has no height")
+    if (minute.to_int() else panic("no minute")) > helpers.at(time) - 9 * 60 { break }
+    length = 10 - (y.to_int() else panic("no height"))
+  }
+
+  length
+}
+
+test "the queue's chart stacks the lines, and marks the peak" {
+  tab = open_with(small_morning())
+  expect tab.texts(css(".level")) == ["5", "10"]
+  expect [905, 910, 1029, 1100, 1135, 1159].map(
+    time => drawn_length(tab, "path[data-duty=walk_ins]", time)
+  ) == [0, 1, 4, 5, 2, 0]
+  expect drawn_length(tab, "path[data-duty=collections]", 1135) == 4
+  expect drawn_length(tab, "path[data-duty=appointments]", 1100) == 6
+  expect tab.texts(css(".peak")) == ["6 waiting at 11:00"]
+  expect tab.is_visible("Door shuts 11:10")
+}
+
+test "each hour has a bar for each line that anyone joined" {
+  tab = open_with(small_morning())
+  expect [9, 10, 11].map(hour => tab.name_of(css("#waits-{hour}"))) == [
+    "09:00–10:00: Appointments 0 min, Walk-ins 40 min, Collections 0 min",
+    "10:00–11:00: Walk-ins 52 min, Collections 0 min",
+    "11:00–12:00: Walk-ins 54 min, Collections 60 min",
+  ]
+  expect tab.texts(css(".bar b")) == ["0", "40", "0", "52", "0", "54", "60"]
+
+  walk_ins = tab.bounding_box(css("#waits-9 [data-duty=walk_ins]")).height
+  collections = tab.bounding_box(css("#waits-11 [data-duty=collections]")).height
+  expect (walk_ins / collections * 60.0).round() == 40.0
+}
+
+test "a change is shown against the day as it was" {
+  tab = open_with(small_morning())
+  expect tab.texts(css("#turned-away dd:last-child"))
+    == ["5 at the door, 1 with no slot, 2 at closing"]
+
+  // The 23 who are let in wait 486 minutes between them.
+  expect tab.is_visible("21 min on average") and tab.count(css(".badge, .earlier")) == 0
+
+  drag(tab, 4, 901, 1159)
+  expect tab.texts(css(".summary .badge.success")) == ["+50 min", "+5", "−5"]
+  expect drawn_length(tab, "path.earlier", 1029) == 4
+  expect drawn_length(tab, "path[data-duty=walk_ins]", 1029) == 0
+
+  tab.click("Undo")
+  expect tab.texts(css(".summary .badge.danger")) == ["−50 min", "−5", "+5"]
+}
+
+test "a day with no plan and no visitors says so" {
+  tab = open_with(Setup { plan: morning([]), demand: steady() })
+  expect figures(tab) == ["09:00", "–", "0", "0"]
+  expect tab.is_visible("Nobody has to wait") and tab.is_visible("No walk-ins can be let in")
+}
