@@ -1,4 +1,5 @@
 // A day planner for a passport desk with five counters.
+import widgets/toasts
 import widgets/tooltips
 import ./axis { Axis, DoorLine }
 import ./charts { QueueChart, WaitChart }
@@ -7,6 +8,7 @@ import ./lanes { Lanes }
 import ./planner
 import ./summary { Summary }
 import ./toolbars { Actions, Tools }
+import ./typical_day { TypicalDay }
 
 view Page() {
   <div class="app" on.keydown={commands.press(event)}>
@@ -21,8 +23,10 @@ view Page() {
     <main>
       <Summary/>
       <Board/>
+      <TypicalDay/>
     </main>
     <tooltips.Tooltips/>
+    <toasts.ToastList/>
   </div>
 }
 

@@ -1,7 +1,11 @@
 // The buttons in the page's header, and the drawing tools over the lanes.
 import icons { Icon }
+import widgets/menus
+import widgets/toasts
 import ./commands
 import ./drawing { Tool }
+import ./example
+import ./plan { Plan }
 import ./planner
 
 pub view Actions() {
@@ -14,7 +18,22 @@ pub view Actions() {
       <Icon name={icons.redo_2}/>
       <span class="word">"Redo"</span>
     </button>
+    <menus.Menu class="ghost" aria-label="More">
+      view label() { <Icon name={icons.ellipsis}/> }
+      <menus.MenuItem on.click={clear_counters()}>"Clear the counters"</menus.MenuItem>
+      <menus.MenuItem on.click={load_example()}>"Go back to the example"</menus.MenuItem>
+    </menus.Menu>
   </div>
+}
+
+fn clear_counters() {
+  planner.change(it => it.plan = Plan(it.plan.hours, []))
+  toasts.show("The counters are clear. Undo brings the plan back.")
+}
+
+fn load_example() {
+  planner.change(it => it = example.setup())
+  toasts.show("This is the example again. Undo brings your own day back.")
 }
 
 pub view Tools() {

@@ -1,0 +1,26 @@
+.typical > p { margin: .15rem 0 .6rem }
+
+.names { display: grid; grid-auto-rows: 2.4rem; align-content: start; gap: .25rem; padding-top: 1.5rem; font-size: .9rem; font-weight: 600 }
+.names > span { display: flex; align-items: center; gap: .35rem }
+
+.arrivals { display: grid; grid-template-columns: repeat(auto-fit, minmax(3.6rem, 1fr)); gap: .5rem .25rem }
+.arrivals > div { display: grid; grid-template: 1.25rem 2.4rem 2.4rem / minmax(0, 1fr); gap: .25rem }
+.arrivals small { color: var(--muted-foreground) }
+
+.arrivals input {
+  width: 100%;
+  min-height: 0;
+  height: 100%;
+  padding-inline: .5rem .15rem;
+  border-color: color-mix(in oklab, var(--ink) 70%, var(--card));
+  background: linear-gradient(to top, var(--wash) var(--fill), transparent 0);
+}
+
+input:invalid { border-color: var(--destructive); outline: 2px solid var(--destructive) }
+
+.settings { display: flex; flex-wrap: wrap; gap: 1rem 2.25rem; margin-top: 1.25rem }
+fieldset { display: flex; flex-flow: row wrap; gap: .6rem; margin: 0; padding: 0; border: 0 }
+legend { margin-bottom: .3rem; padding: 0; font-weight: 600 }
+label { margin: 0; color: var(--muted-foreground); font-size: .9rem; font-weight: 400 }
+label > * { color: var(--foreground) }
+label input { width: 6.75rem }

@@ -1,0 +1,81 @@
+import test_tabs { BrowserTab, css }
+import ./pages { blocks, figures, open_with, small_morning }
+
+with test_tabs
+
+fn enter(tab: BrowserTab, field: Str, text: Str) {
+  tab.type(field, text)
+  tab.press("tab")
+}
+
+test "arrivals go to their own hour and line" {
+  tab = open_with(small_morning())
+  enter(tab, "Collections from 11:00", "0")
+  expect figures(tab) == ["11:10", "54 min", "21", "6"]
+
+  // With nobody in the first hour, the counter calls at 10:30, 10:42 and so on until 11:54.
+  enter(tab, "Walk-ins from 09:00", "0")
+  expect figures(tab) == ["11:20", "44 min", "16", "5"]
+  tab.reload()
+  expect tab.value("Walk-ins from 09:00") == "0" and tab.value("Walk-ins from 10:00") == "6"
+}
+
+test "each service time is that of its own line" {
+  tab = open_with(small_morning())
+  enter(tab, "A walk-in", "5")
+  enter(tab, "An appointment", "18")
+  enter(tab, "A collection", "37")
+  expect tab.name_of(css("#waits-9"))
+    == "09:00–10:00: Appointments 9 min, Walk-ins 0 min, Collections 7 min"
+}
+
+test "shorter slots make room for more appointments" {
+  tab = open_with(small_morning())
+  enter(tab, "Wanted each day", "9")
+  expect tab.is_visible("5 at the door, 5 with no slot, 2 at closing")
+  enter(tab, "An appointment", "5")
+  tab.type("One every", "10 min")
+  expect tab.is_visible("5 at the door, 3 with no slot, 2 at closing")
+}
+
+test "a number that makes no sense changes nothing" {
+  tab = open_with(small_morning())
+  for text in ["", "-3", "2.5", "999"] {
+    enter(tab, "Walk-ins from 10:00", text)
+    enter(tab, "A walk-in", text)
+    enter(tab, "Wanted each day", text)
+  }
+
+  enter(tab, "A collection", "0")
+  expect figures(tab) == ["11:10", "60 min", "21", "8"] and tab.is_disabled("Undo")
+  expect tab.value("Walk-ins from 10:00") == "6" and tab.value("A collection") == "4"
+}
+
+test "shorter hours cut the plan, and longer ones bring it back" {
+  tab = open_with(small_morning())
+  tab.type("Opens", "10:00")
+  tab.type("Closes", "11:00")
+  expect blocks(tab, 1) == ["Break, 10:00–10:30", "Walk-ins, 10:30–11:00"]
+  expect tab.is_visible("of 13 visitors")
+  tab.type("Closes", "13:00")
+  expect blocks(tab, 1) == ["Break, 10:00–10:30", "Walk-ins, 10:30–12:00"]
+}
+
+test "erratic visitors are as many, and wait differently" {
+  tab = open_with(small_morning())
+  tab.type("Visitors are", "Erratic")
+  expect tab.is_visible("of 29 visitors") and figures(tab) != ["11:10", "60 min", "21", "8"]
+}
+
+test "clearing the counters and loading the example can both be undone" {
+  tab = open_with(small_morning())
+  tab.click("More")
+  tab.click("Clear the counters")
+  expect figures(tab) == ["09:00", "180 min", "0", "29"]
+  tab.click("More")
+  tab.click("Go back to the example")
+  expect tab.is_visible("of 209 visitors") and tab.value("A walk-in") == "10"
+  tab.click("Undo")
+  tab.click("Undo")
+  expect figures(tab) == ["11:10", "60 min", "21", "8"] and tab.value("A walk-in") == "12"
+}
