@@ -2,6 +2,7 @@
 import widgets/toasts
 import widgets/tooltips
 import ./axis { Axis, DoorLine }
+import ./block_form { BlockDialog }
 import ./charts { QueueChart, WaitChart }
 import ./commands
 import ./lanes { Lanes }
@@ -25,6 +26,7 @@ view Page() {
       <Board/>
       <TypicalDay/>
     </main>
+    <BlockDialog/>
     <tooltips.Tooltips/>
     <toasts.ToastList/>
   </div>

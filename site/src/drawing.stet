@@ -1,6 +1,6 @@
 // The tool that's in hand, and the drag that's under way on a lane.
 import ./edits { Grip }
-import ./plan { Counter, Duty, Plan }
+import ./plan { Block, Counter, Duty, Plan }
 import ./planner
 
 pub type Tool = brush(Duty) | move
@@ -8,9 +8,12 @@ pub type Tool = brush(Duty) | move
 pub var tool = Tool.brush(:walk_ins)
 
 // `plan` is the one that the drag began on. If that's replaced meanwhile, the drag is void.
-data Drag { pointer: Int, plan: Plan, grip: Grip, from: Int, from_x: F64, has_moved: Bool = false }
+data Drag { pointer: Int, plan: Plan, grip: Grip, from: Int, from_x: F64 }
 
 var drag: Drag? = none
+
+// The browser ends a drag with a click too, which mustn't be taken for one.
+var was_dragged = false
 
 // A press that wanders by fewer pixels than this isn't a drag.
 const slack = 4.0
@@ -23,6 +26,7 @@ pub fn pick(chosen: Tool) { @tool = chosen }
 pub fn press(counter: Counter, event: PointerEvent) {
   if event.button != 0 { return }
   cancel()
+  @was_dragged = false
   from = minute_at(event)
   grip = match @tool {
     :brush(duty) => Grip.brush(counter, duty)
@@ -33,10 +37,8 @@ pub fn press(counter: Counter, event: PointerEvent) {
 }
 
 pub fn follow(event: PointerEvent) {
-  if edit @drag is some(held) and held.pointer == event.id {
-    if (event.x - held.from_x).abs() >= slack { held.has_moved = true }
-  }
-
+  held = @drag else return
+  if held.pointer == event.id and (event.x - held.from_x).abs() >= slack { @was_dragged = true }
   if pending_edit(event) is some(pending) { planner.try_out(pending) }
 }
 
@@ -46,6 +48,12 @@ pub fn release(event: PointerEvent) {
   cancel()
 }
 
+// Returns the block that a pointer clicked on. A click from the keyboard has no place on the lane.
+pub fn clicked_block(counter: Counter, event: PointerEvent) -> Block? {
+  if @was_dragged or event.click_count == 0 { return none }
+  planner.plan.block_at(counter, minute_at(event))
+}
+
 pub fn cancel() {
   @drag = none
   planner.try_out(none)
@@ -53,9 +61,7 @@ pub fn cancel() {
 
 fn pending_edit(event: PointerEvent) -> edits.Edit? {
   held = try @drag
-  if held.pointer != event.id or not held.has_moved or held.plan != planner.saved.plan {
-    return none
-  }
+  if held.pointer != event.id or not @was_dragged or held.plan != planner.saved.plan { return none }
 
   held.grip.dragged(planner.hours, held.from, minute_at(event))
 }

@@ -1,5 +1,5 @@
 /* A finger draws along a lane, and still scrolls the page up and down. */
-.lane { height: 3.55rem; cursor: crosshair; touch-action: pan-y; user-select: none }
+.lane { height: 3.55rem; cursor: crosshair; touch-action: pan-y; user-select: none; outline: none }
 .moving { cursor: default }
 .moving .block { cursor: grab }
 
@@ -24,7 +24,11 @@
   flex-direction: column;
   align-items: start;
   justify-content: center;
+  gap: 0;
   height: 2.4rem;
+  min-height: 0;
+  padding: 0;
+  cursor: inherit;
   overflow: hidden;
   container-type: inline-size;
   border-radius: 5px;
@@ -35,6 +39,7 @@
   white-space: nowrap;
 }
 
+.block:focus-visible { z-index: 1 }
 .block > * { max-width: 100%; padding-inline: .5rem .1rem; overflow: hidden; text-overflow: ellipsis }
 .block b { font-weight: 600 }
 .block span { font-size: .75rem; font-variant-numeric: tabular-nums }

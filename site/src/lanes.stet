@@ -1,7 +1,9 @@
 // A lane for each counter, with the blocks that are drawn on it and, under them, how the day went.
 import ./axis { place, width }
-import ./clock { span_text }
+import ./block_form
+import ./clock { span_text, step }
 import ./drawing
+import ./edits
 import ./plan { Block, Counter, counter_count }
 import ./planner
 import ./visit { Spell }
@@ -20,6 +22,8 @@ view Lane(counter: Counter) {
     class="track lane"
     class.moving={drawing.tool == :move}
     id="lane-{counter + 1}"
+    tabindex="-1"
+    on.click={if drawing.clicked_block(counter, event) is some(block) { block_form.open(block) }}
     on.pointerdown={drawing.press(counter, event)}
     on.pointermove={drawing.follow(event)}
     on.pointerup={drawing.release(event)}
@@ -33,12 +37,15 @@ view Lane(counter: Counter) {
 view DrawnBlock(block: Block) {
   live delay = planner.today.rests.first_where(rest => rest.planned == block)?.delay() else 0
 
-  <div
-    class="block"
+  <button
+    class="block plain"
+    id={id_of(block)}
     data-duty={block.duty.name}
     aria-label={describe(block)}
     style.left="{place(planner.hours, block.from)}%"
     style.width="{width(planner.hours, block.from, block.to)}%"
+    on.click={if event.click_count == 0 { block_form.open(block) }}
+    on.keydown={nudge(block, event)}
   >
     <b>{block.duty.label}</b>
     if @delay > 0 {
@@ -46,10 +53,32 @@ view DrawnBlock(block: Block) {
     } else {
       <span class="times">{span_text(block.from, block.to)}</span>
     }
-  </div>
+  </button>
 }
 
-pub fn describe(block: Block) -> Text {
+fn id_of(block: Block) -> HtmlName { "block-{block.counter}-{block.from}" }
+
+// The arrows slide the block that has the focus, and with Shift they move its end.
+fn nudge(block: Block, event: KeyEvent) {
+  if event.ctrl or event.alt or event.meta { return }
+  by = if event.key == "ArrowLeft" { -step } else { step }
+  chosen = match event.key {
+    "ArrowLeft" | "ArrowRight" if event.shift => edits.end_at(block, planner.hours, block.to + by)
+    "ArrowLeft" | "ArrowRight" => edits.slide(block, planner.hours, by)
+    "Delete" | "Backspace" => edits.erase(block)
+    else => return
+  }
+
+  event.prevent_default()
+  planner.make(chosen)
+
+  // The block may have joined a neighbor, and so start somewhere else.
+  if planner.plan.block_at(block.counter, chosen.block().from) is some(moved) {
+    Window.focus(id_of(moved))
+  }
+}
+
+fn describe(block: Block) -> Text {
   "Counter {block.counter + 1}, {block.duty.label}, {span_text(block.from, block.to)}"
 }
 

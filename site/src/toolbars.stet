@@ -2,6 +2,7 @@
 import icons { Icon }
 import widgets/menus
 import widgets/toasts
+import ./block_form
 import ./commands
 import ./drawing { Tool }
 import ./example
@@ -58,8 +59,11 @@ pub view Tools() {
         </button>
       }
     </div>
+    <button class="ghost" on.click={block_form.open_new()}>
+      <Icon name={icons.plus}/>"Add a block"
+    </button>
   </div>
-  <p class="hint">"{tip(drawing.tool)}."</p>
+  <p class="hint">"{tip(drawing.tool)}. Click a block for exact times."</p>
 }
 
 fn tip(tool: Tool) -> Text {
