@@ -60,3 +60,9 @@ html, body { background: var(--paper) }
   :root { --label-width: 1.75rem }
   .panel { padding: .85rem .7rem }
 }
+
+@media print {
+  html, body { background: none }
+  .cover, .summary, .panel:not(.publish), .toasts { display: none !important }
+  main, .column { display: block !important }
+}

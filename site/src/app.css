@@ -16,12 +16,19 @@
 
 main {
   display: grid;
-  grid-template-columns: minmax(0, 1fr);
+  grid-template-columns: minmax(0, 1fr) 23rem;
+  align-items: start;
   gap: var(--gutter);
   padding: var(--gutter) var(--margin) 2rem;
 }
 
+.column { display: grid; grid-template-columns: minmax(0, 1fr); gap: var(--gutter) }
 .timeline { position: relative }
+
+@media (width < 1150px) {
+  main { grid-template-columns: minmax(0, 1fr) }
+  .beside { grid-template-columns: repeat(auto-fit, minmax(min(21rem, 100%), 1fr)) }
+}
 
 @media (width < 900px) {
   .cover p { display: none }

@@ -6,6 +6,7 @@ import ./block_form { BlockDialog }
 import ./charts { QueueChart, WaitChart }
 import ./commands
 import ./lanes { Lanes }
+import ./notice { Notice }
 import ./planner
 import ./summary { Summary }
 import ./toolbars { Actions, Tools }
@@ -23,8 +24,13 @@ view Page() {
     </header>
     <main>
       <Summary/>
-      <Board/>
-      <TypicalDay/>
+      <div class="column">
+        <Board/>
+        <TypicalDay/>
+      </div>
+      <div class="column beside">
+        <Notice/>
+      </div>
     </main>
     <BlockDialog/>
     <tooltips.Tooltips/>

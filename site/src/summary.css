@@ -1,5 +1,6 @@
 .summary {
   display: grid;
+  grid-column: 1 / -1;
   grid-template-columns: repeat(4, minmax(0, 1fr));
   gap: var(--gutter);
   margin: 0;

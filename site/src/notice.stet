@@ -1,0 +1,79 @@
+// The notice for the office's door: the appointment times, and the last admission.
+import icons { Icon }
+import widgets/toasts
+import ./appointments { Opening }
+import ./clock { span_text, time_text }
+import ./planner
+
+live openings = appointments.openings(planner.today.slots)
+live hours_line = "Open {span_text(planner.hours.start(), planner.hours.end())}"
+
+live door_line = if planner.today.last_admission == planner.hours.start() {
+  "No walk-ins are admitted"
+} else {
+  "Walk-ins are admitted until {time_text(planner.today.last_admission)}"
+}
+
+pub view Notice() {
+  <section class="panel publish" aria-labelledby="publish-title">
+    <header>
+      <h2 id="publish-title">"To publish"</h2>
+      <button class="ghost small" on.click={copy_notice()}>
+        <Icon name={icons.copy_icon}/>"Copy"
+      </button>
+      <button class="ghost small" on.click={Window.print()}>
+        <Icon name={icons.printer}/>"Print"
+      </button>
+    </header>
+    <div class="sheet">
+      <h3>"Passport desk"</h3>
+      <p>{@hours_line}</p>
+      <p class="stamp">{@door_line}</p>
+      <h4>"Appointment times"</h4>
+      if @openings.is_empty() { <p>"There are no appointments."</p> }
+      for hour in planner.hours.opens..planner.hours.closes {
+        times = @openings.filter(opening => opening.time / 60 == hour)
+        if times.is_empty() { continue }
+        <ul>
+          for opening in times key opening.time {
+            <li>
+              {time_text(opening.time)} if opening.places > 1 {
+                <small>" ×{opening.places}"</small>
+              }
+            </li>
+          }
+        </ul>
+      }
+    </div>
+    <p class="supply">
+      {supply(planner.today.slots.size, planner.setup.demand.appointments_wanted)}
+    </p>
+  </section>
+}
+
+fn supply(slots: Int, wanted: Int) -> Text {
+  counts = "{slots.with_noun("slot", "slots")} for {wanted} wanted"
+  if slots < wanted {
+    return "{counts}, so {(wanted - slots).with_noun("person gets", "people get")} none."
+  }
+
+  if slots > wanted { "{counts}, with {slots - wanted} to spare." } else { "{counts}." }
+}
+
+action copy_notice() {
+  skip if running
+
+  times = if @openings.is_empty() { "none" } else { @openings.map(opening_text).join(", ") }
+  if await Clipboard.write(
+    "Passport desk\n{@hours_line}\n{@door_line}\nAppointment times: {times}\n"
+  ) {
+    toasts.show("The notice is copied.", kind: :success)
+  } else {
+    toasts.show("This browser wouldn't copy the notice.", kind: :error)
+  }
+}
+
+fn opening_text(opening: Opening) -> Text {
+  time = time_text(opening.time)
+  if opening.places > 1 { "{time} ({opening.places} places)" } else { time }
+}
