@@ -36,7 +36,7 @@ html, body { background: var(--paper) }
   background: var(--card);
 }
 
-.panel h2 { font-size: 1.2rem }
+.panel h2 { margin: 0; font: 600 1.35rem/1.2 var(--font-heading); font-variant-numeric: lining-nums tabular-nums }
 
 .band {
   display: grid;

@@ -1,13 +1,15 @@
 // A day planner for a passport desk with five counters.
 import widgets/toasts
 import widgets/tooltips
-import ./axis { Axis, DoorLine }
+import ./axis { Axis, DoorLine, Playhead }
 import ./block_form { BlockDialog }
 import ./charts { QueueChart, WaitChart }
 import ./commands
+import ./hall { Hall }
 import ./lanes { Lanes }
 import ./notice { Notice }
 import ./planner
+import ./playback
 import ./summary { Summary }
 import ./toolbars { Actions, Tools }
 import ./typical_day { TypicalDay }
@@ -29,6 +31,7 @@ view Page() {
         <TypicalDay/>
       </div>
       <div class="column beside">
+        <Hall/>
         <Notice/>
       </div>
     </main>
@@ -45,8 +48,9 @@ view Board() {
       <Axis hours={planner.hours}/>
       <Lanes/>
       <QueueChart/>
-      <WaitChart/>
+      <Playhead hours={planner.hours} time={playback.minute}/>
       <DoorLine hours={planner.hours} time={planner.today.last_admission}/>
     </div>
+    <WaitChart/>
   </section>
 }

@@ -12,6 +12,9 @@
 .overlay { position: absolute; inset: 1.4rem 0 0 var(--label-width); pointer-events: none }
 .door { position: absolute; inset-block: 0; border-left: 2px dotted var(--primary-text); translate: -1px }
 
+.playhead { position: absolute; inset-block: 0; border-left: 1px solid color-mix(in oklab, var(--foreground) 45%, transparent) }
+.playhead::before { position: absolute; top: -3px; left: -5.5px; border: 5px solid transparent; border-top-color: var(--foreground); content: "" }
+
 /* The label sits at the top of the queue's chart, on the side that has room. */
 .door span {
   position: absolute;

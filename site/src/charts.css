@@ -1,5 +1,5 @@
 .chart { margin-top: .6rem }
-.band-label h2 { font: inherit }
+.chart .band-label h2 { font: inherit }
 .band-label small { display: block; margin-top: .15rem; color: var(--muted-foreground); font-size: .75rem; font-weight: 400 }
 
 .key::before {
@@ -11,7 +11,7 @@
 }
 
 .track { border-bottom: 1px solid var(--input) }
-.queue { height: 10.5rem }
+.queue { height: 10.5rem; cursor: pointer }
 .queue svg { position: absolute; inset: 0; width: 100%; height: 100% }
 .queue path { fill: color-mix(in oklab, var(--ink) 80%, var(--card)) }
 
@@ -34,6 +34,7 @@
 }
 
 .peak {
+  z-index: 1;
   position: absolute;
   left: clamp(5.5rem, var(--at), 100% - 4.5rem);
   margin-bottom: .15rem;

@@ -1,8 +1,9 @@
 // The length of the queue through the day, and the longest wait in each hour.
-import ./axis { place }
+import ./axis { minute_at, place }
 import ./clock { span_text, time_text }
 import ./plan { Line }
 import ./planner
+import ./playback
 import ./waiting
 
 // Each area holds the ones that are drawn over it, so the lines look stacked.
@@ -28,7 +29,7 @@ pub view QueueChart() {
       <small>"People waiting"</small>
       if @earlier is not none { <small class="key">"Before your change"</small> }
     </div>
-    <div class="track queue">
+    <div class="track queue" on.click={playback.go_to(minute_at(planner.hours, event))}>
       for level in [@top / 2, @top] {
         <span class="level" style.bottom="{100 * level / @top}%">{level}</span>
       }

@@ -1,4 +1,5 @@
 // The tool that's in hand, and the drag that's under way on a lane.
+import ./axis { minute_at, minutes_in }
 import ./edits { Grip }
 import ./plan { Block, Counter, Duty, Plan }
 import ./planner
@@ -27,10 +28,11 @@ pub fn press(counter: Counter, event: PointerEvent) {
   if event.button != 0 { return }
   cancel()
   @was_dragged = false
-  from = minute_at(event)
+  from = minute_at(planner.hours, event)
+  reach = minutes_in(planner.hours, edge_reach, event.width)
   grip = match @tool {
     :brush(duty) => Grip.brush(counter, duty)
-    :move => edits.grip_at(planner.plan, counter, from, minutes_in(edge_reach, event)) else return
+    :move => edits.grip_at(planner.plan, counter, from, reach) else return
   }
 
   @drag = Drag { pointer: event.id, plan: planner.saved.plan, grip, from, from_x: event.x }
@@ -51,7 +53,7 @@ pub fn release(event: PointerEvent) {
 // Returns the block that a pointer clicked on. A click from the keyboard has no place on the lane.
 pub fn clicked_block(counter: Counter, event: PointerEvent) -> Block? {
   if @was_dragged or event.click_count == 0 { return none }
-  planner.plan.block_at(counter, minute_at(event))
+  planner.plan.block_at(counter, minute_at(planner.hours, event))
 }
 
 pub fn cancel() {
@@ -63,11 +65,5 @@ fn pending_edit(event: PointerEvent) -> edits.Edit? {
   held = try @drag
   if held.pointer != event.id or not @was_dragged or held.plan != planner.saved.plan { return none }
 
-  held.grip.dragged(planner.hours, held.from, minute_at(event))
-}
-
-fn minute_at(event: PointerEvent) -> Int { planner.hours.start() + minutes_in(event.x, event) }
-
-fn minutes_in(pixels: F64, event: PointerEvent) -> Int {
-  (pixels / event.width * F64(planner.hours.length())).floor().to_int_clamped(-1440, 1440)
+  held.grip.dragged(planner.hours, held.from, minute_at(planner.hours, event))
 }
