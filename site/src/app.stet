@@ -8,6 +8,7 @@ import ./commands
 import ./hall { Hall }
 import ./lanes { Lanes }
 import ./notice { Notice }
+import ./other_days { OtherDays }
 import ./planner
 import ./playback
 import ./summary { Summary }
@@ -29,6 +30,7 @@ view Page() {
       <div class="column">
         <Board/>
         <TypicalDay/>
+        <OtherDays/>
       </div>
       <div class="column beside">
         <Hall/>

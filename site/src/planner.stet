@@ -2,6 +2,7 @@
 // from it. Every change goes through `change`, so that it can be undone.
 import storage
 import extra/undo
+import ./demand { SampleDay }
 import ./edits { Edit }
 import ./example
 import ./forecast { Setup, forecast }
@@ -9,6 +10,9 @@ import ./forecast { Setup, forecast }
 live store = storage.slot("setup", example.setup(), on.outside_change: forget_history())
 
 var history = undo.History<Setup>.new(max_steps: 200)
+
+// Which of the sample days is played through the plan.
+pub var sample: SampleDay = 1
 
 // An edit that's shown but not yet made, as in the middle of a drag.
 var trial: Edit? = none
@@ -20,13 +24,13 @@ pub live saved = @store.value
 pub live setup = with_edit(@saved, @trial)
 pub live plan = @setup.plan
 pub live hours = @plan.hours
-pub live today = forecast(@setup, 1)
+pub live today = forecast(@setup, @sample)
 
 // What to compare today with. Another day's hours wouldn't fit the same axis.
 live compared = if @setup != @saved { some(@saved) } else { @previous }
 
 pub live before = if @compared is some(it) and it.plan.hours == @hours {
-  forecast(it, 1)
+  forecast(it, @sample)
 } else {
   none
 }
@@ -38,6 +42,8 @@ fn with_edit(take changed: Setup, pending: Edit?) -> Setup {
   if pending is some(it) { it.apply(edit changed.plan) }
   changed
 }
+
+pub fn choose_sample(chosen: SampleDay) { @sample = chosen }
 
 pub fn try_out(pending: Edit?) { @trial = pending }
 

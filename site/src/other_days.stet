@@ -1,0 +1,68 @@
+// The same plan on every sample day, since one day's last admission may be a lucky one.
+import ./clock { time_text }
+import ./demand { SampleDay, sample_days }
+import ./forecast { Setup, forecast }
+import ./planner
+import ./waiting
+
+data Trial { key sample: SampleDay, last_admission: Int, longest_wait: Int }
+
+var trials: List<Trial> = []
+
+// The setup that the trials were run on. Until new ones are ready, the old ones stay in view.
+var tried: Setup? = none
+
+task try_every_day {
+  restart on planner.saved
+
+  setup = copy planner.saved
+  var finished = List<Trial>()
+  for sample in 1..=sample_days {
+    // Pausing between days keeps the page quick to answer.
+    await sleep(5ms)
+    day = forecast(setup, sample)
+    longest_wait = waiting.longest_wait(day.visits, setup.plan.hours) else 0
+    finished.push(Trial { sample, last_admission: day.last_admission, longest_wait })
+  }
+
+  (@trials, @tried) = (finished, setup)
+}
+
+pub view OtherDays() {
+  // Everything here is from the trials, so that it agrees with itself while it's out of date.
+  live door_shuts = @trials.get(planner.sample - 1)?.last_admission else 0
+
+  <section class="panel" aria-labelledby="days-title" aria-busy={@tried != planner.setup}>
+    <h2 id="days-title">"Was that a lucky day?"</h2>
+    <p class="verdict">{verdict(@trials, @door_shuts)}</p>
+    <div class="days">
+      for trial in @trials {
+        <button
+          class.overrun={trial.last_admission < @door_shuts}
+          aria-pressed={trial.sample == planner.sample}
+          aria-label={describe(trial)}
+          on.click={planner.choose_sample(trial.sample)}
+        >
+          <b>{time_text(trial.last_admission)}</b>
+          <small>"{trial.longest_wait} min"</small>
+        </button>
+      }
+    </div>
+    <p class="key">
+      "Each sample day has your numbers with different luck, and shows its own last admission and "
+      "longest wait. Pick one to plan against it."
+    </p>
+  </section>
+}
+
+fn verdict(days: [Trial], door_shuts: Int) -> Text {
+  safest = days.map(day => day.last_admission).min() else return "Playing {sample_days} days…"
+  good_days = days.count(day => day.last_admission >= door_shuts)
+  start = "Shutting the door at {time_text(door_shuts)} clears the line on"
+  if good_days == days.size { return "{start} all {days.size} sample days." }
+  "{start} {good_days} of {days.size} sample days. {time_text(safest)} would on all of them."
+}
+
+fn describe(day: Trial) -> Text {
+  "Day {day.sample}: last admission {time_text(day.last_admission)}, longest wait {day.longest_wait} min"
+}

@@ -1,0 +1,50 @@
+import test_tabs { css, open_tab, wait }
+import ./admission
+import ./day
+import ./example
+import ./pages { drag, figures, open_with, small_morning }
+
+with test_tabs
+
+test "clockwork days are all alike, and follow the plan" {
+  tab = open_with(small_morning())
+  wait(1s)
+  expect tab.is_visible("Shutting the door at 11:10 clears the line on all 20 sample days.")
+  drag(tab, 4, 901, 1159)
+  wait(1s)
+  expect tab.texts(css(".days b")) == List.filled(20, "12:00")
+  expect tab.texts(css(".days small")) == List.filled(20, "60 min")
+}
+
+// Counts the example's sample days on which no walk-in is left, by playing each with this door.
+fn days_cleared(door_shuts: Int) -> Int {
+  setup = example.setup()
+  var cleared = 0
+  for sample in 1..=sample_days {
+    visitors = forecast(setup, sample).visits.map(visit => visit.visitor)
+    if admission.serves_all_admitted(day.play(setup.plan, visitors, door_shuts)) { cleared += 1 }
+  }
+
+  cleared
+}
+
+test "the verdict is borne out by playing each day with that door" {
+  tab = open_tab("/")
+  wait(1s)
+  good_days = days_cleared(16 * 60 + 30)
+  var safest = 16 * 60 + 30
+  while days_cleared(safest) < 20 { safest -= 5 }
+
+  expect tab.texts(css(".verdict")) == [
+    "Shutting the door at 16:30 clears the line on {good_days} of 20 sample days. {time_text(safest)} would on all of them.",
+  ]
+  expect tab.count(css(".overrun")) == 20 - good_days
+}
+
+test "picking a day plays it through the plan" {
+  tab = open_tab("/")
+  wait(1s)
+  tab.click("Day 5: last admission 15:55, longest wait 90 min")
+  expect figures(tab) == ["15:55", "90 min", "188", "21"]
+  expect tab.is_visible("Walk-ins are admitted until 15:55")
+}
