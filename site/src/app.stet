@@ -1,6 +1,7 @@
 // A day planner for a passport desk with five counters.
 import widgets/toasts
 import widgets/tooltips
+import ./adviser { Adviser }
 import ./axis { Axis, DoorLine, Playhead }
 import ./block_form { BlockDialog }
 import ./charts { QueueChart, WaitChart }
@@ -34,6 +35,7 @@ view Page() {
       </div>
       <div class="column beside">
         <Hall/>
+        <Adviser/>
         <Notice/>
       </div>
     </main>

@@ -60,3 +60,13 @@
 }
 
 .played i[data-duty="rest"] { opacity: .4 }
+
+.suggested {
+  position: absolute;
+  top: 0;
+  height: 2.8rem;
+  border: 2px dashed var(--ink);
+  border-radius: 6px;
+  background: color-mix(in oklab, var(--ink) 30%, transparent);
+  pointer-events: none;
+}

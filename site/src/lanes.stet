@@ -1,4 +1,5 @@
 // A lane for each counter, with the blocks that are drawn on it and, under them, how the day went.
+import ./adviser
 import ./axis { place, width }
 import ./block_form
 import ./clock { span_text, step }
@@ -31,6 +32,14 @@ view Lane(counter: Counter) {
   >
     for block in planner.plan.blocks_of(counter) key block.from { <DrawnBlock block={block}/> }
     <Played counter={counter}/>
+    if adviser.suggestion?.block is some(block) and block.counter == counter {
+      <div
+        class="suggested"
+        data-duty={block.duty.name}
+        style.left="{place(planner.hours, block.from)}%"
+        style.width="{width(planner.hours, block.from, block.to)}%"
+      ></div>
+    }
   </div>
 }
 

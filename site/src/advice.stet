@@ -1,0 +1,98 @@
+// Looks for one block to draw that would make the day go better. A rough measure ranks the
+// candidates, and a full forecast decides.
+import ./appointments
+import ./day { play }
+import ./demand { SampleDay }
+import ./forecast { Setup, forecast, visitors_of }
+import ./plan { Block, Counter, Duty, Plan }
+import ./waiting
+
+// Who works when is the supervisor's business, so advice only changes what a counter works on.
+pub fn keeps_the_rota(plan: Plan, block: Block) -> Bool {
+  claim result
+    == (block.duty.line is not none and every minute in block.from..block.to {
+      plan.duty_at(block.counter, minute).line is not none
+    })
+
+  for minute in block.from..block.to {
+    if plan.duty_at(block.counter, minute).line is none { return false }
+  }
+
+  block.duty.line is not none
+}
+
+// Returns the blocks that are worth trying on a counter. Each starts on a half hour.
+pub fn candidates(plan: Plan, counter: Counter) -> List<Block> {
+  var found = List<Block>()
+  for from in plan.hours.start()..plan.hours.end() by 30 {
+    for length in [30, 60, 120] {
+      for duty in [Duty.appointments, :walk_ins, :collections] {
+        block = Block { counter, duty, from, to: from + length }
+        is_new = plan.duty_at(counter, from) != duty and plan.duty_at(counter, block.to - 1) != duty
+        if is_new and keeps_the_rota(plan, block) { found.push(block) }
+      }
+    }
+  }
+
+  found
+}
+
+pub fn with_block(take setup: Setup, block: Block) -> Setup {
+  setup.plan.draw(block)
+  setup
+}
+
+// Someone who isn't served counts for as much as a wait of this many minutes.
+const unserved_as_wait = 90
+
+// How hard the day is on its visitors, with the door left open. Squaring makes long waits count
+// most.
+pub fn strain(setup: Setup, sample: SampleDay) -> Int {
+  hours = setup.plan.hours
+  slots = appointments.slots(setup.plan, setup.demand.slot_length)
+  visits = play(setup.plan, visitors_of(setup, slots, sample), hours.end()).visits
+  unserved =
+    max(setup.demand.appointments_wanted - slots.size, 0) + visits.count(it => not it.is_served())
+  visits.sum(visit => (waiting.wait_of(visit, hours) else 0).pow(2))
+    + unserved * unserved_as_wait.pow(2)
+}
+
+pub data Score { turned_away: Int, longest_wait: Int, average_wait: Int }
+
+fn score(setup: Setup, sample: SampleDay) -> Score {
+  day = forecast(setup, sample)
+  Score {
+    turned_away: day.tally.turned_away(),
+    longest_wait: waiting.longest_wait(day.visits, setup.plan.hours) else 0,
+    average_wait: waiting.average_wait(day.visits, setup.plan.hours) else 0,
+  }
+}
+
+// Serving more people comes first. Otherwise one wait has to shrink, and neither may grow.
+fn Score.beats(self, other: Score) -> Bool {
+  if @turned_away != other.turned_away { return @turned_away < other.turned_away }
+  self != other and @longest_wait <= other.longest_wait and @average_wait <= other.average_wait
+}
+
+pub data Candidate { block: Block, strain: Int }
+pub data Suggestion { block: Block, before: Score, after: Score }
+
+// How many of the best candidates get a full forecast.
+const shortlist = 12
+
+pub fn choose(setup: Setup, sample: SampleDay, rated: [Candidate]) -> Suggestion? {
+  claim if result is some(it) {
+    keeps_the_rota(setup.plan, it.block) and it.after.turned_away <= it.before.turned_away
+  }
+
+  (strain_now, before) = (strain(setup, sample), score(setup, sample))
+  var best = rated.filter(it => it.strain < strain_now and keeps_the_rota(setup.plan, it.block))
+  best.sort_by(it => it.strain)
+  best.truncate(shortlist)
+  for candidate in best {
+    after = score(with_block(setup, candidate.block), sample)
+    if after.beats(before) { return Suggestion { block: candidate.block, before, after } }
+  }
+
+  none
+}

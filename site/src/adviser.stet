@@ -1,0 +1,115 @@
+// The panel that searches for a better plan, one block at a time.
+import icons { Icon }
+import ./advice { Candidate, Suggestion }
+import ./clock { span_text }
+import ./demand { SampleDay }
+import ./forecast { Setup }
+import ./plan { counter_count }
+import ./planner
+
+data Answer { setup: Setup, sample: SampleDay, suggestion: Suggestion? }
+
+var latest: Answer? = none
+
+// An answer only holds for the day that it was worked out on.
+live answer = if @latest is some(it) and it.setup == planner.saved and it.sample == planner.sample {
+  some(it)
+} else {
+  none
+}
+
+pub live suggestion = @answer?.suggestion
+
+action search() {
+  restart if running
+
+  (setup, sample) = (copy planner.saved, planner.sample)
+  var rated = List<Candidate>()
+  for counter in 0..counter_count {
+    for block in advice.candidates(setup.plan, counter) {
+      // Pausing now and then keeps the page quick to answer.
+      if rated.size % 10 == 0 { await sleep(1ms) }
+      rated.push(Candidate {
+        block,
+        strain: advice.strain(advice.with_block(setup, block), sample),
+      })
+    }
+  }
+
+  @latest = Answer { setup, sample, suggestion: advice.choose(setup, sample, rated) }
+}
+
+fn take_next_step() {
+  if search.running { return }
+  if @suggestion is some(it) { planner.make(:draw(it.block)) }
+  search()
+}
+
+pub view Adviser() {
+  <section class="panel" aria-labelledby="adviser-title">
+    <header>
+      <h2 id="adviser-title">"A better plan"</h2>
+      // It's one button throughout, so that it keeps the focus from one suggestion to the next.
+      <button
+        class.primary={@suggestion is not none}
+        aria-busy={search.running}
+        on.click={take_next_step()}
+      >
+        if @suggestion is none {
+          <Icon name={icons.lightbulb}/>"Suggest"
+        } else {
+          <Icon name={icons.check}/>"Draw it"
+        }
+      </button>
+    </header>
+    <div class="answer" role="status">
+      if @suggestion is some(it) {
+        <Proposal suggestion={it}/>
+      } else if search.running {
+        <p class="muted">"Trying each counter on other work…"</p>
+      } else if @answer is not none {
+        <p>
+          "No block that was tried does better. Try moving a break out of the rush, or opening a closed counter."
+        </p>
+      } else {
+        <p class="muted">
+          "Ask for a suggestion, and the page tries each counter on other work through the day. "
+          "It leaves your breaks alone."
+        </p>
+      }
+    </div>
+  </section>
+}
+
+view Proposal(suggestion: Suggestion) {
+  (block, before, after) = (suggestion.block, suggestion.before, suggestion.after)
+
+  <p class="proposal" data-duty={block.duty.name}>
+    "Give counter {block.counter + 1} to {block.duty.label.lower_ascii()}, {span_text(block.from, block.to)}"
+  </p>
+  <dl>
+    <Effect
+      label="Longest wait"
+      before={before.longest_wait}
+      after={after.longest_wait}
+      unit=" min"
+    />
+    <Effect
+      label="Average wait"
+      before={before.average_wait}
+      after={after.average_wait}
+      unit=" min"
+    />
+    <Effect label="Turned away" before={before.turned_away} after={after.turned_away}/>
+  </dl>
+}
+
+view Effect(label: Str, before: Int, after: Int, unit: Str = "") {
+  <div>
+    <dt>{label}</dt>
+    <dd>
+      "{before} → "
+      <b class.success={after < before} class.danger={after > before}>"{after}{unit}"</b>
+    </dd>
+  </div>
+}

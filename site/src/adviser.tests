@@ -1,0 +1,37 @@
+import test_tabs { BrowserTab, css, wait }
+import ./helpers { block, morning, steady }
+import ./pages { blocks, drag, figures, open_with }
+
+with test_tabs
+
+// Ten walk-ins an hour are too many for one counter, and counter 2 has nothing to do.
+fn open_lopsided() -> BrowserTab {
+  plan = morning([block(0, :walk_ins, 900, 1200), block(1, :collections, 1000, 1200)])
+  open_with(Setup { plan, demand: steady(walk_ins: 10) })
+}
+
+test "a suggestion does what it says once it's drawn, and then there's no other" {
+  tab = open_lopsided()
+  tab.click("Suggest")
+  wait(1s)
+  expect tab.is_visible("Give counter 2 to walk-ins, 10:00–12:00")
+  expect tab.count(css("#lane-2 .suggested")) == 1
+
+  // The 30 walk-ins would then wait 306 minutes between them.
+  expect tab.texts(css(".answer dd")) == ["68 → 24 min", "34 → 10 min", "12 → 0"]
+
+  tab.click("Draw it")
+  wait(1s)
+  expect blocks(tab, 2) == ["Walk-ins, 10:00–12:00"]
+  expect figures(tab) == ["12:00", "24 min", "30", "0"] and tab.is_visible("10 min on average")
+  expect tab.has_text(css(".answer"), "No block that was tried does better.")
+}
+
+test "a suggestion is withdrawn when the plan changes under it" {
+  tab = open_lopsided()
+  tab.click("Suggest")
+  wait(1s)
+  expect tab.is_visible("Draw it")
+  drag(tab, 5, 901, 1100)
+  expect tab.is_visible("Suggest") and tab.count(css(".suggested")) == 0
+}
