@@ -12,6 +12,7 @@ import ./notice { Notice }
 import ./other_days { OtherDays }
 import ./planner
 import ./playback
+import ./register { Register }
 import ./summary { Summary }
 import ./toolbars { Actions, Tools }
 import ./typical_day { TypicalDay }
@@ -38,6 +39,7 @@ view Page() {
         <Adviser/>
         <Notice/>
       </div>
+      <Register/>
     </main>
     <BlockDialog/>
     <tooltips.Tooltips/>

@@ -1,0 +1,18 @@
+import test_tabs { css, wait }
+import ./pages { open_with, small_morning }
+
+with test_tabs
+
+test "the register says what became of each visitor, and who never came" {
+  tab = open_with(small_morning())
+  tab.click("Show the list")
+  expect tab.texts(css("tbody tr:nth-child(4) td"))
+    == ["09:10", "Walk-ins", "2", "1", "09:12", "09:24", "Served"]
+  expect tab.has_text(css("#register"), "1 who found no appointment slot")
+
+  tab.type(css("#register input[type=search]"), "turned away")
+  wait(1s)
+  expect tab.texts(css("tbody td:first-child"))
+    == ["11:00", "11:10", "11:20", "11:30", "11:30", "11:40", "11:50"]
+  expect tab.count(css("tbody tr"), showing: "Turned away at closing") == 2
+}
