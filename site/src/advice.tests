@@ -1,4 +1,3 @@
-import ./example
 import ./helpers { block, morning, steady }
 import ./plan { counter_count }
 

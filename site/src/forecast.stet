@@ -4,7 +4,7 @@ import ./admission
 import ./appointments
 import ./clock { Mark }
 import ./day { play }
-import ./demand { Demand, SampleDay }
+import ./demand { Demand, SampleDay, sample_days }
 import ./plan { Plan }
 import ./rules
 import ./visit { Rest, Spell, Visit, Visitor }
@@ -58,6 +58,14 @@ pub fn forecast(setup: Setup, sample: SampleDay) -> Forecast {
   day = play(setup.plan, visitors, last_admission)
   tally = count_up(day.visits, no_slot: max(setup.demand.appointments_wanted - slots.size, 0))
   Forecast { slots, last_admission, visits: day.visits, rests: day.rests, tally }
+}
+
+// Returns the latest time that isn't too late on any sample day.
+pub fn cautious_last_admission(setup: Setup) -> Int {
+  var earliest: Int = setup.plan.hours.end()
+  for sample in 1..=sample_days { earliest = min(earliest, forecast(setup, sample).last_admission) }
+
+  earliest
 }
 
 // Returns all who come to the office, whether or not they have booked.

@@ -31,9 +31,12 @@ li { width: 4.2em; margin: 0; white-space: nowrap }
 li small { color: var(--primary-text); font-size: .75em }
 .supply { margin: .6rem 0 0; color: var(--muted-foreground); font-size: .9rem }
 
+.missed { margin: .4rem 0 0; font-size: .9rem }
+label { margin-top: .6rem; font-size: .9rem; font-weight: 400 }
+
 /* Only the notice is printed, at a size to read from the street. */
 @media print {
-  header, .supply { display: none }
+  header, .supply, .missed, label { display: none }
   .publish { padding: 0; border: 0 }
   .sheet { background: none; font-size: 18pt }
 }

@@ -3,16 +3,30 @@ import icons { Icon }
 import widgets/toasts
 import ./appointments { Opening }
 import ./clock { span_text, time_text }
+import ./demand { sample_days }
+import ./forecast { cautious_last_admission }
 import ./planner
+
+var is_cautious = false
 
 live openings = appointments.openings(planner.today.slots)
 live hours_line = "Open {span_text(planner.hours.start(), planner.hours.end())}"
 
-live door_line = if planner.today.last_admission == planner.hours.start() {
+live door_shuts = if @is_cautious {
+  cautious_last_admission(planner.saved)
+} else {
+  planner.today.last_admission
+}
+
+live door_line = if @door_shuts == planner.hours.start() {
   "No walk-ins are admitted"
 } else {
-  "Walk-ins are admitted until {time_text(planner.today.last_admission)}"
+  "Walk-ins are admitted until {time_text(@door_shuts)}"
 }
+
+live bookings_missed = planner.today.visits.count(visit => {
+  visit.visitor.line == :appointments and not visit.is_served()
+})
 
 pub view Notice() {
   <section class="panel publish" aria-labelledby="publish-title">
@@ -48,6 +62,16 @@ pub view Notice() {
     <p class="supply">
       {supply(planner.today.slots.size, planner.setup.demand.appointments_wanted)}
     </p>
+    if @bookings_missed > 0 {
+      <p class="missed danger">
+        "{@bookings_missed.with_noun("person who booked is", "people who booked are")} never called, "
+        "because appointments are running late when their last block ends."
+      </p>
+    }
+    <label>
+      <input type="checkbox" role="switch" checked={edit @is_cautious}/>
+      "Use a last admission that suits all {sample_days} sample days"
+    </label>
   </section>
 }
 

@@ -1,4 +1,4 @@
-import test_tabs { css }
+import test_tabs { css, open_tab }
 import ./pages { drag, open_with, small_morning }
 
 with test_tabs
@@ -29,4 +29,20 @@ test "with nothing drawn, the notice promises nothing" {
   tab.click("More")
   tab.click("Clear the counters")
   expect tab.is_visible("No walk-ins are admitted") and tab.is_visible("There are no appointments.")
+}
+
+test "the notice can give the last admission that suits every sample day" {
+  tab = open_tab("/")
+  expect tab.texts(css(".stamp")) == ["Walk-ins are admitted until 16:15"]
+  tab.click("Use a last admission that suits all 20 sample days")
+  expect tab.texts(css(".stamp")) == ["Walk-ins are admitted until 15:55"]
+}
+
+test "there's a warning when someone with a published time would never be called" {
+  var setup = small_morning()
+  expect open_with(setup).count(css(".missed")) == 0
+
+  // Counter 2 calls at 09:00, 09:20 and 09:40, and has closed by the time that it's free again.
+  setup.demand.appointment_minutes = 20
+  expect open_with(setup).has_text(css(".missed"), "1 person who booked is never called")
 }

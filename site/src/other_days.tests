@@ -31,12 +31,12 @@ fn days_cleared(door_shuts: Int) -> Int {
 test "the verdict is borne out by playing each day with that door" {
   tab = open_tab("/")
   wait(1s)
-  good_days = days_cleared(16 * 60 + 30)
-  var safest = 16 * 60 + 30
+  good_days = days_cleared(16 * 60 + 15)
+  var safest = 16 * 60 + 15
   while days_cleared(safest) < 20 { safest -= 5 }
 
   expect tab.texts(css(".verdict")) == [
-    "Shutting the door at 16:30 clears the line on {good_days} of 20 sample days. {time_text(safest)} would on all of them.",
+    "Shutting the door at 16:15 clears the line on {good_days} of 20 sample days. {time_text(safest)} would on all of them.",
   ]
   expect tab.count(css(".overrun")) == 20 - good_days
 }
@@ -46,5 +46,6 @@ test "picking a day plays it through the plan" {
   wait(1s)
   tab.click("Day 5: last admission 15:55, longest wait 90 min")
   expect figures(tab) == ["15:55", "90 min", "188", "21"]
+  expect tab.is_visible("Clears their line on sample day 5")
   expect tab.is_visible("Walk-ins are admitted until 15:55")
 }

@@ -11,8 +11,8 @@ live store = storage.slot("setup", example.setup(), on.outside_change: forget_hi
 
 var history = undo.History<Setup>.new(max_steps: 200)
 
-// Which of the sample days is played through the plan.
-pub var sample: SampleDay = 1
+// Which of the sample days is played through the plan. It starts on one that's middling.
+pub var sample: SampleDay = 3
 
 // An edit that's shown but not yet made, as in the middle of a drag.
 var trial: Edit? = none
