@@ -24,6 +24,7 @@ main {
 
 .column { display: grid; grid-template-columns: minmax(0, 1fr); gap: var(--gutter) }
 .timeline { position: relative }
+.footnote { margin: .6rem 0 0 var(--label-width); max-width: none; color: var(--muted-foreground); font-size: .8rem }
 
 @media (width < 1150px) {
   main { grid-template-columns: minmax(0, 1fr) }

@@ -7,6 +7,7 @@ import ./block_form { BlockDialog }
 import ./charts { QueueChart, WaitChart }
 import ./commands
 import ./hall { Hall }
+import ./help { HelpDialog }
 import ./lanes { Lanes }
 import ./notice { Notice }
 import ./other_days { OtherDays }
@@ -42,6 +43,7 @@ view Page() {
       <Register/>
     </main>
     <BlockDialog/>
+    if commands.shows_help { <HelpDialog/> }
     <tooltips.Tooltips/>
     <toasts.ToastList/>
   </div>
@@ -58,5 +60,8 @@ view Board() {
       <DoorLine hours={planner.hours} time={planner.today.last_admission}/>
     </div>
     <WaitChart/>
+    <p class="footnote">
+      "The strip under each counter shows its services and breaks as they really fall."
+    </p>
   </section>
 }

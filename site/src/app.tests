@@ -8,3 +8,14 @@ test "a first visit opens on the example, with its blocks and its figures" {
   expect tab.texts(css(".summary .figure")) == ["16:15", "87 min", "195", "14"]
   expect tab.is_visible("of 209 visitors") and tab.is_visible("14 at the door")
 }
+
+test "the help opens from the menu and from its key" {
+  tab = open_tab("/")
+  tab.click("More")
+  tab.click("How the day is played")
+  expect tab.has_text(css("dialog"), "the break starts late and keeps its length")
+  tab.click("Close")
+  expect not tab.is_visible(css("dialog"))
+  tab.press("?")
+  expect tab.is_visible(css("dialog"))
+}

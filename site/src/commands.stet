@@ -3,7 +3,7 @@ import widgets/shortcuts { Command }
 import ./drawing { Tool }
 import ./planner
 
-pub type Action = pick(Tool) | undo | redo | cancel_drag
+pub type Action = pick(Tool) | undo | redo | cancel_drag | help
 
 pub const tools: List<Command<Action>> = [
   Command { id: Action.pick(:brush(:appointments)), label: "Appointments", keys: "a" },
@@ -18,9 +18,14 @@ pub const all: List<Command<Action>> = tools + [
   Command { id: Action.undo, label: "Undo", keys: "mod+z" },
   Command { id: Action.redo, label: "Redo", keys: "mod+shift+z" },
   Command { id: Action.cancel_drag, label: "Cancel a drag", keys: "escape" },
+  Command { id: Action.help, label: "Help", keys: "?" },
 ]
 
 var listener = shortcuts.Listener()
+
+pub var shows_help = false
+
+pub fn close_help() { @shows_help = false }
 
 pub fn press(event: KeyEvent) {
   if @listener.press(event, all) is some(chosen) { run(chosen) }
@@ -33,5 +38,6 @@ pub fn run(chosen: Action) {
     :undo => planner.undo()
     :redo => planner.redo()
     :cancel_drag => {}
+    :help => @shows_help = true
   }
 }

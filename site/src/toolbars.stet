@@ -21,6 +21,7 @@ pub view Actions() {
     </button>
     <menus.Menu class="ghost" aria-label="More">
       view label() { <Icon name={icons.ellipsis}/> }
+      <menus.MenuItem on.click={commands.run(:help)}>"How the day is played"</menus.MenuItem>
       <menus.MenuItem on.click={clear_counters()}>"Clear the counters"</menus.MenuItem>
       <menus.MenuItem on.click={load_example()}>"Go back to the example"</menus.MenuItem>
     </menus.Menu>
