@@ -17,18 +17,25 @@
 main {
   display: grid;
   grid-template-columns: minmax(0, 1fr) 23rem;
+  grid-template-rows: auto auto 1fr;
   align-items: start;
   gap: var(--gutter);
   padding: var(--gutter) var(--margin) 2rem;
 }
 
 .column { display: grid; grid-template-columns: minmax(0, 1fr); gap: var(--gutter) }
+.beside { grid-row: span 2 }
 .timeline { position: relative }
 .footnote { margin: .6rem 0 0 var(--label-width); max-width: none; color: var(--muted-foreground); font-size: .8rem }
 
 @media (width < 1150px) {
   main { grid-template-columns: minmax(0, 1fr) }
-  .beside { grid-template-columns: repeat(auto-fit, minmax(min(21rem, 100%), 1fr)) }
+  .beside { grid-row: auto }
+}
+
+@media (720px <= width < 1150px) {
+  .beside { grid-template-columns: 1fr 1fr }
+  .beside > :global(.publish) { grid-area: 1 / 2 / span 2 }
 }
 
 @media (width < 900px) {

@@ -30,17 +30,17 @@ view Page() {
     </header>
     <main>
       <Summary/>
-      <div class="column">
-        <Board/>
-        <TypicalDay/>
-        <OtherDays/>
-      </div>
+      <Board/>
       <div class="column beside">
         <Hall/>
         <Adviser/>
         <Notice/>
       </div>
-      <Register/>
+      <div class="column">
+        <TypicalDay/>
+        <OtherDays/>
+        <Register/>
+      </div>
     </main>
     <BlockDialog/>
     if commands.shows_help { <HelpDialog/> }

@@ -19,3 +19,11 @@ test "the help opens from the menu and from its key" {
   tab.press("?")
   expect tab.is_visible(css("dialog"))
 }
+
+test "the page fits a phone and a tablet, even with the longest hours" {
+  tab = open_tab("/")
+  tab.resize(each(360, 800), 800)
+  tab.type("Opens", "06:00")
+  tab.type("Closes", "21:00")
+  expect not tab.overflows_horizontally(css("html"))
+}

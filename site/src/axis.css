@@ -18,7 +18,7 @@
 /* The label sits at the top of the queue's chart, on the side that has room. */
 .door span {
   position: absolute;
-  top: 18.6rem;
+  top: 17.55rem;
   right: .3rem;
   color: var(--primary-text);
   font-size: .8rem;

@@ -11,7 +11,7 @@
 }
 
 .track { border-bottom: 1px solid var(--input) }
-.queue { height: 10.5rem; cursor: pointer }
+.queue { height: 9.5rem; cursor: pointer }
 .queue svg { position: absolute; inset: 0; width: 100%; height: 100% }
 .queue path { fill: color-mix(in oklab, var(--ink) 80%, var(--card)) }
 
@@ -48,7 +48,7 @@
 }
 
 .waits { display: flex; height: 6.5rem }
-.hour { display: flex; flex: 1; align-items: end; justify-content: center; gap: 3%; min-width: 0 }
+.hour { display: flex; flex: 1; align-items: end; justify-content: center; gap: 3%; container-type: inline-size }
 
 .bar {
   position: relative;
@@ -72,6 +72,11 @@
 
 .worst b { color: var(--foreground); font-weight: 700 }
 
+/* A narrow hour has room for only one number. */
+@container (width < 5rem) {
+  .bar:not(.worst) b, .worst ~ .worst b { display: none }
+}
+
 @media (prefers-reduced-motion: no-preference) {
   .bar { transition: height .15s }
 }
@@ -80,5 +85,4 @@
   .chart > .band-label { display: flex; grid-column: 2; align-items: baseline; gap: .5rem; margin-bottom: .3rem }
   .chart > .track { grid-column: 2 }
   .key::before { display: inline-block; margin: 0 .3rem .2rem 0 }
-  .bar:not(.worst) b { display: none }
 }

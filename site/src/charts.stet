@@ -29,7 +29,12 @@ pub view QueueChart() {
       <small>"People waiting"</small>
       if @earlier is not none { <small class="key">"Before your change"</small> }
     </div>
-    <div class="track queue" on.click={playback.go_to(minute_at(planner.hours, event))}>
+    // The hall's slider does for the keyboard what a click does here.
+    <div
+      class="track queue"
+      role="presentation"
+      on.click={playback.go_to(minute_at(planner.hours, event))}
+    >
       for level in [@top / 2, @top] {
         <span class="level" style.bottom="{100 * level / @top}%">{level}</span>
       }

@@ -114,13 +114,13 @@ view Booth(counter: Counter, duty: Duty) {
 
 view LineHeading(line: Line, waiting: List<Person>) {
   (top, rows) = floor_space(line)
-  unseen = waiting.size - rows * people_a_row
+  room = rows * people_a_row
 
   <g class="heading" id="line-{line.name}" transform="translate(0 {top})">
     <rect x="4" y="5" width={floor_width - 8} height={rows * row_height + 4} rx="6"/>
     <text x="8">
       "{line.label}: {waiting.size} waiting"
-      if unseen > 0 { ", {unseen} out of sight" }
+      if waiting.size > room { ", {room} shown" }
     </text>
     if waiting.first() is some(front) {
       <text class="so-far" x={floor_width - 8}>

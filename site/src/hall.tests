@@ -62,6 +62,5 @@ test "a click on the queue shows that minute, until the busiest is asked for aga
 
 test "a line that's too long to draw is still counted" {
   tab = open_with(Setup { plan: morning([]), demand: steady(collections: 10) })
-  expect tab.is_visible("Collections: 30 waiting, 9 out of sight")
-    and tab.count(css(".person")) == 21
+  expect tab.is_visible("Collections: 30 waiting, 21 shown") and tab.count(css(".person")) == 21
 }

@@ -4,11 +4,14 @@ import widgets/shortcuts
 import ./commands
 
 pub view HelpDialog() {
-  <dialog.Dialog aria-label="How the day is played" on.close={commands.close_help()}>
-    <div class="stack">
+  <dialog.Dialog class="help" aria-label="How the day is played" on.close={commands.close_help()}>
+    <header>
       <h2>"How the day is played"</h2>
+      <button on.click={commands.close_help()}>"Close"</button>
+    </header>
+    <div class="columns">
       <ul>
-        <li>"The same visitors come whatever you draw, so any change is your plan's doing."</li>
+        <li>"The same people want the same things whatever you draw, so any change is your plan's doing."</li>
         <li>"A counter calls only from its own line, and each line goes in order of arrival."</li>
         <li>
           "A service is never cut off. If it runs into a break, the break starts late and keeps its "
@@ -16,14 +19,12 @@ pub view HelpDialog() {
         </li>
         <li>"People come on time for appointments. Anyone who finds no slot is turned away."</li>
         <li>"Anyone who's still in line at closing time is turned away, and their wait counts."</li>
+        <li>
+          "Tab to a block, and the arrow keys slide it by five minutes. With Shift they move its "
+          "end. Enter opens it, and Delete removes it."
+        </li>
       </ul>
-      <h3>"Keys"</h3>
-      <p>
-        "Tab to a block, and the arrows slide it by five minutes. With Shift they move its end. "
-        "Enter opens it, and Delete removes it."
-      </p>
       <shortcuts.Sheet commands={commands.all}/>
-      <button on.click={commands.close_help()}>"Close"</button>
     </div>
   </dialog.Dialog>
 }

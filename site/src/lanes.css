@@ -1,5 +1,6 @@
 /* A finger draws along a lane, and still scrolls the page up and down. */
-.lane { height: 3.55rem; cursor: crosshair; touch-action: pan-y; user-select: none; outline: none }
+.lane { height: 3.35rem; cursor: crosshair; touch-action: pan-y; user-select: none }
+.band { outline: none }
 .moving { cursor: default }
 .moving .block { cursor: grab }
 
@@ -47,16 +48,16 @@
 .times { opacity: .75 }
 .delay { color: var(--primary-text); font-weight: 600 }
 
-@container (width < 5rem) { .block span { display: none } }
+@container (width < 5rem) { .block .times { display: none } }
+@container (width < 4.2rem) { .block .delay { display: none } }
 @container (width < 3rem) { .block b { display: none } }
 
-.played { position: absolute; inset: auto 0 .3rem; height: .4rem }
+.played { position: absolute; inset: auto 0 .2rem; height: .4rem }
 
 .played i {
   position: absolute;
   height: 100%;
-  background: var(--ink);
-  box-shadow: inset -1px 0 var(--card);
+  background: linear-gradient(to left, transparent min(1px, 20%), var(--ink) 0);
 }
 
 .played i[data-duty="rest"] { opacity: .4 }

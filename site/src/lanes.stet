@@ -11,7 +11,7 @@ import ./visit { Spell }
 
 pub view Lanes() {
   for counter in 0..counter_count {
-    <div class="band" role="group" aria-label="Counter {counter + 1}">
+    <div class="band" role="group" aria-label="Counter {counter + 1}" tabindex="-1">
       <span class="band-label"><span class="wide-only">"Counter "</span>{counter + 1}</span>
       <Lane counter={counter}/>
     </div>
@@ -23,7 +23,7 @@ view Lane(counter: Counter) {
     class="track lane"
     class.moving={drawing.tool == :move}
     id="lane-{counter + 1}"
-    tabindex="-1"
+    role="presentation"
     on.click={if drawing.clicked_block(counter, event) is some(block) { block_form.open(block) }}
     on.pointerdown={drawing.press(counter, event)}
     on.pointermove={drawing.follow(event)}
@@ -93,9 +93,13 @@ fn describe(block: Block) -> Text {
 
 // Each service and break where it really fell, which shows the overruns and the idle time.
 view Played(counter: Counter) {
+  live served = planner.today.visits.filter(visit => {
+    visit.outcome is :served(service) and service.counter == counter
+  })
+
   <div class="played" aria-hidden="true">
-    for i, visit in planner.today.visits key i {
-      if visit.outcome is :served(service) and service.counter == counter {
+    for i, visit in @served key i {
+      if visit.outcome is :served(service) {
         <Stretch spell={service} data-duty={visit.visitor.line.name}/>
       }
     }

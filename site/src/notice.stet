@@ -70,7 +70,7 @@ pub view Notice() {
     }
     <label>
       <input type="checkbox" role="switch" checked={edit @is_cautious}/>
-      "Use a last admission that suits all {sample_days} sample days"
+      "Shut the door in time for all {sample_days} sample days"
     </label>
   </section>
 }

@@ -34,7 +34,7 @@ test "with nothing drawn, the notice promises nothing" {
 test "the notice can give the last admission that suits every sample day" {
   tab = open_tab("/")
   expect tab.texts(css(".stamp")) == ["Walk-ins are admitted until 16:15"]
-  tab.click("Use a last admission that suits all 20 sample days")
+  tab.click("Shut the door in time for all 20 sample days")
   expect tab.texts(css(".stamp")) == ["Walk-ins are admitted until 15:55"]
 }
 

@@ -20,7 +20,13 @@ dt + dd { display: flex; align-items: center; gap: .5rem; white-space: nowrap }
 #last-admission { border-color: var(--primary-text); box-shadow: inset 0 0 0 3px var(--card), inset 0 0 0 4px var(--primary-text) }
 #last-admission :is(dt, .figure) { color: var(--primary-text) }
 
+/* The lanes mustn't jump under a finger when a caption gains a line. */
+@media (width < 1150px) {
+  dd:last-child { min-height: 2lh; font-size: .85rem; line-height: 1.25 }
+}
+
 @media (width < 800px) {
   .summary { grid-template-columns: repeat(2, minmax(0, 1fr)) }
   .figure { font-size: 1.7rem }
+  dt { font-size: .78rem; white-space: nowrap }
 }

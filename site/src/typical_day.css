@@ -18,9 +18,9 @@
 
 input:invalid { border-color: var(--destructive); outline: 2px solid var(--destructive) }
 
-.settings { display: flex; flex-wrap: wrap; gap: 1rem 2.25rem; margin-top: 1.25rem }
+.settings { display: flex; flex-wrap: wrap; gap: 1rem 1.5rem; margin-top: 1.25rem }
 fieldset { display: flex; flex-flow: row wrap; gap: .6rem; margin: 0; padding: 0; border: 0 }
 legend { margin-bottom: .3rem; padding: 0; font-weight: 600 }
-label { margin: 0; color: var(--muted-foreground); font-size: .9rem; font-weight: 400 }
+label { flex: none; margin: 0; color: var(--muted-foreground); font-size: .9rem; font-weight: 400 }
 label > * { color: var(--foreground) }
-label input { width: 6.75rem }
+label input { width: 100%; min-width: 5.25rem; max-width: 6.5rem }
