@@ -62,6 +62,7 @@ html, body { background: var(--paper) }
 }
 
 @media print {
+  :root { color-scheme: light !important }
   html, body { background: none }
   .cover, .summary, .panel:not(.publish), .toasts { display: none !important }
   main, .column { display: block !important }

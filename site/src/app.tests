@@ -1,4 +1,10 @@
+import json
 import test_tabs { css, open_tab }
+import ./clock { Hours }
+import ./forecast { Setup }
+import ./helpers { block, steady }
+import ./pages { blocks, drag, figures, open_with, small_morning }
+import ./plan { Plan }
 
 with test_tabs
 
@@ -26,4 +32,45 @@ test "the page fits a phone and a tablet, even with the longest hours" {
   tab.type("Opens", "06:00")
   tab.type("Closes", "21:00")
   expect not tab.overflows_horizontally(css("html"))
+}
+
+test "a saved day that's damaged gives way to the example" {
+  tab = open_tab("/")
+  saved = json.encode(small_morning())
+  tab.store(
+    :local,
+    "setup",
+    each(saved.first_bytes(100), saved.replace(`"closes":12`, `"closes":8`)),
+  )
+  tab.reload()
+  expect tab.is_visible("of 209 visitors")
+}
+
+test "the page still works when the browser can't save" {
+  tab = open_with(small_morning())
+  tab.set_storage_full(true)
+  drag(tab, 4, 901, 1000)
+  drag(tab, 5, 901, 1000)
+  expect blocks(tab, 4) == ["Walk-ins, 09:00–10:00"] and blocks(tab, 5) == ["Walk-ins, 09:00–10:00"]
+  tab.click("Undo")
+  expect blocks(tab, 4).size == 1 and blocks(tab, 5).is_empty()
+}
+
+test "the largest day that can be entered is counted in full" {
+  set_time_limit(120s)
+  demand = steady(walk_ins: 200, collections: 200, appointments: 500)
+  tab = open_with(Setup {
+    plan: Plan(Hours { opens: 6, closes: 21 }, [block(0, :walk_ins, 600, 2100)]),
+    demand,
+  })
+
+  // The counter gets through 90 walk-ins, of whom 84 have come by 06:25.
+  expect figures(tab) == ["06:25", "900 min", "84", "6416"]
+}
+
+test "random clicks and keys don't break the page" {
+  set_time_limit(120s)
+  tab = open_tab("/")
+  tab.run_random_steps(60)
+  expect tab.count(css(".lane")) == 5
 }

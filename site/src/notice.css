@@ -37,6 +37,7 @@ label { margin-top: .6rem; font-size: .9rem; font-weight: 400 }
 /* Only the notice is printed, at a size to read from the street. */
 @media print {
   header, .supply, .missed, label { display: none }
-  .publish { padding: 0; border: 0 }
-  .sheet { background: none; font-size: 18pt }
+  .publish { padding: 0; border: 0; background: none }
+  .sheet { background: none; color: black; font-size: 18pt }
+  .sheet .stamp, li small { color: #7a1f3d }
 }

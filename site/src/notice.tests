@@ -46,3 +46,12 @@ test "there's a warning when someone with a published time would never be called
   setup.demand.appointment_minutes = 20
   expect open_with(setup).has_text(css(".missed"), "1 person who booked is never called")
 }
+
+test "only the notice is printed" {
+  tab = open_with(small_morning())
+  expect tab.is_visible("The queue") and tab.is_visible("Copy")
+  tab.set_printing(true)
+  expect tab.is_visible("Walk-ins are admitted until 11:10")
+    and tab.is_visible(css(".sheet li", text: "09:45"))
+  expect not tab.is_visible("The queue") and not tab.is_visible("Copy")
+}
