@@ -18,11 +18,11 @@ pub fn Edit.apply(self, edit plan: Plan) {
   plan.draw(@block())
 }
 
-// The time that a block gives up goes to its neighbor on that side, so that sliding a break along
-// a day's work leaves no hole.
+// The time that a block gives up goes to the work next to it, so that sliding a break along a day
+// leaves no hole.
 fn close_up(edit plan: Plan, before: Block, after: Block) {
-  earlier = plan.duty_at(before.counter, before.from - 1)
-  later = plan.duty_at(before.counter, before.to)
+  earlier = heir(plan, before, before.from - 1, before.to)
+  later = heir(plan, before, before.to, before.from - 1)
   if after.from > before.from {
     plan.draw(Block { ..before, duty: earlier, to: min(after.from, before.to) })
   }
@@ -30,6 +30,14 @@ fn close_up(edit plan: Plan, before: Block, after: Block) {
   if after.to < before.to {
     plan.draw(Block { ..before, duty: later, from: max(after.to, before.from) })
   }
+}
+
+// Returns the duty that takes over on one side of a block. A break never grows that way. One that
+// opens or ends the day has no neighbor on that side, so the work on its other side takes over.
+fn heir(plan: Plan, block: Block, beside: Int, opposite: Int) -> Duty {
+  is_break_at_edge = block.duty == :rest and not plan.hours.has(beside)
+  neighbor = plan.duty_at(block.counter, if is_break_at_edge { opposite } else { beside })
+  if neighbor == :rest { :closed } else { neighbor }
 }
 
 // Moves a block as far as it can go toward `by` minutes later, and keeps its length.

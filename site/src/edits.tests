@@ -32,6 +32,20 @@ test "an end can't be pulled past the other one" {
   expect start_at(coffee, hours, at(1100)).block() == block(0, :rest, 1025, 1030)
 }
 
+test "shortening a block doesn't lengthen the break next to it" {
+  expect after(end_at(block(0, :walk_ins, 900, 1000), hours, at(945)))
+    == [block(0, :walk_ins, 900, 945), coffee, block(0, :collections, 1030, 1200)]
+}
+
+test "a break that slides back from closing time leaves no hole" {
+  last = block(0, :rest, 1130, 1200)
+  var plan = morning([block(0, :walk_ins, 900, 1130), last])
+  slide(last, hours, -15).apply(edit plan)
+  expect plan.blocks() == [
+    block(0, :walk_ins, 900, 1115), block(0, :rest, 1115, 1145), block(0, :walk_ins, 1145, 1200),
+  ]
+}
+
 test "an erased block leaves its counter closed" {
   expect after(erase(coffee))
     == [block(0, :walk_ins, 900, 1000), block(0, :collections, 1030, 1200)]
