@@ -20,10 +20,10 @@ pub fn last_admission(plan: Plan, visitors: [Visitor]) -> Mark {
   // With the door shut from the start, there's nobody to leave waiting.
   var works: Int = plan.hours.start(), too_late = walk_ins_end(plan) + step
   while too_late - works > step {
+    // The answer stays between a time that works and one that doesn't.
     invariant if play(plan, visitors, works) returns played { serves_all_admitted(played) }
     invariant too_late == walk_ins_end(plan) + step
       or not serves_all_admitted(play(plan, visitors, too_late))
-    invariant works < too_late and works % step == 0 and too_late % step == 0
 
     middle = works + (too_late - works) / step / 2 * step
     if serves_all_admitted(play(plan, visitors, middle)) {

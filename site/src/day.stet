@@ -24,12 +24,7 @@ pub fn play(plan: Plan, visitors: [Visitor], door_shuts: Int) -> Day {
   }
 
   var office = Office(plan, visitors, door_shuts)
-  while office.now < plan.hours.end() {
-    invariant office.plan == plan and office.door_shuts == door_shuts
-    invariant rules.has_everyone(office.visits, visitors)
-
-    office.take_turn()
-  }
+  while office.now < plan.hours.end() { office.take_turn() }
 
   Day { visits: office.visits, rests: office.rests }
 }

@@ -63,7 +63,9 @@ pub fn forecast(setup: Setup, sample: SampleDay) -> Forecast {
 // Returns the latest time that isn't too late on any sample day.
 pub fn cautious_last_admission(setup: Setup) -> Int {
   var earliest: Int = setup.plan.hours.end()
-  for sample in 1..=sample_days { earliest = min(earliest, forecast(setup, sample).last_admission) }
+  for sample in 1..=sample_days {
+    earliest = min(earliest, forecast(setup, sample).last_admission)
+  }
 
   earliest
 }

@@ -11,7 +11,9 @@ pub view HelpDialog() {
     </header>
     <div class="columns">
       <ul>
-        <li>"The same people want the same things whatever you draw, so any change is your plan's doing."</li>
+        <li>
+          "The same people want the same things whatever you draw, so any change is your plan's doing."
+        </li>
         <li>"A counter calls only from its own line, and each line goes in order of arrival."</li>
         <li>
           "A service is never cut off. If it runs into a break, the break starts late and keeps its "

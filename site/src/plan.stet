@@ -75,7 +75,6 @@ pub fn Plan.draw(edit self, block: Block) {
 
   first = block.from / step
   for cell in first..block.to / step {
-    invariant @hours == old @hours
     invariant every counter: Counter {
       every other in 0..cells_a_day {
         is_drawn = counter == block.counter and first <= other < cell

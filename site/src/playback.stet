@@ -12,6 +12,7 @@ pub var is_playing = false
 
 pub live is_at_peak = @chosen is none
 pub live last_minute = planner.hours.end() - 1
+
 pub live minute: Int = match @chosen {
   some(it) => it.clamp(planner.hours.start(), @last_minute)
   none => waiting.peak(planner.today.visits, planner.hours).minute
@@ -22,7 +23,10 @@ pub fn go_to(time: Int) { (@chosen, @is_playing) = (time, false) }
 pub fn go_to_peak() { (@chosen, @is_playing) = (none, false) }
 
 pub fn toggle() {
-  if not @is_playing and (@is_at_peak or @minute == @last_minute) { @chosen = planner.hours.start() }
+  if not @is_playing and (@is_at_peak or @minute == @last_minute) {
+    @chosen = planner.hours.start()
+  }
+
   @is_playing = not @is_playing
 }
 

@@ -23,7 +23,11 @@ view LastAdmission() {
       <Change now={@time} before={planner.before?.last_admission} unit=" min" is_more_better/>
     </dd>
     <dd>
-      if @is_shut_all_day { "No walk-ins can be let in" } else { "Clears their line on sample day {planner.sample}" }
+      if @is_shut_all_day {
+        "No walk-ins can be let in"
+      } else {
+        "Clears their line on sample day {planner.sample}"
+      }
     </dd>
   </div>
 }
