@@ -1,5 +1,5 @@
 import ./helpers { at, block, comes, morning }
-import ./plan { Line, counter_count }
+import ./plan { Counter, Line, counter_count }
 import ./visit { Outcome, Spell }
 
 fn spell(counter: Counter, from: Int, to: Int) -> Spell {

@@ -49,8 +49,7 @@ pub fn forecast(setup: Setup, sample: SampleDay) -> Forecast {
     }
   }
 
-  claim rules.services_are_whole(setup.plan, result.visits)
-  claim rules.breaks_keep_their_length(setup.plan, result.rests)
+  claim rules.are_kept(setup.plan, result.visits, result.rests)
 
   slots = appointments.slots(setup.plan, setup.demand.slot_length)
   visitors = visitors_of(setup, slots, sample)

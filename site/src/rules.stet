@@ -3,6 +3,20 @@
 import ./plan { Counter, Plan }
 import ./visit { Rest, Spell, Visit, Visitor }
 
+pub spec fn are_kept(plan: Plan, visits: [Visit], rests: [Rest]) -> Bool {
+  services_are_whole(plan, visits)
+    and breaks_keep_their_length(plan, rests)
+    and breaks_start_when_they_can(visits, rests)
+    and nothing_overlaps(visits, rests)
+    and lines_keep_their_order(visits)
+    and every counter: Counter {
+      every minute in plan.hours.start()..plan.hours.end() {
+        skips_no_break(plan, rests, counter, minute)
+          and keeps_working(plan, visits, rests, counter, minute)
+      }
+    }
+}
+
 pub spec fn is_in_arrival_order(visitors: [Visitor]) -> Bool {
   every later in 0..visitors.size {
     every earlier in 0..later { visitors[earlier].arrives <= visitors[later].arrives }
