@@ -35,3 +35,12 @@ test "a suggestion is withdrawn when the plan changes under it" {
   drag(tab, 5, 901, 1100)
   expect tab.is_visible("Suggest") and tab.count(css(".suggested")) == 0
 }
+
+test "a suggestion is withdrawn when another sample day is picked" {
+  tab = open_lopsided()
+  tab.click("Suggest")
+  wait(1s)
+  expect tab.is_visible("Draw it")
+  tab.click(css(".days button:first-child"))
+  expect tab.is_visible("Suggest")
+}

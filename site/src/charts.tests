@@ -27,6 +27,10 @@ test "the queue's chart stacks the lines, and marks the peak" {
   expect drawn_length(tab, "path[data-duty=appointments]", 1100) == 6
   expect tab.texts(css(".peak")) == ["6 waiting at 11:00"]
   expect tab.is_visible("Door shuts 11:10")
+  expect pages.span_of(tab, ".door").0 == 130.0 and pages.span_of(tab, ".playhead").0 == 120.0
+
+  (chart, half) = (tab.bounding_box(css(".queue svg")), tab.bounding_boxes(css(".level"))[0])
+  expect ((half.y - chart.y) / chart.height * 10.0).round() == 5.0
 }
 
 test "each hour has a bar for each line that anyone joined" {

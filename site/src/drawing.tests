@@ -1,4 +1,7 @@
+import json
 import test_tabs { css, open_tab }
+import ./forecast { Setup }
+import ./helpers { morning }
 import ./pages { blocks, drag, figures, hold_and_drag, open_with, point_at_time, small_morning }
 
 with test_tabs
@@ -41,10 +44,8 @@ test "a break that's moved onto a service starts late, and is drawn at its full 
   expect blocks(tab, 1) == ["Walk-ins, 09:00–09:30", "Break, 09:30–10:00", "Walk-ins, 10:00–12:00"]
   expect tab.texts(css(".delay")) == ["6 min late"]
 
-  lane = tab.bounding_box(css("#lane-1"))
-  taken = tab.bounding_box(css("#lane-1 .played [data-duty=rest]"))
-  expect ((taken.x - lane.x) / lane.width * 180.0).round() == 36.0
-  expect (taken.width / lane.width * 180.0).round() == 30.0
+  expect pages.span_of(tab, "#lane-1 .block[data-duty=rest]") == (30.0, 60.0)
+  expect pages.span_of(tab, "#lane-1 .played [data-duty=rest]") == (36.0, 66.0)
   expect tab.count(css("#lane-1 .played [data-duty=walk_ins]")) == 13
 }
 
@@ -99,4 +100,14 @@ test "two tabs keep each other's blocks, and neither can undo the other's" {
   expect blocks(first, 5) == ["Walk-ins, 10:00–11:00"]
     and blocks(second, 4) == ["Walk-ins, 09:30–10:00"]
   expect first.is_disabled("Undo")
+}
+
+test "a drag is void if its plan is replaced before it's let go" {
+  tab = open_with(small_morning())
+  tab.click("Move")
+  hold_and_drag(tab, 1, 1015, 1115)
+  tab.store(:local, "setup", json.encode(Setup { ..small_morning(), plan: morning([]) }))
+  point_at_time(tab, 1, 1130)
+  tab.pointer_up()
+  expect blocks(tab, 1).is_empty()
 }

@@ -64,3 +64,14 @@ test "a line that's too long to draw is still counted" {
   tab = open_with(Setup { plan: morning([]), demand: steady(collections: 10) })
   expect tab.is_visible("Collections: 30 waiting, 21 shown") and tab.count(css(".person")) == 21
 }
+
+test "someone who's being served stands at their counter" {
+  tab = open_with(small_morning())
+  tab.type("Time of day", "{at(901)}")
+  wait(1s)
+  booths = tab.bounding_boxes(css(".booth"))
+  for counter, line in ["walk_ins", "appointments", "collections"] {
+    person = tab.bounding_box(css(".person[data-duty={line}]"))
+    expect booths[counter].x < person.x < booths[counter].x + booths[counter].width
+  }
+}

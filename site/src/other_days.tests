@@ -49,3 +49,13 @@ test "picking a day plays it through the plan" {
   expect tab.is_visible("Clears their line on sample day 5")
   expect tab.is_visible("Walk-ins are admitted until 15:55")
 }
+
+test "a change is compared with the same sample day" {
+  tab = open_tab("/")
+  tab.type("Wanted each day", "40")
+  tab.press("tab")
+
+  // There are 37 slots, so one more is served and three go without.
+  expect tab.texts(css("#served .badge")) == ["+1"]
+  expect tab.texts(css("#turned-away .badge")) == ["+3"]
+}

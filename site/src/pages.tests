@@ -59,3 +59,10 @@ pub fn blocks(tab: BrowserTab, lane: Int) -> List<Text> {
 
 // The last admission, the longest wait, and the numbers served and turned away.
 pub fn figures(tab: BrowserTab) -> List<Text> { tab.texts(css(".summary .figure")) }
+
+// Reads where an element starts and ends on a morning's axis, in minutes from 09:00.
+pub fn span_of(tab: BrowserTab, selector: Str) -> (F64, F64) {
+  (lane, box) = (tab.bounding_box(css("#lane-1")), tab.bounding_box(css(selector)))
+  from = (box.x - lane.x) / lane.width * 180.0
+  (from.round(), (from + box.width / lane.width * 180.0).round())
+}
