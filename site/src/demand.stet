@@ -58,6 +58,11 @@ pub fn Demand.unbooked_visitors(self, hours: Hours, day: SampleDay) -> List<Visi
 
   var visitors = List<Visitor>()
   for hour in hours.opens..hours.closes {
+    // Without this, the proof of the headcount needs a long search.
+    invariant visitors.size
+      == @walk_ins.arrivals[hours.opens..hour].sum()
+        + @collections.arrivals[hours.opens..hour].sum()
+
     visitors.append(@visitors_in(hour, :walk_ins, @walk_ins, day))
     visitors.append(@visitors_in(hour, :collections, @collections, day))
   }
