@@ -22,6 +22,8 @@ pub type Office {
   claim rules.services_are_whole(@plan, @visits)
   claim rules.breaks_keep_their_length(@plan, @rests)
   claim rules.breaks_start_when_they_can(@visits, @rests)
+  claim rules.breaks_come_before_visitors(@visits, @rests)
+  claim rules.breaks_are_taken_once(@rests)
   claim rules.nothing_overlaps(@visits, @rests)
   claim rules.lines_keep_their_order(@visits)
   claim rules.door_is_fair(@visits, @door_shuts)
@@ -44,6 +46,9 @@ pub type Office {
     }
   }
   claim every rest in @rests { rest.taken.to <= @free_at[rest.taken.counter] }
+  claim every rest in @rests {
+    rest.planned.from < if rest.planned.counter < @turn { @now + 1 } else { @now }
+  }
   claim every i, visit in @visits {
     if i < @fronts[Int(visit.visitor.line)] { visit.outcome != :sent_home }
   }
@@ -71,7 +76,9 @@ pub fn Office.take_turn(edit self) {
   claim every i, visit in @visits { visit.visitor == (old @visits)[i].visitor }
 
   if @plan.starts_break(@turn, @now) {
-    @take_break()
+    rest = @break_that_is_due()
+    @free_at[@turn] = rest.taken.to
+    @rests.push(rest)
   } else if @free_at[@turn] <= @now and @plan.duty_at(@turn, @now).line is some(line) {
     @call_next(line)
   }
@@ -80,16 +87,12 @@ pub fn Office.take_turn(edit self) {
 }
 
 // A break waits for the visitor at the counter, and then runs for as long as it was drawn.
-fn Office.take_break(edit self) {
+fn Office.break_that_is_due(self) -> Rest {
   proved require @plan.starts_break(@turn, @now)
-  claim identical(self, Office { ..old self, rests: @rests, free_at: @free_at })
-  claim rules.skips_no_break(@plan, @rests, @turn, @now)
 
   planned = @plan.block_from(@turn, @now)
   from = max(@now, @free_at[@turn])
-  taken = Spell { counter: @turn, from, to: from + planned.length() }
-  @rests.push(Rest { planned, taken })
-  @free_at[@turn] = taken.to
+  Rest { planned, taken: Spell { counter: @turn, from, to: from + planned.length() } }
 }
 
 fn Office.call_next(edit self, line: Line) {

@@ -7,6 +7,8 @@ pub spec fn are_kept(plan: Plan, visits: [Visit], rests: [Rest]) -> Bool {
   services_are_whole(plan, visits)
     and breaks_keep_their_length(plan, rests)
     and breaks_start_when_they_can(visits, rests)
+    and breaks_come_before_visitors(visits, rests)
+    and breaks_are_taken_once(rests)
     and nothing_overlaps(visits, rests)
     and lines_keep_their_order(visits)
     and every counter: Counter {
@@ -63,6 +65,18 @@ pub spec fn skips_no_break(plan: Plan, rests: [Rest], counter: Counter, minute: 
   }
 }
 
+// Each counter takes its breaks in the order that they're drawn, and so none of them twice.
+pub spec fn breaks_are_taken_once(rests: [Rest]) -> Bool {
+  every later in 0..rests.size {
+    every earlier in 0..later {
+      if rests[earlier].planned.counter == rests[later].planned.counter {
+        rests[earlier].planned.from < rests[later].planned.from
+          and rests[earlier].taken.to <= rests[later].taken.from
+      }
+    }
+  }
+}
+
 spec fn are_apart(a: Spell, b: Spell) -> Bool {
   a.counter != b.counter or a.to <= b.from or b.to <= a.from
 }
@@ -113,6 +127,17 @@ pub spec fn breaks_start_when_they_can(visits: [Visit], rests: [Rest]) -> Bool {
   every rest in rests {
     every minute in rest.planned.from..rest.taken.from {
       is_busy(visits, rests, rest.planned.counter, minute)
+    }
+  }
+}
+
+// Once a break is due, its counter calls nobody until the break has been taken.
+pub spec fn breaks_come_before_visitors(visits: [Visit], rests: [Rest]) -> Bool {
+  every rest in rests {
+    every visit in visits {
+      if visit.outcome is :served(service) and service.counter == rest.planned.counter {
+        service.from < rest.planned.from or service.from >= rest.taken.to
+      }
     }
   }
 }
