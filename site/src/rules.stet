@@ -77,7 +77,7 @@ pub spec fn breaks_are_taken_once(rests: [Rest]) -> Bool {
   }
 }
 
-spec fn are_apart(a: Spell, b: Spell) -> Bool {
+pub spec fn are_apart(a: Spell, b: Spell) -> Bool {
   a.counter != b.counter or a.to <= b.from or b.to <= a.from
 }
 
