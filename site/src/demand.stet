@@ -2,7 +2,7 @@
 // about the plan, so redrawing it can't change who comes or how long they need.
 import json { Json }
 import random
-import ./clock { Hours, step }
+import ./clock { Hour, Hours, step }
 import ./plan { Line }
 import ./visit { Needs, Visitor }
 
@@ -51,10 +51,28 @@ pub spec fn Demand.headcount(self, hours: Hours) -> Int {
     + @collections.arrivals[hours.opens..hours.closes].sum()
 }
 
+// How many come to this line in this hour without a booking.
+spec fn Demand.entered(self, line: Line, hour: Hour) -> Int {
+  match line {
+    :walk_ins => @walk_ins.arrivals[hour]
+    :collections => @collections.arrivals[hour]
+    :appointments => 0
+  }
+}
+
+spec fn arrivals_in(visitors: [Visitor], line: Line, hour: Int) -> Int {
+  visitors.count(visitor => visitor.line == line and hour * 60 <= visitor.arrives < hour * 60 + 60)
+}
+
 // Returns the day's walk-ins and collections, in no particular order.
 pub fn Demand.unbooked_visitors(self, hours: Hours, day: SampleDay) -> List<Visitor> {
   claim result.size + @appointments_wanted == @headcount(hours)
-  claim every visitor in result { hours.has(visitor.arrives) }
+  claim every visitor in result { hours.has(visitor.arrives) and visitor.line != :appointments }
+  claim every line: Line {
+    every hour in hours.opens..hours.closes {
+      arrivals_in(result, line, hour) == @entered(line, hour)
+    }
+  }
 
   var visitors = List<Visitor>()
   for hour in hours.opens..hours.closes {
@@ -62,6 +80,11 @@ pub fn Demand.unbooked_visitors(self, hours: Hours, day: SampleDay) -> List<Visi
     invariant visitors.size
       == @walk_ins.arrivals[hours.opens..hour].sum()
         + @collections.arrivals[hours.opens..hour].sum()
+    invariant every line: Line {
+      every other in hours.opens..hours.closes {
+        arrivals_in(visitors, line, other) == if other < hour { @entered(line, other) } else { 0 }
+      }
+    }
 
     visitors.append(@visitors_in(hour, :walk_ins, @walk_ins, day))
     visitors.append(@visitors_in(hour, :collections, @collections, day))
@@ -73,7 +96,16 @@ pub fn Demand.unbooked_visitors(self, hours: Hours, day: SampleDay) -> List<Visi
 // Each hour of each line has its own random numbers, so changing one leaves the others alone.
 fn Demand.visitors_in(self, hour: Int, line: Line, flow: Flow, day: SampleDay) -> List<Visitor> {
   claim result.size == flow.arrivals[hour]
-  claim every visitor in result { hour * 60 <= visitor.arrives < hour * 60 + 60 }
+  claim every visitor in result {
+    visitor.line == line and hour * 60 <= visitor.arrives < hour * 60 + 60
+  }
+
+  claim every other_line: Line {
+    every other in 0..24 {
+      arrivals_in(result, other_line, other)
+        == if other_line == line and other == hour { result.size } else { 0 }
+    }
+  }
 
   var rng = random.stream(day, hour * Line.all.size + Int(line))
   count = flow.arrivals[hour]

@@ -31,6 +31,25 @@ pub fn forecast(setup: Setup, sample: SampleDay) -> Forecast {
   claim result.tally.served + result.tally.turned_away() == setup.demand.headcount(setup.plan.hours)
   claim result.tally.served == result.visits.count(visit => visit.outcome is :served(_))
 
+  // Each reason for being turned away counts just those that it's true of.
+  claim result.tally.stopped_at_door == result.visits.count(it => it.outcome == :stopped_at_door)
+  claim result.tally.sent_home == result.visits.count(it => it.outcome == :sent_home)
+  claim rules.door_is_fair(result.visits, result.last_admission)
+  claim result.tally.no_slot == max(setup.demand.appointments_wanted - result.slots.size, 0)
+
+  // The slots are the plan's, and the visitors are the sample day's.
+  spec came = result.visits.map(visit => visit.visitor)
+  claim appointments.suit(setup.plan, result.slots, setup.demand.slot_length)
+  claim are_the_days_own(came, setup, result.slots, sample)
+  claim rules.is_in_arrival_order(came)
+  claim came.count(it => it.line == :appointments) + result.tally.no_slot
+    == setup.demand.appointments_wanted
+
+  // Nobody comes for a place that wasn't published, or that someone else has.
+  claim every time: Int {
+    bookings_at(came, time) <= appointments.places_at(result.slots, time)
+  }
+
   // Every walk-in who comes before the last admission is served.
   claim every visit in result.visits {
     if visit.visitor.line == :walk_ins {
@@ -55,8 +74,26 @@ pub fn forecast(setup: Setup, sample: SampleDay) -> Forecast {
   visitors = visitors_of(setup, slots, sample)
   last_admission = admission.last_admission(setup.plan, visitors)
   day = play(setup.plan, visitors, last_admission)
+  prove day.visits.map(visit => visit.visitor) == visitors
   tally = count_up(day.visits, no_slot: max(setup.demand.appointments_wanted - slots.size, 0))
   Forecast { slots, last_admission, visits: day.visits, rests: day.rests, tally }
+}
+
+// These are the sample day's people, each just once, with their own lines, arrivals and needs. Only
+// the times of the bookings depend on what's drawn.
+pub spec fn are_the_days_own(
+  visitors: [Visitor],
+  setup: Setup,
+  slots: [Spell],
+  sample: SampleDay,
+) -> Bool {
+  unbooked = setup.demand.unbooked_visitors(setup.plan.hours, sample)
+  booked = appointments.book(slots, setup.demand.appointment_needs(sample))
+  is_permutation(visitors, unbooked + booked)
+}
+
+spec fn bookings_at(visitors: [Visitor], time: Int) -> Int {
+  visitors.count(it => it.line == :appointments and it.arrives == time)
 }
 
 // Returns the latest time that isn't too late on any sample day.
@@ -72,6 +109,13 @@ pub fn cautious_last_admission(setup: Setup) -> Int {
 // Returns all who come to the office, whether or not they have booked.
 pub fn visitors_of(setup: Setup, slots: [Spell], sample: SampleDay) -> List<Visitor> {
   proved require every slot in slots { slot.from >= setup.plan.hours.start() }
+  claim are_the_days_own(result, setup, slots, sample)
+  claim result.count(it => it.line == :appointments)
+    == min(slots.size, setup.demand.appointments_wanted)
+  claim every time: Int {
+    bookings_at(result, time) <= appointments.places_at(slots, time)
+  }
+
   claim rules.is_in_arrival_order(result)
   claim every visitor in result { visitor.arrives >= setup.plan.hours.start() }
 
@@ -83,6 +127,8 @@ pub fn visitors_of(setup: Setup, slots: [Spell], sample: SampleDay) -> List<Visi
 fn count_up(visits: [Visit], no_slot: Int = 0) -> Tally {
   claim result.served + result.stopped_at_door + result.sent_home == visits.size
   claim result.served == visits.count(visit => visit.outcome is :served(_))
+  claim result.stopped_at_door == visits.count(visit => visit.outcome == :stopped_at_door)
+  claim result.sent_home == visits.count(visit => visit.outcome == :sent_home)
   claim result.no_slot == no_slot
 
   var tally = Tally { served: 0, no_slot, stopped_at_door: 0, sent_home: 0 }
