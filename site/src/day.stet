@@ -1,5 +1,5 @@
 // Plays a day's visitors through a plan.
-import ./office { Office }
+import ./office { Office, are_in_step, stay_in_step }
 import ./plan { Plan }
 import ./rules
 import ./visit { Rest, Visit, Visitor }
@@ -17,4 +17,36 @@ pub fn play(plan: Plan, visitors: [Visitor], door_shuts: Int) -> Day {
   while office.now < plan.hours.end() { office.take_turn() }
 
   Day { visits: office.visits, rests: office.rests }
+}
+
+// If the walk-ins' line is cleared with one door, then it's cleared with any that shuts earlier.
+pub proof fn earlier_door_works(plan: Plan, visitors: [Visitor], early: Int, late: Int) {
+  require rules.is_in_arrival_order(visitors), early <= late
+  claim if play(plan, visitors, early) returns first and play(plan, visitors, late) returns second {
+    if rules.line_is_cleared(second.visits) { rules.line_is_cleared(first.visits) }
+  }
+
+  if play(plan, visitors, early) returns _ and play(plan, visitors, late) returns _ {
+    early_turns = play.given(plan, visitors, early).passes()
+    late_turns = play.given(plan, visitors, late).passes()
+    days_keep_in_step(plan, visitors, early, late, min(early_turns, late_turns))
+  }
+}
+
+proof fn days_keep_in_step(plan: Plan, visitors: [Visitor], early: Int, late: Int, turns: Int) {
+  require rules.is_in_arrival_order(visitors), early <= late, turns >= 0
+  require play.given(plan, visitors, early).reaches(turns)
+  require play.given(plan, visitors, late).reaches(turns)
+  claim are_in_step(
+    play.given(plan, visitors, early).after(turns).office,
+    play.given(plan, visitors, late).after(turns).office,
+  )
+
+  if turns > 0 {
+    days_keep_in_step(plan, visitors, early, late, turns - 1)
+    stay_in_step(
+      play.given(plan, visitors, early).after(turns - 1).office,
+      play.given(plan, visitors, late).after(turns - 1).office,
+    )
+  }
 }

@@ -57,6 +57,9 @@ pub fn forecast(setup: Setup, sample: SampleDay) -> Forecast {
     }
   }
 
+  // Any earlier time would clear their line too, and no later one would.
+  claim admission.is_last_to_work(setup.plan, came, result.last_admission)
+
   // Nobody is served while someone who came earlier to the same line is left waiting.
   claim every early in result.visits {
     every late in result.visits {

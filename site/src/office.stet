@@ -3,6 +3,8 @@ import ./plan { Block, Counter, Line, Plan, counter_count }
 import ./rules
 import ./visit { Outcome, Rest, Spell, Visit, Visitor }
 
+part proofs/office
+
 pub type Office {
   pub readonly plan: Plan,
   pub readonly door_shuts: Int,

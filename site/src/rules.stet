@@ -115,6 +115,13 @@ pub spec fn door_is_fair(visits: [Visit], door_shuts: Int) -> Bool {
   }
 }
 
+// No walk-in who was let in is left waiting at closing time.
+pub spec fn line_is_cleared(visits: [Visit]) -> Bool {
+  every visit in visits {
+    visit.visitor.line != :walk_ins or visit.outcome != :sent_home
+  }
+}
+
 // Whether the counter has a visitor or is on a break.
 pub spec fn is_busy(visits: [Visit], rests: [Rest], counter: Counter, minute: Int) -> Bool {
   (any visit in visits {
