@@ -4,7 +4,7 @@ import ./admission
 import ./appointments
 import ./clock { Mark }
 import ./day { play }
-import ./demand { Demand, SampleDay, sample_days }
+import ./demand { Demand, SampleDay }
 import ./plan { Plan }
 import ./rules
 import ./visit { Rest, Spell, Visit, Visitor }
@@ -20,6 +20,8 @@ pub data Forecast {
   rests: List<Rest>,
   tally: Tally,
 }
+
+pub spec fn Forecast.visitors(self) -> [Visitor] { @visits.map(visit => visit.visitor) }
 
 // What became of everyone. `no_slot` counts those who wanted an appointment when none was left.
 pub data Tally { served: Int, no_slot: Int, stopped_at_door: Int, sent_home: Int }
@@ -38,7 +40,7 @@ pub fn forecast(setup: Setup, sample: SampleDay) -> Forecast {
   claim result.tally.no_slot == max(setup.demand.appointments_wanted - result.slots.size, 0)
 
   // The slots are the plan's, and the visitors are the sample day's.
-  spec came = result.visits.map(visit => visit.visitor)
+  spec came = result.visitors()
   claim appointments.suit(setup.plan, result.slots, setup.demand.slot_length)
   claim are_the_days_own(came, setup, result.slots, sample)
   claim rules.is_in_arrival_order(came)
@@ -97,16 +99,6 @@ pub spec fn are_the_days_own(
 
 spec fn bookings_at(visitors: [Visitor], time: Int) -> Int {
   visitors.count(it => it.line == :appointments and it.arrives == time)
-}
-
-// Returns the latest time that isn't too late on any sample day.
-pub fn cautious_last_admission(setup: Setup) -> Int {
-  var earliest: Int = setup.plan.hours.end()
-  for sample in 1..=sample_days {
-    earliest = min(earliest, forecast(setup, sample).last_admission)
-  }
-
-  earliest
 }
 
 // Returns all who come to the office, whether or not they have booked.

@@ -2,6 +2,7 @@
 import random
 import ./clock { Hours }
 import ./demand { Demand, Flow }
+import ./forecast { Setup }
 import ./plan { Block, Counter, Duty, Line, Plan }
 import ./visit { Visitor }
 
@@ -47,4 +48,14 @@ pub fn steady(walk_ins: Int = 0, collections: Int = 0, appointments: Int = 0) ->
     slot_length: 15,
     variety: :clockwork,
   }
+}
+
+// Two hours on one counter, with eight erratic walk-ins in each. If it opens at 17:00 and they need
+// 15 minutes, then sample day 1 alone has the earliest last admission. At 15:00 with 10, day 20
+// does.
+pub fn erratic_shift(opens: Int, minutes: Int) -> Setup {
+  var demand = Demand { ..steady(walk_ins: 8), variety: :erratic }
+  demand.walk_ins.minutes = minutes
+  plan = Plan(Hours { opens, closes: opens + 2 }, [block(0, :walk_ins, 600, 2100)])
+  Setup { plan, demand }
 }

@@ -4,7 +4,7 @@ import widgets/toasts
 import ./appointments { Opening }
 import ./clock { span_text, time_text }
 import ./demand { sample_days }
-import ./forecast { cautious_last_admission }
+import ./luck { cautious_last_admission }
 import ./planner
 
 var is_cautious = false

@@ -38,6 +38,14 @@ test "the notice can give the last admission that suits every sample day" {
   expect tab.texts(css(".stamp")) == ["Walk-ins are admitted until 15:55"]
 }
 
+test "the time that suits every sample day follows the plan" {
+  tab = open_with(small_morning())
+  tab.click("Shut the door in time for all 20 sample days")
+  expect tab.texts(css(".stamp")) == ["Walk-ins are admitted until 11:10"]
+  drag(tab, 4, 901, 1159)
+  expect tab.texts(css(".stamp")) == ["Walk-ins are admitted until 12:00"]
+}
+
 test "there's a warning when someone with a published time would never be called" {
   var setup = small_morning()
   expect open_with(setup).count(css(".missed")) == 0

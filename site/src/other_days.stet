@@ -1,11 +1,9 @@
 // The same plan on every sample day, since one day's last admission may be a lucky one.
 import ./clock { time_text }
-import ./demand { SampleDay, sample_days }
-import ./forecast { Setup, forecast }
+import ./demand { sample_days }
+import ./forecast { Setup }
+import ./luck { Trial }
 import ./planner
-import ./waiting
-
-data Trial { key sample: SampleDay, last_admission: Int, longest_wait: Int }
 
 var trials: List<Trial> = []
 
@@ -20,9 +18,7 @@ task try_every_day {
   for sample in 1..=sample_days {
     // Pausing between days keeps the page quick to answer.
     await sleep(5ms)
-    day = forecast(setup, sample)
-    longest_wait = waiting.longest_wait(day.visits, setup.plan.hours) else 0
-    finished.push(Trial { sample, last_admission: day.last_admission, longest_wait })
+    finished.push(luck.try_day(setup, sample))
   }
 
   (@trials, @tried) = (finished, setup)
@@ -38,7 +34,7 @@ pub view OtherDays() {
     <div class="days">
       for trial in @trials {
         <button
-          class.overrun={trial.last_admission < @door_shuts}
+          class.overrun={not trial.is_cleared_at(@door_shuts)}
           aria-pressed={trial.sample == planner.sample}
           aria-label={describe(trial)}
           on.click={planner.choose_sample(trial.sample)}
@@ -56,11 +52,10 @@ pub view OtherDays() {
 }
 
 fn verdict(days: [Trial], door_shuts: Int) -> Text {
-  safest = days.map(day => day.last_admission).min() else return "Playing {sample_days} days…"
-  good_days = days.count(day => day.last_admission >= door_shuts)
+  found = luck.judge(days, door_shuts) else return "Playing {sample_days} days…"
   start = "Shutting the door at {time_text(door_shuts)} clears the line on"
-  if good_days == days.size { return "{start} all {days.size} sample days." }
-  "{start} {good_days} of {days.size} sample days. {time_text(safest)} would on all of them."
+  if found.days_cleared == days.size { return "{start} all {days.size} sample days." }
+  "{start} {found.days_cleared} of {days.size} sample days. {time_text(found.safest)} would on all of them."
 }
 
 fn describe(day: Trial) -> Text {

@@ -2,6 +2,8 @@ import test_tabs { css, open_tab, wait }
 import ./admission
 import ./day
 import ./example
+import ./forecast { forecast }
+import ./helpers { erratic_shift }
 import ./pages { drag, figures, open_with, small_morning }
 
 with test_tabs
@@ -39,6 +41,16 @@ test "the verdict is borne out by playing each day with that door" {
     "Shutting the door at 16:15 clears the line on {good_days} of 20 sample days. {time_text(safest)} would on all of them.",
   ]
   expect tab.count(css(".overrun")) == 20 - good_days
+}
+
+test "the verdict and the notice heed the first sample day, and the last" {
+  (opens, minutes, unlucky, safest) = each((17, 15, 1, "17:35"), (15, 10, 20, "15:40"))
+  tab = open_with(erratic_shift(opens, minutes))
+  wait(1s)
+  expect tab.has_text(css(".verdict"), "{safest} would on all of them.")
+  expect tab.count(css(".days button:nth-child({unlucky}).overrun")) == 1
+  tab.click("Shut the door in time for all 20 sample days")
+  expect tab.texts(css(".stamp")) == ["Walk-ins are admitted until {safest}"]
 }
 
 test "picking a day plays it through the plan" {
