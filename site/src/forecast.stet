@@ -8,6 +8,7 @@ import ./demand { Demand, SampleDay }
 import ./plan { Plan }
 import ./rules
 import ./visit { Rest, Spell, Visit, Visitor }
+import ./waiting
 
 // Everything that the supervisor enters.
 pub data Setup { plan: Plan, demand: Demand }
@@ -73,6 +74,7 @@ pub fn forecast(setup: Setup, sample: SampleDay) -> Forecast {
     }
   }
 
+  claim waiting.fit_the_hours(result.visits, setup.plan.hours)
   claim rules.are_kept(setup.plan, result.visits, result.rests)
 
   slots = appointments.slots(setup.plan, setup.demand.slot_length)
@@ -103,7 +105,7 @@ spec fn bookings_at(visitors: [Visitor], time: Int) -> Int {
 
 // Returns all who come to the office, whether or not they have booked.
 pub fn visitors_of(setup: Setup, slots: [Spell], sample: SampleDay) -> List<Visitor> {
-  proved require every slot in slots { slot.from >= setup.plan.hours.start() }
+  proved require every slot in slots { setup.plan.hours.has(slot.from) }
   claim are_the_days_own(result, setup, slots, sample)
   claim result.count(it => it.line == :appointments)
     == min(slots.size, setup.demand.appointments_wanted)
@@ -112,7 +114,7 @@ pub fn visitors_of(setup: Setup, slots: [Spell], sample: SampleDay) -> List<Visi
   }
 
   claim rules.is_in_arrival_order(result)
-  claim every visitor in result { visitor.arrives >= setup.plan.hours.start() }
+  claim every visitor in result { setup.plan.hours.has(visitor.arrives) }
 
   var visitors = setup.demand.unbooked_visitors(setup.plan.hours, sample)
   visitors.append(appointments.book(slots, setup.demand.appointment_needs(sample)))

@@ -52,6 +52,8 @@ pub fn Trial.is_cleared_at(self, door_shuts: Int) -> Bool { door_shuts <= @last_
 pub fn try_day(setup: Setup, sample: SampleDay) -> Trial {
   claim result.sample == sample and result.last_admission == forecast(setup, sample).last_admission
   claim can_shut_at(setup.plan, result.last_admission)
+  claim result.longest_wait
+    == (waiting.longest_wait(forecast(setup, sample).visits, setup.plan.hours) else 0)
 
   // `is_cleared_at` says what would happen if the day were played with that door.
   claim every time: Mark {
