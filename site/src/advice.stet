@@ -38,6 +38,9 @@ pub fn candidates(plan: Plan, counter: Counter) -> List<Block> {
 }
 
 pub fn with_block(take setup: Setup, block: Block) -> Setup {
+  claim identical(result.demand, old setup.demand)
+  claim result.plan.is_drawn_on(old setup.plan, block)
+
   setup.plan.draw(block)
   setup
 }
@@ -59,7 +62,17 @@ pub fn strain(setup: Setup, sample: SampleDay) -> Int {
 
 pub data Score { turned_away: Int, longest_wait: Int, average_wait: Int }
 
+// These are the figures that the page shows for this setup. With nobody let in, the waits are 0.
+spec fn Score.is_of(self, setup: Setup, sample: SampleDay) -> Bool {
+  day = forecast(setup, sample)
+  @turned_away == day.tally.turned_away()
+    and @longest_wait == (waiting.longest_wait(day.visits, setup.plan.hours) else 0)
+    and @average_wait == (waiting.average_wait(day.visits, setup.plan.hours) else 0)
+}
+
 fn score(setup: Setup, sample: SampleDay) -> Score {
+  claim result.is_of(setup, sample)
+
   day = forecast(setup, sample)
   Score {
     turned_away: day.tally.turned_away(),
@@ -83,6 +96,19 @@ const shortlist = 12
 pub fn choose(setup: Setup, sample: SampleDay, rated: [Candidate]) -> Suggestion? {
   claim if result is some(it) {
     keeps_the_rota(setup.plan, it.block) and it.after.turned_away <= it.before.turned_away
+  }
+
+  // The figures are the plan's as it stands, and the ones that drawing the block will give.
+  claim if result is some(it) {
+    it.before.is_of(setup, sample) and it.after.is_of(with_block(setup, it.block), sample)
+  }
+
+  // Something gets better, and a wait only grows so that more people are served.
+  claim if result is some(it) {
+    it.after != it.before
+      and (it.after.turned_away < it.before.turned_away
+        or (it.after.longest_wait <= it.before.longest_wait
+          and it.after.average_wait <= it.before.average_wait))
   }
 
   (strain_now, before) = (strain(setup, sample), score(setup, sample))

@@ -1,4 +1,6 @@
-import ./helpers { block, morning, steady }
+import ./demand { Demand }
+import ./edits
+import ./helpers { at, block, morning, steady }
 import ./plan { counter_count }
 
 fn suggest(setup: Setup) -> Suggestion? {
@@ -12,11 +14,40 @@ fn suggest(setup: Setup) -> Suggestion? {
   choose(setup, 1, rated)
 }
 
+// Works the figures out from the visits, without the help of waiting.stet or the tally.
+fn figures(setup: Setup, sample: SampleDay) -> Score {
+  visits = forecast(setup, sample).visits
+  var waits = List<Int>()
+  for visit in visits {
+    if visit.outcome is :served(service) { waits.push(service.from - visit.visitor.arrives) }
+    if visit.outcome == :sent_home { waits.push(at(1200) - visit.visitor.arrives) }
+  }
+
+  Score {
+    turned_away: 3 * (9 + 4) + 6 - visits.count(visit => visit.is_served()),
+    longest_wait: waits.max() else 0,
+    average_wait: (F64(waits.sum()) / F64(waits.size)).round().to_int() else 0,
+  }
+}
+
 test "an idle counter is given to the line that needs it" {
   plan = morning([block(0, :walk_ins, 900, 1200), block(1, :collections, 1000, 1200)])
   found = suggest(Setup { plan, demand: steady(walk_ins: 10) }) else panic("there's no suggestion")
   expect found.block == block(1, :walk_ins, 1000, 1200)
   expect (found.before.turned_away, found.after.turned_away) == (12, 0)
+}
+
+test "a suggestion's figures are those of the sample day that was asked about" (
+  seed: u32,
+  sample: SampleDay,
+) {
+  demand = Demand { ..steady(walk_ins: 9, collections: 4, appointments: 6), variety: :erratic }
+  var setup = Setup { plan: helpers.busy_morning(seed).0, demand }
+  rated = candidates(setup.plan, seed % counter_count).map(it => Candidate { block: it, strain: 0 })
+  found = choose(setup, sample, rated) else return
+  expect found.before == figures(setup, sample)
+  edits.Edit.draw(found.block).apply(edit setup.plan)
+  expect found.after == figures(setup, sample)
 }
 
 test "a break isn't given up and a closed counter isn't opened, however long the line" {

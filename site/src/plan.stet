@@ -62,9 +62,25 @@ pub fn Plan.starts_break(self, counter: Counter, minute: Int) -> Bool {
   @duty_at(counter, minute) == :rest and @duty_at(counter, minute - 1) != :rest
 }
 
+// This is the plan `before`, with the block's time given to its duty. Nothing else has changed, even
+// outside the hours.
+pub spec fn Plan.is_drawn_on(self, before: Plan, block: Block) -> Bool {
+  @hours == before.hours and every counter: Counter {
+    every minute in 0..minutes_a_day {
+      is_inside = counter == block.counter and block.has(minute)
+      @drawn_at(counter, minute) == if is_inside { block.duty } else { before.drawn_at(counter, minute) }
+    }
+  }
+}
+
+// What's drawn at a minute, whether or not the office is open then.
+pub spec fn Plan.drawn_at(self, counter: Counter, minute: Int) -> Duty {
+  if 0 <= minute < minutes_a_day { @cells[counter][minute / step] } else { :closed }
+}
+
 // Gives the block's time to its duty, and changes nothing else.
 pub fn Plan.draw(edit self, block: Block) {
-  claim @hours == old @hours
+  claim @is_drawn_on(old self, block)
   claim every counter: Counter {
     every minute in @hours.start()..@hours.end() {
       is_inside = counter == block.counter and block.has(minute)
