@@ -111,3 +111,13 @@ test "a drag is void if its plan is replaced before it's let go" {
   tab.pointer_up()
   expect blocks(tab, 1).is_empty()
 }
+
+test "a key in the middle of a drag doesn't slide or delete a block that isn't there yet" {
+  tab = open_with(small_morning())
+  tab.click("Move")
+  hold_and_drag(tab, 1, 1029, 1015)
+  expect tab.is_focused("Counter 1, Break, 10:00–10:15")
+  tab.press(each("right", "delete"))
+  tab.pointer_up()
+  expect blocks(tab, 1) == ["Walk-ins, 09:00–10:00", "Break, 10:00–10:15", "Walk-ins, 10:15–12:00"]
+}

@@ -14,7 +14,12 @@ pub fn Edit.block(self) -> Block {
 pub fn erase(block: Block) -> Edit { :draw(Block { ..block, duty: :closed }) }
 
 pub fn Edit.apply(self, edit plan: Plan) {
-  if self is :reshape(before, after) { close_up(edit plan, before, after) }
+  if self is :reshape(before, after) {
+    // The plan may have changed since the block was taken hold of.
+    if not plan.has_block(before) { return }
+    close_up(edit plan, before, after)
+  }
+
   plan.draw(@block())
 }
 

@@ -46,6 +46,12 @@ test "a break that slides back from closing time leaves no hole" {
   ]
 }
 
+test "a block that's no longer in the plan can't be slid" {
+  stale = each(block(0, :rest, 1000, 1015), block(0, :rest, 1100, 1130))
+  expect after(slide(stale, hours, 5))
+    == [block(0, :walk_ins, 900, 1000), coffee, block(0, :collections, 1030, 1200)]
+}
+
 test "an erased block leaves its counter closed" {
   expect after(erase(coffee))
     == [block(0, :walk_ins, 900, 1000), block(0, :collections, 1030, 1200)]

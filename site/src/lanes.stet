@@ -70,6 +70,9 @@ fn id_of(block: Block) -> HtmlName { "block-{block.counter}-{block.from}" }
 // The arrows slide the block that has the focus, and with Shift they move its end.
 fn nudge(block: Block, event: KeyEvent) {
   if event.ctrl or event.alt or event.meta { return }
+
+  // In the middle of a drag, the block that's shown may not be the one in the plan.
+  if planner.setup != planner.saved { return }
   by = if event.key == "ArrowLeft" { -step } else { step }
   chosen = match event.key {
     "ArrowLeft" | "ArrowRight" if event.shift => edits.end_at(block, planner.hours, block.to + by)

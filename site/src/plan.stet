@@ -62,13 +62,14 @@ pub fn Plan.starts_break(self, counter: Counter, minute: Int) -> Bool {
   @duty_at(counter, minute) == :rest and @duty_at(counter, minute - 1) != :rest
 }
 
-// This is the plan `before`, with the block's time given to its duty. Nothing else has changed, even
-// outside the hours.
+// This is the plan `before`, with the block's time given to its duty. Nothing else has changed,
+// even outside the hours.
 pub spec fn Plan.is_drawn_on(self, before: Plan, block: Block) -> Bool {
   @hours == before.hours and every counter: Counter {
     every minute in 0..minutes_a_day {
       is_inside = counter == block.counter and block.has(minute)
-      @drawn_at(counter, minute) == if is_inside { block.duty } else { before.drawn_at(counter, minute) }
+      @drawn_at(counter, minute)
+        == if is_inside { block.duty } else { before.drawn_at(counter, minute) }
     }
   }
 }
@@ -116,10 +117,33 @@ pub fn Plan.block_from(self, counter: Counter, from: Mark) -> Block {
   Block { counter, duty, from, to }
 }
 
+// The counter has this duty for the whole of the block, and for no longer on either side.
+pub spec fn Plan.is_one_block(self, block: Block) -> Bool {
+  block.duty != :closed
+    and (every minute in block.from..block.to { @duty_at(block.counter, minute) == block.duty })
+    and @duty_at(block.counter, block.from - 1) != block.duty
+    and @duty_at(block.counter, block.to) != block.duty
+}
+
 // Returns a counter's blocks in order, without the times when it's closed.
 pub fn Plan.blocks_of(self, counter: Counter) -> List<Block> {
+  claim every block in result { block.counter == counter and @is_one_block(block) }
+  claim every i in 1..result.size { result[i - 1].to <= result[i].from }
+  claim every minute in @hours.start()..@hours.end() {
+    @duty_at(counter, minute) == :closed or any block in result { block.has(minute) }
+  }
+
   var blocks = List<Block>(), from = @hours.start()
   while from < @hours.end() {
+    invariant every block in blocks {
+      block.counter == counter and @is_one_block(block) and block.to <= from
+    }
+
+    invariant every i in 1..blocks.size { blocks[i - 1].to <= blocks[i].from }
+    invariant from == @hours.start()
+      or from == @hours.end()
+      or @duty_at(counter, from - 1) != @duty_at(counter, from)
+
     block = @block_from(counter, from)
     from = block.to
     if block.duty != :closed { blocks.push(block) }
@@ -136,5 +160,16 @@ pub fn Plan.blocks(self) -> List<Block> {
 }
 
 pub fn Plan.block_at(self, counter: Counter, minute: Int) -> Block? {
+  claim (result is none) == (@duty_at(counter, minute) == :closed)
+  claim if result is some(block) {
+    block.counter == counter and block.has(minute) and @is_one_block(block)
+  }
+
   @blocks_of(counter).first_where(block => block.has(minute))
+}
+
+pub fn Plan.has_block(self, block: Block) -> Bool {
+  claim result == @is_one_block(block)
+
+  @block_at(block.counter, block.from) == block
 }
