@@ -1,5 +1,5 @@
 // The changes that can be made to a plan, and the one that a drag along a lane stands for.
-import ./clock { Hours, step }
+import ./clock { Hours, minutes_a_day, step }
 import ./plan { Block, Counter, Duty, Plan }
 
 // A reshaped block stays on its counter, and may get other times and another duty.
@@ -13,7 +13,53 @@ pub fn Edit.block(self) -> Block {
 
 pub fn erase(block: Block) -> Edit { :draw(Block { ..block, duty: :closed }) }
 
+spec fn covers(block: Block, counter: Counter, minute: Int) -> Bool {
+  counter == block.counter and block.has(minute)
+}
+
+// An edit does nothing if the block that it would reshape has gone.
+spec fn Edit.is_stale(self, plan: Plan) -> Bool {
+  self is :reshape(before, _) and not plan.is_one_block(before)
+}
+
+// Whether the block had this minute, and won't have it afterward.
+spec fn Edit.gives_up(self, counter: Counter, minute: Int) -> Bool {
+  self is :reshape(before, after) and covers(before, counter, minute) and not after.has(minute)
+}
+
 pub fn Edit.apply(self, edit plan: Plan) {
+  spec was = old plan
+  claim plan.hours == was.hours
+  claim if @is_stale(was) { identical(plan, was) }
+
+  // The block has all the time where it lands. Nothing else changes, apart from the time it left.
+  claim if not @is_stale(was) {
+    every counter: Counter {
+      every minute in 0..minutes_a_day {
+        if covers(@block(), counter, minute) {
+          plan.drawn_at(counter, minute) == @block().duty
+        } else {
+          @gives_up(counter, minute)
+            or plan.drawn_at(counter, minute) == was.drawn_at(counter, minute)
+        }
+      }
+    }
+  }
+
+  // None of the block stays behind, and no break grows into the time that it left. That goes to the
+  // work on the side that the block moved away from, if there's any.
+  claim if self is :reshape(before, after)
+      and was.is_one_block(before)
+      and after.counter == before.counter {
+    every minute in before.from..before.to {
+      duty = plan.duty_at(before.counter, minute)
+      neighbor =
+        was.duty_at(before.counter, if minute < after.from { before.from - 1 } else { before.to })
+      after.has(minute)
+        or (duty != before.duty and duty != :rest and (neighbor.line is none or duty == neighbor))
+    }
+  }
+
   if self is :reshape(before, after) {
     // The plan may have changed since the block was taken hold of.
     if not plan.has_block(before) { return }
@@ -45,17 +91,41 @@ fn heir(plan: Plan, block: Block, beside: Int, opposite: Int) -> Duty {
   if neighbor == :rest { :closed } else { neighbor }
 }
 
+spec fn is_within(block: Block, hours: Hours) -> Bool {
+  hours.start() <= block.from and block.to <= hours.end()
+}
+
 // Moves a block as far as it can go toward `by` minutes later, and keeps its length.
 pub fn slide(block: Block, hours: Hours, by: Int) -> Edit {
+  spec moved = result.block()
+  claim result == :reshape(block, Block { ..block, from: moved.from, to: moved.to })
+  claim moved.to - moved.from == block.to - block.from
+  claim is_within(moved, hours)
+  claim if block.from + by < hours.start() {
+    moved.from == hours.start()
+  } else if block.to + by > hours.end() {
+    moved.to == hours.end()
+  } else {
+    moved.from == block.from + by
+  }
+
   from = (block.from + by).clamp(hours.start(), hours.end() - block.length())
   :reshape(block, Block { ..block, from, to: from + block.length() })
 }
 
 pub fn start_at(block: Block, hours: Hours, time: Int) -> Edit {
+  claim result == :reshape(block, Block { ..block, from: result.block().from })
+  claim if hours.start() <= time <= block.to - step { result.block().from == time }
+  claim if is_within(block, hours) { is_within(result.block(), hours) }
+
   :reshape(block, Block { ..block, from: time.clamp(hours.start(), block.to - step) })
 }
 
 pub fn end_at(block: Block, hours: Hours, time: Int) -> Edit {
+  claim result == :reshape(block, Block { ..block, to: result.block().to })
+  claim if block.from + step <= time <= hours.end() { result.block().to == time }
+  claim if is_within(block, hours) { is_within(result.block(), hours) }
+
   :reshape(block, Block { ..block, to: time.clamp(block.from + step, hours.end()) })
 }
 
@@ -69,6 +139,15 @@ fn snapped(minutes: Int) -> Int { (minutes + snap / 2).floor_div(snap) * snap }
 
 // Returns what dragging from one minute to another does. The pointer may have left the lane.
 pub fn Grip.dragged(self, hours: Hours, from: Int, to: Int) -> Edit {
+  spec made = result.block()
+  claim match self {
+    :brush(counter, duty) => result == :draw(Block { ..made, counter, duty })
+    :whole(block) => result == :reshape(block, Block { ..block, from: made.from, to: made.to })
+      and made.length() == block.length()
+    :start(block) => result == :reshape(block, Block { ..block, from: made.from })
+    :end(block) => result == :reshape(block, Block { ..block, to: made.to })
+  }
+
   match self {
     :brush(counter, duty) => {
       first = snapped(min(from, to)).clamp(hours.start(), hours.end() - snap)

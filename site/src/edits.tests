@@ -70,6 +70,44 @@ test "a block is held by an end or by its middle" {
     == [none, some(:start(coffee)), some(:whole(coffee)), some(:whole(coffee)), some(:end(coffee))]
 }
 
+// A model of a slide, on a list of the duty in each minute of the morning.
+fn slide_slowly(take duties: List<Duty>, moved: Block, by: Int) -> List<Duty> {
+  var from = moved.from - at(900), to = moved.to - at(900)
+  (left, right) = (duties.get(from - 1), duties.get(to))
+  (behind, ahead) = if by > 0 { (left, right) } else { (right, left) }
+  next = behind else (if moved.duty == :rest { ahead else :closed } else { Duty.closed })
+  duties[from..to].fill(if next == :rest { :closed } else { next })
+  for _ in 0..by.abs() {
+    if by > 0 and to < 180 { (from, to) = (from + 1, to + 1) }
+    if by < 0 and from > 0 { (from, to) = (from - 1, to - 1) }
+  }
+
+  duties[from..to].fill(moved.duty)
+  duties
+}
+
+fn duties_of(plan: Plan, counter: Counter) -> List<Duty> {
+  List.filled_by(180, minute => plan.duty_at(counter, at(900) + minute))
+}
+
+test "any block that's slid leaves its counter's day as it is in the model" (seed: u32, steps: i8) {
+  before = helpers.busy_morning(seed).0
+  for moved in before.blocks() {
+    by = step * (Int(steps) % 40)
+    var plan = copy before
+    slide(moved, hours, by).apply(edit plan)
+    expect duties_of(plan, moved.counter)
+      == slide_slowly(duties_of(before, moved.counter), moved, by)
+  }
+}
+
+test "a break that slides past another leaves it as it was" {
+  tea = block(0, :rest, 1045, 1100)
+  var plan = morning([block(0, :walk_ins, 900, 1200), coffee, tea])
+  slide(coffee, hours, 75).apply(edit plan)
+  expect plan.blocks().filter(it => it.duty == :rest) == [tea, block(0, :rest, 1115, 1145)]
+}
+
 test "any drag stays within the hours and on its own counter" (
   seed: u32,
   counter: Counter,
