@@ -55,6 +55,9 @@ pub fn last_admission(plan: Plan, visitors: [Visitor]) -> Mark {
   // With the door shut from the start, there's nobody to leave waiting.
   var works: Int = plan.hours.start(), too_late = walk_ins_end(plan) + step
   while too_late - works > step {
+    decreases too_late - works
+    invariant works % step == 0 and too_late % step == 0
+
     // The answer stays between a time that works and one that doesn't.
     invariant if play(plan, visitors, works) returns played { serves_all_admitted(played) }
     invariant too_late == walk_ins_end(plan) + step

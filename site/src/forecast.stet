@@ -74,6 +74,7 @@ pub fn forecast(setup: Setup, sample: SampleDay) -> Forecast {
     }
   }
 
+  claim terminates
   claim waiting.fit_the_hours(result.visits, setup.plan.hours)
   claim rules.are_kept(setup.plan, result.visits, result.rests)
 

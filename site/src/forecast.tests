@@ -1,4 +1,6 @@
+import ./clock { Hours }
 import ./helpers { at, block, morning, steady }
+import ./plan { Block }
 
 test "each way of being turned away is counted" {
   plan = morning([
@@ -28,4 +30,20 @@ test "any two plans meet the same walk-ins and collections" (first: u32, second:
   }) else panic("there are two plans")
 
   expect one == other and one.size == 39
+}
+
+// The proofs are about calls that return, so this looks for a setup on which one doesn't.
+test "any setup that can be entered gives a forecast and its charts" (
+  hours: Hours,
+  blocks: List<Block>,
+  demand: Demand,
+  sample: SampleDay,
+) {
+  set_time_limit(120s)
+  result = forecast(Setup { plan: Plan(hours, blocks), demand }, sample)
+  busiest = waiting.peak(result.visits, hours)
+  expect busiest.length == result.visits.count(it => waiting.is_in_line(it, hours, busiest.minute))
+
+  average = waiting.average_wait(result.visits, hours) else 0
+  expect 0 <= average <= (waiting.longest_wait(result.visits, hours) else 0) <= hours.length()
 }

@@ -44,6 +44,13 @@ pub fn Plan.new(hours: Hours, blocks: [Block]) -> Plan {
 }
 
 pub fn Plan.duty_at(self, counter: Counter, minute: Int) -> Duty {
+  claim result
+    == if @hours.opens * 60 <= minute < @hours.closes * 60 {
+      @drawn_at(counter, minute)
+    } else {
+      :closed
+    }
+
   if @hours.has(minute) { @cells[counter][minute / step] } else { :closed }
 }
 

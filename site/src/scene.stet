@@ -23,6 +23,14 @@ pub data Person { key number: Int, line: Line, arrived: Int, place: Place }
 
 // Returns those who are in the office, in order of arrival.
 pub fn people_at(plan: Plan, day: Forecast, minute: Int) -> List<Person> {
+  // Each line in the hall is as long as it is on the chart.
+  claim if plan.hours.has(minute) {
+    every line: Line {
+      result.count(it => it.line == line and it.place is :in_line(_))
+        == waiting.queue_at(day.visits, [line], minute)
+    }
+  }
+
   var people = List<Person>(), lengths = [0; 3]
   for number, visit in day.visits {
     (line, arrived) = (visit.visitor.line, visit.visitor.arrives)

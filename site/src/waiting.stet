@@ -44,7 +44,7 @@ pub spec fn is_average(wait: Int?, visits: [Visit], hours: Hours) -> Bool {
   people > 0 and -people < 2 * (average * people - total) <= people
 }
 
-spec fn queue_at(visits: [Visit], lines: [Line], minute: Int) -> Int {
+pub spec fn queue_at(visits: [Visit], lines: [Line], minute: Int) -> Int {
   visits.count(visit => lines.has(visit.visitor.line) and rules.is_left_waiting(visit, minute))
 }
 
