@@ -1,4 +1,5 @@
 import test_tabs { BrowserTab, css, wait }
+import ./demand { Demand }
 import ./helpers { block, morning, steady }
 import ./pages { blocks, drag, figures, open_with }
 
@@ -25,6 +26,25 @@ test "a suggestion does what it says once it's drawn, and then there's no other"
   expect blocks(tab, 2) == ["Walk-ins, 10:00–12:00"]
   expect figures(tab) == ["12:00", "24 min", "30", "0"] and tab.is_visible("10 min on average")
   expect tab.has_text(css(".answer"), "No block that was tried does better.")
+}
+
+// The longest wait, the average wait and the number turned away, as the summary has them.
+fn summary(tab: BrowserTab) -> List<Text> {
+  average = tab.texts(css("#longest-wait dd:last-child"))[0]
+  [figures(tab)[1], average.replace(" on average", ""), figures(tab)[3]]
+}
+
+test "a suggestion's figures are the summary's, before and after, on the day that's picked" {
+  plan = morning([block(0, :walk_ins, 900, 1200), block(1, :collections, 1000, 1200)])
+  tab = open_with(Setup { plan, demand: Demand { ..steady(walk_ins: 10), variety: :erratic } })
+  wait(1s)
+  tab.click(css(".days button:nth-child({each(1, 20)})"))
+  tab.click("Suggest")
+  wait(1s)
+  (promised, before) = (tab.texts(css(".answer dd")), summary(tab))
+  tab.click("Draw it")
+  after = summary(tab)
+  expect promised == List.filled_by(3, i => "{before[i].replace(" min", "")} → {after[i]}")
 }
 
 test "a suggestion is withdrawn when the plan changes under it" {
