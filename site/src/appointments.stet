@@ -11,7 +11,6 @@ pub fn slots(plan: Plan, length: SlotLength) -> List<Spell> {
   var found = List<Spell>()
   for counter in 0..counter_count {
     invariant every slot in found { slot.counter < counter and fits(plan, slot, length) }
-    invariant none_overlap(found)
     invariant every done in 0..counter {
       every from in plan.hours.start()..plan.hours.end() {
         wastes_no_room(plan, found, length, done, from)

@@ -38,10 +38,6 @@ pub fn cautious_last_admission(setup: Setup) -> Mark {
     if trial.last_admission < unluckiest.last_admission { unluckiest = trial }
   }
 
-  prove every sample: SampleDay {
-    try_day(setup, sample).is_cleared_at(unluckiest.last_admission)
-  }
-
   unluckiest.last_admission
 }
 

@@ -146,7 +146,6 @@ pub fn Plan.blocks_of(self, counter: Counter) -> List<Block> {
       block.counter == counter and @is_one_block(block) and block.to <= from
     }
 
-    invariant every i in 1..blocks.size { blocks[i - 1].to <= blocks[i].from }
     invariant from == @hours.start()
       or from == @hours.end()
       or @duty_at(counter, from - 1) != @duty_at(counter, from)

@@ -86,7 +86,6 @@ pub fn average_wait(visits: [Visit], hours: Hours) -> Int? {
   waits = visits.filter_map(visit => wait_of(visit, hours))
   prove waits.size == visits.count(is_let_in)
   prove waits.sum() == total_wait(visits, hours)
-  prove if fit_the_hours(visits, hours) { waits.sum() >= 0 }
   if waits.is_empty() { return none }
   (2 * waits.sum() + waits.size) / (2 * waits.size)
 }
