@@ -28,35 +28,60 @@ day can still be worse than any of them.
 
 These are proved of every forecast that the page makes, for any plan and any numbers:
 
+- **It's the same day's visitors.** They're the sample day's own walk-ins and collections, each just
+  once and with their own arrival and needs, whatever is drawn. Each hour has as many as were entered.
+  Those who book keep their needs too, and the plan only decides their times and how many get one.
 - **A service is never cut off.** Whoever is called gets all the time that they need, at a counter
   that's given over to their line when it calls them. No counter does two things at once.
-- **A break starts late, and keeps its length.** Every break that's drawn is taken at its full length,
-  never early, and late only for as long as its counter is busy.
+- **A break starts late, and keeps its length.** Every break that's drawn is taken just once, at its
+  full length, never early, and late only for as long as its counter is busy. Once it's due, that
+  counter calls nobody until it's over.
 - **Walk-ins are served in arrival order,** and so are the other two lines. No counter is idle while
   someone waits in its line.
-- **Everyone is counted.** Those served and those turned away add up to the numbers that were entered.
-- **Every walk-in who comes before the last admission is served,** on that sample day.
+- **Everyone is counted.** Those served and those turned away add up to the numbers that were entered,
+  and each of the three reasons counts just those that it's true of.
+- **Every walk-in who comes before the last admission is served,** on that sample day. Any earlier
+  time would do too. No later one would, up to when the last counter stops taking walk-ins.
+- **The appointment times fit the plan.** Each slot lies wholly inside an appointments block, no two
+  on a counter overlap, and there's no room for another. No time is booked more often than it has
+  places, and nobody goes without while one is free.
 
 It's also proved that:
 
-- The search for the last admission ends on a time where five minutes later would leave a walk-in
-  waiting, or else at the time when the last counter stops taking walk-ins.
-- Each appointment slot lies wholly inside an appointments block.
-- Drawing a block changes nothing else within the opening hours.
-- A suggestion only covers time when its counter is already serving. That, and that it turns no more
-  people away, are checked on each suggestion before it's offered.
+- The last admission for all 20 sample days clears the line on each of them, and is the latest that
+  does. Under **Was that a lucky day?**, a day counts as cleared just if playing it with that door
+  would serve every walk-in who's let in.
+- The times to publish are the slots' own, each once and in order, with the right number of places.
+- The longest wait, in all and for each line and hour, is someone's wait, and nobody's there is
+  longer. The average is right to the nearest minute. The queue at each minute is the number who
+  have come in and not been called, on the chart and in the hall, and its peak is the first of its
+  highest points.
+- A suggestion's figures are those of the plan without its block, and with it. It turns no more people
+  away, improves something, and only covers time when its counter is already serving. Those three are
+  checked on each suggestion before it's offered.
+- Drawing a block changes nothing else, even outside the opening hours. The blocks that are listed
+  for a lane are the plan's.
+- A block that's slid keeps its length, and stays within the hours. Resizing moves only one end.
+  Either changes the plan only where the block left or landed. What it left never becomes a break,
+  and goes to the work beside it, if there's any on that side.
 
-The proofs are about calls that return, and take the plan's own reading of a counter's duty at each
-minute as given. These are only tested:
+### Where the proofs stop
 
-- That no break is taken twice, and which free counter calls first. Whole days are compared with a
-  slow model that's written separately.
-- That no later last admission works either, which is compared with trying every time.
-- That every slot which fits is offered, and that none is booked twice.
-- How sample visitors are made up, and that they're the same under any plan.
-- The waits, the lengths of the lines, the reasons for being turned away, and the figures across the
-  twenty days.
-- Sliding and resizing blocks, undo, saving, and all that the page draws.
+They're about calls that return. A forecast is proved to end, but that it never panics is only tested,
+on drawn setups and on the largest one. They take as given which line each duty serves, and that a
+break starts where a counter's duty turns to one.
+
+They also stop at the values that the views are handed. That a view asks about the right setup and
+day, such as each of the twenty in turn, and all that it draws, prints and copies, is tested by
+reading the page back. These are only tested too:
+
+- Which free counter calls first. Whole mornings are compared with a slow model that's written
+  separately.
+- When in its hour a sample visitor comes, how long they need, and that sample days differ.
+- That bookings are spread evenly over spare slots.
+- That a suggestion is found when there's a good one.
+- What a slid block leaves behind when there's no work beside it, which is compared with a model.
+- Which block a pointer takes hold of, how far a drag moves it, erasing, undo and saving.
 
 ## Where the brief is silent
 
@@ -70,14 +95,18 @@ minute as given. These are only tested:
 - Slots run from the start of each appointments block, and all are published. Bookings are spread
   evenly over them, and everyone comes on time.
 - Time that a block gives up goes to the work next to it. Next to a break, the counter closes instead.
+- A block replaces whatever it lands on, even a break, and joins any of its own kind that it touches.
+- A block's keys do nothing while a drag is changing the plan.
 - The office keeps whole hours between 06:00 and 21:00. Each line takes up to 200 arrivals an hour, up
   to 500 appointments can be wanted, and a typical service takes 1 to 60 whole minutes.
 
 ## The code
 
 It's all in site/src. The files that have no vars or views hold the rules: start with rules.stet,
-which states them, and office.stet, which keeps them. forecast.stet goes from a setup to a day.
-planner.stet has the state, and app.stet lays out the views.
+which states them, and office.stet, which keeps them. forecast.stet goes from a setup to a day, and
+luck.stet tries it on all twenty. planner.stet has the state, and app.stet lays out the views.
+site/src/proofs has the argument that an earlier door always works, and the proofs/found at the top
+has the searches that `stet prove` saved.
 
 The page uses Stet's look, icons, data table, undo, dialogs, menus, toasts, tooltips and shortcuts. It
 leaves three parts that might have fitted:
