@@ -96,7 +96,7 @@ reading the page back. These are only tested too:
   evenly over them, and everyone comes on time.
 - Time that a block gives up goes to the work next to it. Next to a break, the counter closes instead.
 - A block replaces whatever it lands on, even a break, and joins any of its own kind that it touches.
-- A block's keys do nothing while a drag is changing the plan.
+- The arrow keys and Delete do nothing to a block while a drag is changing the plan.
 - The office keeps whole hours between 06:00 and 21:00. Each line takes up to 200 arrivals an hour, up
   to 500 appointments can be wanted, and a typical service takes 1 to 60 whole minutes.
 
