@@ -64,3 +64,18 @@ test "a suggestion is withdrawn when another sample day is picked" {
   tab.click(css(".days button:first-child"))
   expect tab.is_visible("Suggest")
 }
+
+// The blocks that serve more people here all make a collection wait longer, so they rank poorly.
+test "a block that turns fewer away is offered, however poorly it ranks" {
+  plan = morning([
+    block(0, :walk_ins, 900, 1130), block(0, :collections, 1130, 1200),
+    block(1, :collections, 1000, 1030), block(1, :walk_ins, 1100, 1200),
+  ])
+  tab = open_with(Setup { plan, demand: steady(walk_ins: 12, collections: 3, appointments: 6) })
+  expect figures(tab)[3] == "21"
+  tab.click("Suggest")
+  wait(1s)
+  expect not tab.has_text(css(".answer"), "No block that was tried does better.")
+  tab.click("Draw it")
+  expect figures(tab)[3] == "19"
+}
