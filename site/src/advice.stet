@@ -81,6 +81,14 @@ fn score(setup: Setup, sample: SampleDay) -> Score {
   }
 }
 
+// Something gets better, nobody more is turned away, and a wait only grows so that more are served.
+spec fn does_better(before: Score, after: Score) -> Bool {
+  after != before
+    and after.turned_away <= before.turned_away
+    and (after.turned_away < before.turned_away
+      or (after.longest_wait <= before.longest_wait and after.average_wait <= before.average_wait))
+}
+
 // Serving more people comes first. Otherwise one wait has to shrink, and neither may grow.
 fn Score.beats(self, other: Score) -> Bool {
   if @turned_away != other.turned_away { return @turned_away < other.turned_away }
@@ -103,12 +111,14 @@ pub fn choose(setup: Setup, sample: SampleDay, rated: [Candidate]) -> Suggestion
     it.before.is_of(setup, sample) and it.after.is_of(with_block(setup, it.block), sample)
   }
 
-  // Something gets better, and a wait only grows so that more people are served.
-  claim if result is some(it) {
-    it.after != it.before
-      and (it.after.turned_away < it.before.turned_away
-        or (it.after.longest_wait <= it.before.longest_wait
-          and it.after.average_wait <= it.before.average_wait))
+  // It does better, and there's none only if no block that was tried would.
+  claim if result is some(it) { does_better(it.before, it.after) }
+  claim if result is none {
+    every it in rated {
+      if keeps_the_rota(setup.plan, it.block) {
+        not does_better(score(setup, sample), score(with_block(setup, it.block), sample))
+      }
+    }
   }
 
   (strain_now, before) = (strain(setup, sample), score(setup, sample))
