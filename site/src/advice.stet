@@ -98,10 +98,15 @@ fn Score.beats(self, other: Score) -> Bool {
 pub data Candidate { block: Block, strain: Int }
 pub data Suggestion { block: Block, before: Score, after: Score }
 
-// How many of the best candidates get a full forecast.
-const shortlist = 12
+// Puts the most promising blocks first. None is left out, since strain is only a rough guide.
+pub fn rank(rated: [Candidate]) -> List<Block> {
+  claim result.size == rated.size and every it in rated { result.has(it.block) }
 
-pub fn choose(setup: Setup, sample: SampleDay, rated: [Candidate]) -> Suggestion? {
+  rated.sorted_by(it => it.strain).map(it => it.block)
+}
+
+// Returns the first of these blocks that does better than the plan as it stands.
+pub fn choose(setup: Setup, sample: SampleDay, blocks: [Block]) -> Suggestion? {
   claim if result is some(it) {
     keeps_the_rota(setup.plan, it.block) and it.after.turned_away <= it.before.turned_away
   }
@@ -114,20 +119,18 @@ pub fn choose(setup: Setup, sample: SampleDay, rated: [Candidate]) -> Suggestion
   // It does better, and there's none only if no block that was tried would.
   claim if result is some(it) { does_better(it.before, it.after) }
   claim if result is none {
-    every it in rated {
-      if keeps_the_rota(setup.plan, it.block) {
-        not does_better(score(setup, sample), score(with_block(setup, it.block), sample))
+    every block in blocks {
+      if keeps_the_rota(setup.plan, block) {
+        not does_better(score(setup, sample), score(with_block(setup, block), sample))
       }
     }
   }
 
-  (strain_now, before) = (strain(setup, sample), score(setup, sample))
-  var best = rated.filter(it => it.strain < strain_now and keeps_the_rota(setup.plan, it.block))
-  best.sort_by(it => it.strain)
-  best.truncate(shortlist)
-  for candidate in best {
-    after = score(with_block(setup, candidate.block), sample)
-    if after.beats(before) { return Suggestion { block: candidate.block, before, after } }
+  before = score(setup, sample)
+  for block in blocks {
+    if not keeps_the_rota(setup.plan, block) { continue }
+    after = score(with_block(setup, block), sample)
+    if after.beats(before) { return Suggestion { block, before, after } }
   }
 
   none

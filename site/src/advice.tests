@@ -11,7 +11,7 @@ fn suggest(setup: Setup) -> Suggestion? {
     }
   }
 
-  choose(setup, 1, rated)
+  choose(setup, 1, rank(rated))
 }
 
 // Works the figures out from the visits, without the help of waiting.stet or the tally.
@@ -43,8 +43,7 @@ test "a suggestion's figures are those of the sample day that was asked about" (
 ) {
   demand = Demand { ..steady(walk_ins: 9, collections: 4, appointments: 6), variety: :erratic }
   var setup = Setup { plan: helpers.busy_morning(seed).0, demand }
-  rated = candidates(setup.plan, seed % counter_count).map(it => Candidate { block: it, strain: 0 })
-  found = choose(setup, sample, rated) else return
+  found = choose(setup, sample, candidates(setup.plan, seed % counter_count)) else return
   expect found.before == figures(setup, sample)
   edits.Edit.draw(found.block).apply(edit setup.plan)
   expect found.after == figures(setup, sample)

@@ -36,7 +36,14 @@ action search() {
     }
   }
 
-  @latest = Answer { setup, sample, suggestion: advice.choose(setup, sample, rated) }
+  var found: Suggestion? = none
+  for blocks in advice.rank(rated).chunks(5) {
+    await sleep(1ms)
+    found = advice.choose(setup, sample, blocks)
+    if found is not none { break }
+  }
+
+  @latest = Answer { setup, sample, suggestion: found }
 }
 
 fn take_next_step() {
