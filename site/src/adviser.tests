@@ -79,3 +79,12 @@ test "a block that turns fewer away is offered, however poorly it ranks" {
   tab.click("Draw it")
   expect figures(tab)[3] == "19"
 }
+
+test "Suggest is answered, even if it's pressed while an outdated search is running" {
+  tab = open_lopsided()
+  tab.click("Suggest")
+  tab.press_in("Counter 2, Collections, 10:00–12:00", "left")
+  tab.click("Suggest")
+  wait(1s)
+  expect tab.is_visible("Draw it")
+}
