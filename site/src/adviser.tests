@@ -88,3 +88,26 @@ test "Suggest is answered, even if it's pressed while an outdated search is runn
   wait(1s)
   expect tab.is_visible("Draw it")
 }
+
+type Step = ask | resize_block | undo | pick_day | pause
+
+test "whatever happens during a search, it ends with the answer for the day as it then is" {
+  set_time_limit(120s)
+  steps = [Step.all[each(0..5)], Step.all[each(0..5)]]
+  tab = open_lopsided()
+  wait(1s)
+  tab.click("Suggest")
+  for step in steps {
+    match step {
+      :ask => tab.click("Suggest")
+      :resize_block => tab.press_in(css("#lane-1 .block"), "shift+left")
+      :undo => tab.press("ctrl+z")
+      :pick_day => tab.click(css(".days button:first-child"))
+      :pause => wait(1ms)
+    }
+  }
+
+  wait(1s)
+  first_words = tab.texts(css(".answer dd")).map(it => it.words().list()[0])
+  expect first_words == summary(tab).map(it => it.words().list()[0])
+}
