@@ -20,8 +20,11 @@ live answer = if @latest is some(it) and it.setup == planner.saved and it.sample
 
 pub live suggestion = @answer?.suggestion
 
-action search() {
-  restart if running
+var is_searching = false
+
+task search {
+  run while @is_searching
+  restart on planner.saved, planner.sample
 
   (setup, sample) = (copy planner.saved, planner.sample)
   var rated = List<Candidate>()
@@ -44,12 +47,12 @@ action search() {
   }
 
   @latest = Answer { setup, sample, suggestion: found }
+  @is_searching = false
 }
 
 fn take_next_step() {
-  if search.running { return }
   if @suggestion is some(it) { planner.make(:draw(it.block)) }
-  search()
+  @is_searching = true
 }
 
 pub view Adviser() {
@@ -59,7 +62,7 @@ pub view Adviser() {
       // It's one button throughout, so that it keeps the focus from one suggestion to the next.
       <button
         class.primary={@suggestion is not none}
-        aria-busy={search.running}
+        aria-busy={@is_searching}
         on.click={take_next_step()}
       >
         if @suggestion is none {
@@ -72,7 +75,7 @@ pub view Adviser() {
     <div class="answer" role="status">
       if @suggestion is some(it) {
         <Proposal suggestion={it}/>
-      } else if search.running {
+      } else if @is_searching {
         <p class="muted">"Trying each counter on other work…"</p>
       } else if @answer is not none {
         <p>
