@@ -1,4 +1,4 @@
-import test_tabs { css, open_tab }
+import test_tabs { css, open_tab, wait }
 import ./pages { drag, open_with, small_morning }
 
 with test_tabs
@@ -62,4 +62,17 @@ test "only the notice is printed" {
   expect tab.is_visible("Walk-ins are admitted until 11:10")
     and tab.is_visible(css(".sheet li", text: "09:45"))
   expect not tab.is_visible("The queue") and not tab.is_visible("Copy")
+}
+
+test "the notice gives the same last admission after a reload" {
+  tab = open_tab("/")
+  wait(1s)
+  tab.click(
+    each(
+      "Shut the door in time for all 20 sample days",
+      "Day 5: last admission 15:55, longest wait 90 min",
+    )
+  )
+  tab.reload()
+  expect tab.texts(css(".stamp")) == ["Walk-ins are admitted until 15:55"]
 }
