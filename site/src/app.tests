@@ -1,5 +1,5 @@
 import json
-import test_tabs { css, open_tab }
+import test_tabs { css, open_tab, role, wait }
 import ./clock { Hours }
 import ./forecast { Setup }
 import ./helpers { block, steady }
@@ -73,4 +73,24 @@ test "random clicks and keys don't break the page" {
   tab = open_tab("/")
   tab.run_random_steps(60)
   expect tab.count(css(".lane")) == 5
+}
+
+// It finds the controls with Tab, so that one that's added later is tried too.
+test "after every control has been used, a reload changes no figure and nothing to publish" {
+  set_time_limit(120s)
+  tab = open_tab("/")
+  wait(1s)
+  for _ in 0..tab.count(css("button:enabled, input, select")) {
+    tab.press("tab")
+    tab.press(
+      if tab.count(css("button:focus, :focus[type=checkbox]")) > 0 { "space" } else { "down" }
+    )
+    tab.press("escape")
+  }
+
+  relied_on = css(".summary .figure, .summary dd:last-child, .block, .sheet")
+  before = tab.texts(relied_on)
+  expect tab.is_checked(role(:switch)) and tab.is_visible("Clears their line on sample day 20")
+  tab.reload()
+  expect tab.texts(relied_on) == before
 }
