@@ -7,12 +7,10 @@ import ./demand { sample_days }
 import ./luck { cautious_last_admission }
 import ./planner
 
-var is_cautious = false
-
 live openings = appointments.openings(planner.today.slots)
 live hours_line = "Open {span_text(planner.hours.start(), planner.hours.end())}"
 
-live door_shuts = if @is_cautious {
+live door_shuts = if planner.is_cautious {
   cautious_last_admission(planner.saved)
 } else {
   planner.today.last_admission
@@ -69,7 +67,12 @@ pub view Notice() {
       </p>
     }
     <label>
-      <input type="checkbox" role="switch" checked={edit @is_cautious}/>
+      <input
+        type="checkbox"
+        role="switch"
+        checked={planner.is_cautious}
+        on.change={planner.set_cautious(checked)}
+      />
       "Shut the door in time for all {sample_days} sample days"
     </label>
   </section>

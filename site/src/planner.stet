@@ -1,5 +1,6 @@
 // The setup that's being worked on, which is saved in the browser, and the forecast that follows
-// from it. Every change goes through `change`, so that it can be undone.
+// from it. Every change to it goes through `change`, so that it can be undone.
+import json { Json }
 import storage
 import extra/undo
 import ./demand { SampleDay }
@@ -11,8 +12,15 @@ live store = storage.slot("setup", example.setup(), on.outside_change: forget_hi
 
 var history = undo.History<Setup>.new(max_steps: 200)
 
-// Which of the sample days is played through the plan. It starts on one that's middling.
-pub var sample: SampleDay = 3
+// Which sample day is played through the plan, starting with one that's middling, and whether the
+// notice has to suit them all. These decide what's published, so they're saved too.
+data Choices { sample: SampleDay = 3, is_cautious: Bool = false }
+Choices is Json
+
+live choices = storage.slot("choices", Choices {})
+
+pub live sample = @choices.value.sample
+pub live is_cautious = @choices.value.is_cautious
 
 // An edit that's shown but not yet made, as in the middle of a drag.
 var trial: Edit? = none
@@ -43,7 +51,9 @@ fn with_edit(take changed: Setup, pending: Edit?) -> Setup {
   changed
 }
 
-pub fn choose_sample(chosen: SampleDay) { @sample = chosen }
+pub fn choose_sample(chosen: SampleDay) { @choices.change(it => it.sample = chosen) }
+
+pub fn set_cautious(is_on: Bool) { @choices.change(it => it.is_cautious = is_on) }
 
 pub fn try_out(pending: Edit?) { @trial = pending }
 
