@@ -1,8 +1,8 @@
 import json
-import test_tabs { BrowserTab }
+import test_tabs { BrowserTab, wait }
 import ./clock { Hours }
-import ./helpers { block }
-import ./pages { blocks, open_with, small_morning }
+import ./helpers { block, morning }
+import ./pages { blocks, drag, open_with, small_morning }
 
 with test_tabs
 
@@ -30,4 +30,58 @@ test "changing the opening time keeps the closing time that another tab has set"
   save_unheard(tab, newer)
   tab.type("Opens", "08:00")
   expect (tab.value("Opens"), tab.value("Closes")) == ("8", "15")
+}
+
+type Control = delete | slide | remove | form | brush | suggestion | opens | closes | number
+
+test "a control that's used on an outdated page changes at most the one field that it names" {
+  control = Control.all[each(0..9)]
+  tab = open_with(small_morning())
+  tab.click("Suggest")
+  wait(1s)
+
+  // Whatever is drawn on this plan spoils it, and both ends of the hours have moved.
+  var expected = small_morning()
+  expected.plan = morning([block(0, :collections, 900, 1200), block(1, :rest, 900, 1200)])
+  expected.plan.hours = Hours { opens: 8, closes: 15 }
+  expected.demand.appointments_wanted = 40
+  save_unheard(tab, expected)
+  match control {
+    :delete => tab.press_in(coffee, "delete")
+    :slide => tab.press_in(coffee, "right")
+    :remove | :form => {
+      tab.press_in(coffee, "enter")
+      tab.type("From", "09:30")
+      tab.click(if control == :remove { "Remove" } else { "Save" })
+    }
+    :brush => drag(tab, 2, 930, 1100)
+    :suggestion => tab.click("Draw it")
+    :opens => {
+      tab.type("Opens", "10:00")
+      expected.plan.hours.opens = 10
+    }
+    :closes => {
+      tab.type("Closes", "11:00")
+      expected.plan.hours.closes = 11
+    }
+    :number => {
+      tab.type("A walk-in", "7")
+      tab.press("tab")
+      expected.demand.walk_ins.minutes = 7
+    }
+  }
+
+  stored = json.decode<Setup>(tab.stored(:local, "setup") else "")
+  expect stored.plan.blocks() == expected.plan.blocks()
+  expect stored == expected
+}
+
+test "a time is refused if another tab's hours leave no room for it" {
+  tab = open_with(small_morning())
+  var newer = small_morning()
+  newer.plan.hours = Hours { opens: 10, closes: 11 }
+  save_unheard(tab, newer)
+  (field, time) = each(("Opens", "11:00"), ("Closes", "10:00"))
+  tab.type(field, time)
+  expect (tab.value("Opens"), tab.value("Closes")) == ("10", "11")
 }
