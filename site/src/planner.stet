@@ -57,7 +57,12 @@ pub fn set_cautious(is_on: Bool) { @choices.change(it => it.is_cautious = is_on)
 
 pub fn try_out(pending: Edit?) { @trial = pending }
 
-pub fn make(chosen: Edit) { change(it => chosen.apply(edit it.plan)) }
+// An edit is meant for the plan that's on the screen, so it's void if another tab has replaced
+// that.
+pub fn make(chosen: Edit) {
+  shown = copy @saved.plan
+  change(it => if it.plan == shown { chosen.apply(edit it.plan) })
+}
 
 pub fn change(make_change: fn(edit Setup)) { revise(it => @history.change(edit it, make_change)) }
 

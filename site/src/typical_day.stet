@@ -1,5 +1,5 @@
 // The fields in which the supervisor describes a typical day.
-import ./clock { Hour, Hours, earliest_hour, latest_hour, step, time_text }
+import ./clock { Hour, earliest_hour, latest_hour, step, time_text }
 import ./demand { Arrivals, ServiceTime, Variety, longest_service, most_an_hour, most_appointments }
 import ./plan { Line }
 import ./planner
@@ -135,7 +135,7 @@ view OpeningHours() {
     <legend>"The office"</legend>
     <label>
       "Opens"
-      <select value={@hours.opens} on.change={set_hours(value, @hours.closes)}>
+      <select value={@hours.opens} on.change={open_at(value)}>
         for hour in earliest_hour..@hours.closes {
           <option value={hour}>{time_text(hour * 60)}</option>
         }
@@ -143,7 +143,7 @@ view OpeningHours() {
     </label>
     <label>
       "Closes"
-      <select value={@hours.closes} on.change={set_hours(@hours.opens, value)}>
+      <select value={@hours.closes} on.change={close_at(value)}>
         for hour in @hours.opens + 1..=latest_hour {
           <option value={hour}>{time_text(hour * 60)}</option>
         }
@@ -161,6 +161,11 @@ view OpeningHours() {
   </fieldset>
 }
 
-fn set_hours(opens: Hour, closes: Hour) {
-  planner.change(it => it.plan.hours = Hours { opens, closes })
+// The other end is taken from the newest plan, where another tab may have moved it.
+fn open_at(opens: Hour) {
+  planner.change(it => if opens < it.plan.hours.closes { it.plan.hours.opens = opens })
+}
+
+fn close_at(closes: Hour) {
+  planner.change(it => if closes > it.plan.hours.opens { it.plan.hours.closes = closes })
 }
