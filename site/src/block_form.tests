@@ -1,4 +1,5 @@
 import test_tabs { css, open_tab, role }
+import ./helpers { block }
 import ./pages { blocks, drag, open_with, small_morning }
 
 with test_tabs
@@ -66,4 +67,23 @@ test "the form closes when another tab changes the plan" {
   expect first.is_visible(role(:dialog))
   second.press_in(coffee, "delete")
   expect not first.is_visible(css("dialog"))
+}
+
+test "a break that the arrows slide past other blocks keeps its length, and leaves them be" {
+  var setup = small_morning()
+  setup.plan.draw(block(0, :rest, 1040, 1050))
+  setup.plan.draw(block(0, :appointments, 1100, 1115))
+  tab = open_with(setup)
+  tab.focus(coffee)
+  for _ in 0..16 { tab.press("right") }
+
+  expect blocks(tab, 1) == [
+    "Walk-ins, 09:00–10:40",
+    "Break, 10:40–10:50",
+    "Walk-ins, 10:50–11:00",
+    "Appointments, 11:00–11:15",
+    "Walk-ins, 11:15–11:20",
+    "Break, 11:20–11:50",
+    "Walk-ins, 11:50–12:00",
+  ]
 }
