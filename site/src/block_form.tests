@@ -1,5 +1,8 @@
+import json
+import random
 import test_tabs { css, open_tab, role }
-import ./helpers { block }
+import ./forecast { Setup }
+import ./helpers { at, block, morning }
 import ./pages { blocks, drag, open_with, small_morning }
 
 with test_tabs
@@ -86,4 +89,32 @@ test "a break that the arrows slide past other blocks keeps its length, and leav
     "Break, 11:20–11:50",
     "Walk-ins, 11:50–12:00",
   ]
+}
+
+test "any run of arrow keys leaves the plan as one change of the block's times would" {
+  set_time_limit(120s)
+  var rng = random.new(each(1..7)), plan = morning([block(0, :walk_ins, 900, 1200)])
+  for _ in 0..12 {
+    from = at(900) + 5 * rng.below(36)
+    plan.draw(Block { counter: 0, duty: Duty.all[rng.below(4)], from, to: from + 15 })
+  }
+
+  held = plan.block_at(0, at(1030)) else panic("counter 1 is open all morning")
+  tab = open_with(Setup { ..small_morning(), plan })
+  tab.focus(css("#block-0-{held.from}"))
+
+  // The keys mostly go one way, and then mostly back.
+  var from: Int = held.from, to: Int = held.to
+  for press in 0..24 {
+    (is_later, is_end_only) = ((press < 12) == (rng.below(5) > 0), rng.below(4) == 0)
+    tab.press("{if is_end_only { "shift+" } else { "" }}{if is_later { "right" } else { "left" }}")
+    by = if is_later { 5 } else { -5 }
+    (next_from, next_to) = (if is_end_only { from } else { from + by }, to + by)
+    if at(900) <= next_from < next_to <= at(1200) { (from, to) = (next_from, next_to) }
+
+    var expected = copy plan
+    Edit.reshape(held, Block { ..held, from, to }).apply(edit expected)
+    stored = json.decode<Setup>(tab.stored(:local, "setup") else "")
+    expect stored.plan.blocks() == expected.blocks()
+  }
 }
