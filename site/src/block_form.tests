@@ -118,3 +118,23 @@ test "any run of arrow keys leaves the plan as one change of the block's times w
     expect stored.plan.blocks() == expected.blocks()
   }
 }
+
+test "a run of arrow keys ends at another key, and then two breaks that touch move as one" {
+  var setup = small_morning()
+  setup.plan.draw(block(0, :rest, 1035, 1045))
+  tab = open_with(setup)
+  tab.press_in(coffee, "right")
+  tab.press(each("tab", "escape"))
+  tab.press_in("Counter 1, Break, 10:05–10:45", "left")
+  expect blocks(tab, 1) == ["Walk-ins, 09:00–10:00", "Break, 10:00–10:40", "Walk-ins, 10:40–12:00"]
+}
+
+test "a run of arrow keys doesn't bring back the plan from before another change" {
+  tab = open_with(small_morning())
+  tab.press_in(coffee, "right")
+  tab.type("Closes", "11:00")
+  tab.press_in("Counter 1, Break, 10:05–10:35", "right")
+  expect blocks(tab, 1) == ["Walk-ins, 09:00–10:10", "Break, 10:10–10:40", "Walk-ins, 10:40–11:00"]
+  tab.click("Undo")
+  expect blocks(tab, 1)[1] == "Break, 10:05–10:35"
+}

@@ -1,6 +1,6 @@
-// The tool that's in hand, and the drag that's under way on a lane.
+// The tool that's in hand, and the drag or the run of arrow keys that's under way on a lane.
 import ./axis { minute_at, minutes_in }
-import ./edits { Grip }
+import ./edits { Edit, Grip }
 import ./plan { Block, Counter, Duty, Plan }
 import ./planner
 
@@ -12,6 +12,12 @@ pub var tool = Tool.brush(:walk_ins)
 data Drag { pointer: Int, plan: Plan, grip: Grip, from: Int, from_x: F64 }
 
 var drag: Drag? = none
+
+// Like a drag, a run of arrow keys counts from the plan that it began on. So whatever the block
+// passes over comes back.
+data KeyRun { plan: Plan, first: Block, latest: Block }
+
+var key_run: KeyRun? = none
 
 // The browser ends a drag with a click too, which mustn't be taken for one.
 var was_dragged = false
@@ -56,12 +62,46 @@ pub fn clicked_block(counter: Counter, event: PointerEvent) -> Block? {
   planner.plan.block_at(counter, minute_at(planner.hours, event))
 }
 
+// Slides a block, or moves just its end, and returns where that leaves it.
+pub fn nudge(block: Block, by: Int, is_end_only: Bool) -> Block {
+  var run = if @key_run is some(it) and it.goes_on_with(block, planner.saved.plan) {
+    copy it
+  } else {
+    KeyRun { plan: planner.saved.plan, first: block, latest: block }
+  }
+
+  chosen = if is_end_only {
+    edits.end_at(run.latest, planner.hours, run.latest.to + by)
+  } else {
+    edits.slide(run.latest, planner.hours, by)
+  }
+
+  run.latest = chosen.block()
+  planner.redraw(run.plan_now())
+  @key_run = run
+  run.latest
+}
+
+fn KeyRun.plan_now(self) -> Plan {
+  var plan = copy @plan
+  Edit.reshape(@first, @latest).apply(edit plan)
+  plan
+}
+
+// The block that's shown is longer than the run's own while that touches another of its kind.
+fn KeyRun.goes_on_with(self, shown: Block, plan: Plan) -> Bool {
+  @plan_now() == plan and plan.block_at(@latest.counter, @latest.from) == shown
+}
+
+pub fn end_key_run() { @key_run = none }
+
 pub fn cancel() {
   @drag = none
+  end_key_run()
   planner.try_out(none)
 }
 
-fn pending_edit(event: PointerEvent) -> edits.Edit? {
+fn pending_edit(event: PointerEvent) -> Edit? {
   held = try @drag
   if held.pointer != event.id or not @was_dragged or held.plan != planner.saved.plan { return none }
 

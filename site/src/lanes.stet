@@ -54,7 +54,7 @@ view DrawnBlock(block: Block) {
     style.left="{place(planner.hours, block.from)}%"
     style.width="{width(planner.hours, block.from, block.to)}%"
     on.click={if event.click_count == 0 { block_form.open(block) }}
-    on.keydown={nudge(block, event)}
+    on.keydown={press_key(block, event)}
   >
     <b>{block.duty.label}</b>
     if @delay > 0 {
@@ -68,26 +68,25 @@ view DrawnBlock(block: Block) {
 fn id_of(block: Block) -> HtmlName { "block-{block.counter}-{block.from}" }
 
 // The arrows slide the block that has the focus, and with Shift they move its end.
-fn nudge(block: Block, event: KeyEvent) {
+fn press_key(block: Block, event: KeyEvent) {
   if event.ctrl or event.alt or event.meta { return }
 
   // In the middle of a drag, the block that's shown may not be the one in the plan.
   if planner.setup != planner.saved { return }
-  by = if event.key == "ArrowLeft" { -step } else { step }
-  chosen = match event.key {
-    "ArrowLeft" | "ArrowRight" if event.shift => edits.end_at(block, planner.hours, block.to + by)
-    "ArrowLeft" | "ArrowRight" => edits.slide(block, planner.hours, by)
-    "Delete" | "Backspace" => edits.erase(block)
-    else => return
+  match event.key {
+    "ArrowLeft" => keep_focus_on(drawing.nudge(block, -step, event.shift))
+    "ArrowRight" => keep_focus_on(drawing.nudge(block, step, event.shift))
+    "Delete" | "Backspace" => planner.make(edits.erase(block))
+    "Shift" => return
+    else => return drawing.end_key_run()
   }
 
   event.prevent_default()
-  planner.make(chosen)
+}
 
-  // The block may have joined a neighbor, and so start somewhere else.
-  if planner.plan.block_at(block.counter, chosen.block().from) is some(moved) {
-    Window.focus(id_of(moved))
-  }
+// The block may have joined a neighbor, and so start somewhere else.
+fn keep_focus_on(block: Block) {
+  if planner.plan.block_at(block.counter, block.from) is some(shown) { Window.focus(id_of(shown)) }
 }
 
 fn describe(block: Block) -> Text {

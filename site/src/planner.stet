@@ -7,6 +7,7 @@ import ./demand { SampleDay }
 import ./edits { Edit }
 import ./example
 import ./forecast { Setup, forecast }
+import ./plan { Plan }
 
 live store = storage.slot("setup", example.setup(), on.outside_change: forget_history())
 
@@ -57,11 +58,12 @@ pub fn set_cautious(is_on: Bool) { @choices.change(it => it.is_cautious = is_on)
 
 pub fn try_out(pending: Edit?) { @trial = pending }
 
-// An edit is meant for the plan that's on the screen, so it's void if another tab has replaced
-// that.
-pub fn make(chosen: Edit) {
+pub fn make(chosen: Edit) { redraw(with_edit(@saved, chosen).plan) }
+
+// This follows from the plan on the screen, so it's void if another tab has replaced that.
+pub fn redraw(drawn: Plan) {
   shown = copy @saved.plan
-  change(it => if it.plan == shown { chosen.apply(edit it.plan) })
+  change(it => if it.plan == shown { it.plan = drawn })
 }
 
 pub fn change(make_change: fn(edit Setup)) { revise(it => @history.change(edit it, make_change)) }
