@@ -34,8 +34,9 @@ test "the page fits a phone and a tablet, even with the longest hours" {
   expect not tab.overflows_horizontally(css("html"))
 }
 
-test "a saved day that's damaged gives way to the example" {
+test "a saved day that's damaged gives way to the example, and the page says so" {
   tab = open_tab("/")
+  expect tab.texts(role(:alert)).is_empty()
   saved = json.encode(small_morning())
   tab.store(
     :local,
@@ -44,6 +45,7 @@ test "a saved day that's damaged gives way to the example" {
   )
   tab.reload()
   expect tab.is_visible("of 209 visitors")
+  expect tab.texts(role(:alert)) == ["The saved day couldn't be read, so this is the example."]
 }
 
 test "the page still works when the browser can't save" {
