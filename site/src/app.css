@@ -14,6 +14,8 @@
 .cover h1 { color: var(--gold); font-size: 1.5rem }
 .cover p { margin: 0; color: inherit; opacity: .85 }
 
+.unreadable { margin: var(--gutter) var(--margin) 0; max-width: none }
+
 main {
   display: grid;
   grid-template-columns: minmax(0, 1fr) 23rem;

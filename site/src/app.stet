@@ -28,6 +28,11 @@ view Page() {
       </hgroup>
       <Actions/>
     </header>
+    if planner.is_unreadable {
+      <p class="unreadable danger" role="alert">
+        "The saved day couldn't be read, so this is the example."
+      </p>
+    }
     <main>
       <Summary/>
       <Board/>

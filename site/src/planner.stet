@@ -30,6 +30,7 @@ var trial: Edit? = none
 var previous: Setup? = none
 
 pub live saved = @store.value
+pub live is_unreadable = @store.is_unreadable
 pub live setup = with_edit(@saved, @trial)
 pub live plan = @setup.plan
 pub live hours = @plan.hours
