@@ -76,3 +76,22 @@ test "the notice gives the same last admission after a reload" {
   tab.reload()
   expect tab.texts(css(".stamp")) == ["Walk-ins are admitted until 15:55"]
 }
+
+test "whatever is open on the page, the notice is all that's printed" {
+  tab = open_with(small_morning())
+  tab.set_printing(true)
+  notice_alone = tab.screen()
+  tab.set_printing(false)
+  for target in each<List<Text>>(
+    ["Add a block"],
+    ["More"],
+    ["More", "How the day is played"],
+    ["Copy"],
+    ["Show the list"],
+  ) {
+    tab.click(target)
+  }
+
+  tab.set_printing(true)
+  expect tab.screen() == notice_alone
+}
