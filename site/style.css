@@ -64,6 +64,6 @@ html, body { background: var(--paper) }
 @media print {
   :root { color-scheme: light !important }
   html, body { background: none }
-  .cover, .summary, .panel:not(.publish), .toasts { display: none !important }
+  .app > :not(main), .summary, .panel:not(.publish), dialog, .toasts { display: none !important }
   main, .column { display: block !important }
 }
