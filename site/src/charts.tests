@@ -1,4 +1,4 @@
-import test_tabs { BrowserTab, css }
+import test_tabs { BrowserTab, css, role, wait }
 import ./forecast { Setup }
 import ./helpers { morning, steady }
 import ./pages { drag, figures, open_with, small_morning }
@@ -68,4 +68,15 @@ test "a day with no plan and no visitors says so" {
   tab = open_with(Setup { plan: morning([]), demand: steady() })
   expect figures(tab) == ["09:00", "–", "0", "0"]
   expect tab.is_visible("Nobody has to wait") and tab.is_visible("No walk-ins can be let in")
+}
+
+test "the keyboard can reach every tooltip, such as the one that says what a badge is" {
+  tab = open_with(small_morning())
+  tab.press_in("Counter 2, Appointments, 09:00–10:00", "delete")
+  expect tab.count(css(".badge")) == 2
+  expect tab.count(css("[data-tip]:not(button, [tabindex='0'])")) == 0
+  tab.focus("More")
+  tab.press("tab")
+  wait(1s)
+  expect tab.texts(role(:tooltip)) == ["Since your last change"]
 }
