@@ -81,6 +81,7 @@ view Change(now: Int, before: Int?, unit: Str = "", is_more_better: Bool = false
     <span
       class="badge {if (now > was) == is_more_better { "success" } else { "danger" }}"
       data-tip="Since your last change"
+      tabindex="0"
     >
       "{if now > was { "+" } else { "−" }}{(now - was).abs()}{unit}"
     </span>
