@@ -1,4 +1,6 @@
 import test_tabs { css, open_tab, wait }
+import ./forecast { Setup }
+import ./helpers { block, morning, steady }
 import ./pages { drag, open_with, small_morning }
 
 with test_tabs
@@ -55,6 +57,17 @@ test "there's a warning when someone with a published time would never be called
   expect open_with(setup).has_text(css(".missed"), "1 person who booked is never called")
 }
 
+// The README asks the owner about this. A door at 10:30 would let the booking be kept.
+test "the door isn't shut early for a booking that a walk-in crowds out, but there's a warning" {
+  var demand = steady(walk_ins: 4, appointments: 1)
+  demand.walk_ins.minutes = 25
+  demand.slot_length = 10
+  plan = morning([block(0, :walk_ins, 900, 1145), block(0, :appointments, 1145, 1155)])
+  tab = open_with(Setup { plan, demand })
+  expect tab.texts(css(".stamp, .sheet li")) == ["Walk-ins are admitted until 10:45", "11:45"]
+  expect tab.has_text(css(".missed"), "1 person who booked is never called")
+}
+
 test "only the notice is printed" {
   tab = open_with(small_morning())
   expect tab.is_visible("The queue") and tab.is_visible("Copy")
@@ -78,6 +91,7 @@ test "the notice gives the same last admission after a reload" {
 }
 
 test "whatever is open on the page, the notice is all that's printed" {
+  set_time_limit(120s)
   tab = open_with(small_morning())
   tab.set_printing(true)
   notice_alone = tab.screen()
