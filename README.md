@@ -11,6 +11,24 @@ server: the plan is saved in the browser.
     stet prove          # proves the rules below
     stet release        # writes the site to site/dist
 
+## Questions for the owner
+
+1. **Should the door shut early to save a booking or a collection?** Today the last admission only
+   promises that the walk-ins who are let in are served. A walk-in who runs into a counter's last
+   appointments or collections block can leave someone there unserved, where an earlier door wouldn't.
+   Shutting earlier for them can turn away dozens of walk-ins to serve one person.
+2. **Should a time that can't be kept be left off the notice?** Today every slot is published, even if
+   appointments run so late that its holder is never called. The page warns of that, but only for the
+   sample day that's picked, with that day's own last admission.
+3. **Should the switch for all 20 sample days change the figures too?** Today it changes only the
+   notice, so that can say 15:55 while the summary and the charts are for 16:15.
+4. **May a suggestion take away appointment slots?** Today it may, since someone with no slot counts
+   the same as a walk-in who's stopped at the door. It shows only the total who are turned away.
+5. **Should a break be protected?** Today a block that's put down on a break replaces it, and two
+   breaks that end up overlapping become one, so a clerk can lose break time with no warning.
+6. **Should Undo outlast a reload?** Today it doesn't, so after a reload, **Clear the counters** and
+   **Go back to the example** are final.
+
 ## Using it
 
 1. Under **A typical day**, enter the arrivals for each hour and the service times.
@@ -58,7 +76,8 @@ It's also proved that:
   highest points.
 - A suggestion's figures are those of the plan without its block, and with it. It turns no more people
   away, improves something, and only covers time when its counter is already serving. Those three are
-  checked on each suggestion before it's offered.
+  checked on each suggestion before it's offered. If none is offered, then none of the blocks that
+  were tried has all three.
 - Drawing a block changes nothing else, even outside the opening hours. The blocks that are listed
   for a lane are the plan's.
 - A block that's slid keeps its length, and stays within the hours. Resizing moves only one end.
@@ -79,14 +98,17 @@ reading the page back. These are only tested too:
   separately.
 - When in its hour a sample visitor comes, how long they need, and that sample days differ.
 - That bookings are spread evenly over spare slots.
-- That a suggestion is found when there's a good one.
+- Which blocks are tried for a suggestion, and that the page's search gets through them all. They
+  start on a half hour, and last 30, 60 or 120 minutes.
 - What a slid block leaves behind when there's no work beside it, which is compared with a model.
-- Which block a pointer takes hold of, how far a drag moves it, erasing, undo and saving.
+- Which block a pointer takes hold of, how far a drag moves it, and that a run of arrow keys counts
+  as one slide.
+- Erasing, undo, saving, and what happens when two tabs are open.
 
 ## Where the brief is silent
 
-- **"So everyone is served"** is taken to mean every walk-in who's let in. Shutting the door can't
-  rescue a line that has too few counters, so others may still be turned away, and the page says why.
+- **"So everyone is served"** is taken to mean every walk-in who's let in. People in the other two
+  lines may still be turned away, and the page says why.
 - Someone is turned away at the door, for want of an appointment slot, or because they're still in
   line at closing time. In that last case their wait until closing counts.
 - A counter calls only from its own line, even if it's idle. A service or a break that has begun may
@@ -96,7 +118,14 @@ reading the page back. These are only tested too:
   evenly over them, and everyone comes on time.
 - Time that a block gives up goes to the work next to it. Next to a break, the counter closes instead.
 - A block replaces whatever it lands on, even a break, and joins any of its own kind that it touches.
+- Like a drag, a run of arrow keys puts back whatever the block has passed over. The run ends at any
+  other key, a press on a lane, or another change to the plan.
 - The arrow keys and Delete do nothing to a block while a drag is changing the plan.
+- A typed number counts, and is saved, at Enter or when the focus leaves its field.
+- The sample day that's picked and the switch for all twenty are saved, but aren't steps to undo.
+- Tabs share what's saved. An edit to a block is dropped if another tab has changed the plan meanwhile.
+- If the saved day can't be read, the page says so and shows the example.
+- No service takes less than a minute, so a typical time of 1 averages up to 1.2 when visitors vary.
 - The office keeps whole hours between 06:00 and 21:00. Each line takes up to 200 arrivals an hour, up
   to 500 appointments can be wanted, and a typical service takes 1 to 60 whole minutes.
 

@@ -123,7 +123,8 @@ pub fn Demand.appointment_needs(self, day: SampleDay) -> List<Needs> {
   List.filled_by(@appointments_wanted, _ => vary(@appointment_minutes, @variety, edit rng))
 }
 
-// Most business is a little quicker than is typical, and some is much slower. The mean stays put.
+// Most business is a little quicker than is typical, and some is much slower. The mean stays put,
+// except that a typical time of one minute can only vary upward.
 fn vary(typical: ServiceTime, variety: Variety, edit rng: random.Rng) -> Needs {
   factor = (variety.spread * rng.normal() - variety.spread * variety.spread / 2.0).exp()
   (F64(typical) * factor).round().to_int_clamped(1, 4 * typical)
