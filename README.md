@@ -74,10 +74,10 @@ It's also proved that:
   longer. The average is right to the nearest minute. The queue at each minute is the number who
   have come in and not been called, on the chart and in the hall, and its peak is the first of its
   highest points.
-- A suggestion's figures are those of the plan without its block, and with it. It turns no more people
-  away, improves something, and only covers time when its counter is already serving. Those three are
-  checked on each suggestion before it's offered. If none is offered, then none of the blocks that
-  were tried has all three.
+- A suggestion's figures are those of the plan without its block, and with it. It only covers time
+  when its counter is already serving. It does better: it turns fewer away, or else as many, with the
+  longest or the average wait shorter and neither longer. That's checked on each suggestion before
+  it's offered. If there's none, then no block that was tried does better.
 - Drawing a block changes nothing else, even outside the opening hours. The blocks that are listed
   for a lane are the plan's.
 - A block that's slid keeps its length, and stays within the hours. Resizing moves only one end.
