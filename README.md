@@ -11,24 +11,6 @@ server: the plan is saved in the browser.
     stet prove          # proves the rules below
     stet release        # writes the site to site/dist
 
-## Questions for the owner
-
-1. **Should the door shut early to save a booking or a collection?** Today the last admission only
-   promises that the walk-ins who are let in are served. A walk-in who runs into a counter's last
-   appointments or collections block can leave someone there unserved, where an earlier door wouldn't.
-   Shutting earlier for them can turn away dozens of walk-ins to serve one person.
-2. **Should a time that can't be kept be left off the notice?** Today every slot is published, even if
-   appointments run so late that its holder is never called. The page warns of that, but only for the
-   sample day that's picked, with that day's own last admission.
-3. **Should the switch for all 20 sample days change the figures too?** Today it changes only the
-   notice, so that can say 15:55 while the summary and the charts are for 16:15.
-4. **May a suggestion take away appointment slots?** Today it may, since someone with no slot counts
-   the same as a walk-in who's stopped at the door. It shows only the total who are turned away.
-5. **Should a break be protected?** Today a block that's put down on a break replaces it, and two
-   breaks that end up overlapping become one, so a clerk can lose break time with no warning.
-6. **Should Undo outlast a reload?** Today it doesn't, so after a reload, **Clear the counters** and
-   **Go back to the example** are final.
-
 ## Using it
 
 1. Under **A typical day**, enter the arrivals for each hour and the service times.
@@ -41,6 +23,25 @@ server: the plan is saved in the browser.
 The figures are for one of twenty sample days, which have your numbers and different luck. **Was that
 a lucky day?** shows all twenty, and the notice can use a last admission that suits them all. A real
 day can still be worse than any of them.
+
+## The owner's rules
+
+- **The page plays the day that's published.** The notice's last admission is the picked day's own,
+  or with the switch on, the latest that suits all 20 sample days. Once an edit is made, the whole
+  page is played with that time, and every walk-in who's let in is served.
+- With the switch on, the badges and the dashed line compare with the earlier plan, played with its
+  own twenty-day time. **Was that a lucky day?** judges each day by the notice's time, and shows the
+  day's own last admission and longest wait.
+- **The last admission is a promise to walk-ins.** It never moves earlier for a booking or a collection.
+- **Every slot is published, and a warning names those that can't be kept.** All 20 days are played
+  with the notice's last admission. The warning gives each time at which someone who booked is never
+  called, earliest first, and on how many days. After five times it says how many more there are.
+  It's neither printed nor copied.
+- **A suggestion may take slots away, and shows what it takes.** It gives the number of slots if that
+  changes, and each reason for being turned away unless it's zero both before and after. It's judged
+  by the summary's figures, so flipping the switch withdraws it.
+- **A block may replace a break, and breaks may join,** since that's the supervisor's own edit and
+  she can undo it. Undo doesn't outlast a reload.
 
 ## The rules, and what's proved
 
