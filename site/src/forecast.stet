@@ -2,7 +2,7 @@
 import json { Json }
 import ./admission
 import ./appointments
-import ./clock { Mark }
+import ./clock { Mark, minutes_a_day }
 import ./day { play }
 import ./demand { Demand, SampleDay }
 import ./plan { Plan }
@@ -29,7 +29,8 @@ pub data Tally { served: Int, no_slot: Int, stopped_at_door: Int, sent_home: Int
 
 pub fn Tally.turned_away(self) -> Int { @no_slot + @stopped_at_door + @sent_home }
 
-pub fn forecast(setup: Setup, sample: SampleDay) -> Forecast {
+// The door stays open for as long as this day allows, unless `door_limit` comes first.
+pub fn forecast(setup: Setup, sample: SampleDay, door_limit: Mark = minutes_a_day) -> Forecast {
   // Everyone who was entered is counted once, as served or as turned away.
   claim result.tally.served + result.tally.turned_away() == setup.demand.headcount(setup.plan.hours)
   claim result.tally.served == result.visits.count(visit => visit.outcome is :served(_))
@@ -60,8 +61,12 @@ pub fn forecast(setup: Setup, sample: SampleDay) -> Forecast {
     }
   }
 
-  // Any earlier time would clear their line too, and no later one would.
-  claim admission.is_last_to_work(setup.plan, came, result.last_admission)
+  // Any earlier time would clear their line too, and no later one would, unless it's past the
+  // limit.
+  claim any own: Mark {
+    admission.is_last_to_work(setup.plan, came, own)
+      and result.last_admission == min(own, door_limit)
+  }
 
   // Nobody is served while someone who came earlier to the same line is left waiting.
   claim every early in result.visits {
@@ -80,7 +85,7 @@ pub fn forecast(setup: Setup, sample: SampleDay) -> Forecast {
 
   slots = appointments.slots(setup.plan, setup.demand.slot_length)
   visitors = visitors_of(setup, slots, sample)
-  last_admission = admission.last_admission(setup.plan, visitors)
+  last_admission = min(admission.last_admission(setup.plan, visitors), door_limit)
   day = play(setup.plan, visitors, last_admission)
   prove day.visits.map(visit => visit.visitor) == visitors
   tally = count_up(day.visits, no_slot: max(setup.demand.appointments_wanted - slots.size, 0))

@@ -47,3 +47,11 @@ test "any setup that can be entered gives a forecast and its charts" (
   average = waiting.average_wait(result.visits, hours) else 0
   expect 0 <= average <= (waiting.longest_wait(result.visits, hours) else 0) <= hours.length()
 }
+
+test "a limit shuts the door early, and never keeps it open late" {
+  setup = Setup { plan: morning([block(0, :walk_ins, 900, 1200)]), demand: steady(walk_ins: 12) }
+  early = forecast(setup, 1, door_limit: at(1000))
+  expect early.last_admission == at(1000)
+  expect early.tally == Tally { served: 12, no_slot: 0, stopped_at_door: 24, sent_home: 0 }
+  expect forecast(setup, 1, door_limit: at(1100)) == forecast(setup, 1)
+}

@@ -1,6 +1,6 @@
 // Tries a setup on the other sample days, since one day's last admission may be a lucky one.
 import ./admission { can_shut_at, clears_line, strands_someone }
-import ./clock { Mark, step }
+import ./clock { Mark, minutes_a_day, step }
 import ./demand { SampleDay, sample_days }
 import ./forecast { Setup, forecast }
 import ./waiting
@@ -39,6 +39,20 @@ pub fn cautious_last_admission(setup: Setup) -> Mark {
   }
 
   unluckiest.last_admission
+}
+
+// Returns the limit to give `forecast`, so that any day is played with the time on the notice.
+pub fn door_limit(setup: Setup, is_cautious: Bool) -> Mark {
+  claim every sample: SampleDay {
+    forecast(setup, sample, door_limit: result).last_admission
+      == if is_cautious {
+        cautious_last_admission(setup)
+      } else {
+        forecast(setup, sample).last_admission
+      }
+  }
+
+  if is_cautious { cautious_last_admission(setup) } else { minutes_a_day }
 }
 
 pub data Trial { key sample: SampleDay, last_admission: Mark, longest_wait: Int }

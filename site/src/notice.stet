@@ -4,17 +4,12 @@ import widgets/toasts
 import ./appointments { Opening }
 import ./clock { span_text, time_text }
 import ./demand { sample_days }
-import ./luck { cautious_last_admission }
 import ./planner
 
 live openings = appointments.openings(planner.today.slots)
 live hours_line = "Open {span_text(planner.hours.start(), planner.hours.end())}"
 
-live door_shuts = if planner.is_cautious {
-  cautious_last_admission(planner.saved)
-} else {
-  planner.today.last_admission
-}
+live door_shuts = planner.today.last_admission
 
 live door_line = if @door_shuts == planner.hours.start() {
   "No walk-ins are admitted"

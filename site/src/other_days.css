@@ -14,7 +14,7 @@
   line-height: 1.2;
 }
 
-/* The chosen day's last admission would leave walk-ins waiting on these days. */
+/* The notice's last admission would leave walk-ins waiting on these days. */
 .days button.overrun { background: var(--destructive-soft); color: var(--destructive) }
 .days button[aria-pressed="true"] { box-shadow: 0 0 0 2px var(--foreground) }
 

@@ -32,6 +32,18 @@ pub fn open_with(setup: Setup) -> BrowserTab {
   tab
 }
 
+pub fn flip_switch(tab: BrowserTab) { tab.click("Shut the door in time for all 20 sample days") }
+
+// Draws a block with the form, on a counter that's numbered as it is on the page.
+pub fn add_block(tab: BrowserTab, counter: Int, duty: Str, from: Str, to: Str) {
+  tab.click("Add a block")
+  tab.type("Counter", "Counter {counter}")
+  tab.type("Given over to", duty)
+  tab.type("From", from)
+  tab.type("Until", to)
+  tab.click("Save")
+}
+
 // Puts the pointer on a morning's lane, which is numbered as it is on the page.
 pub fn point_at_time(tab: BrowserTab, lane: Int, time: Int) {
   target = css("#lane-{lane}")

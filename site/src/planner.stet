@@ -7,6 +7,7 @@ import ./demand { SampleDay }
 import ./edits { Edit }
 import ./example
 import ./forecast { Setup, forecast }
+import ./luck
 import ./plan { Plan }
 
 live store = storage.slot("setup", example.setup(), on.outside_change: forget_history())
@@ -34,13 +35,22 @@ pub live is_unreadable = @store.is_unreadable
 pub live setup = with_edit(@saved, @trial)
 pub live plan = @setup.plan
 pub live hours = @plan.hours
-pub live today = forecast(@setup, @sample)
+
+// Trying all twenty days is too slow for a drag, so this waits for the drop.
+live door_limit = luck.door_limit(@saved, @is_cautious)
+
+// The whole page shows this one day, and the notice gives its last admission.
+pub live today = forecast(@setup, @sample, door_limit: @door_limit)
 
 // What to compare today with. Another day's hours wouldn't fit the same axis.
 live compared = if @setup != @saved { some(@saved) } else { @previous }
 
-pub live before = if @compared is some(it) and it.plan.hours == @hours {
-  forecast(it, @sample)
+live compared_limit = @compared.map(it => luck.door_limit(it, @is_cautious))
+
+pub live before = if @compared is some(it)
+    and it.plan.hours == @hours
+    and @compared_limit is some(limit) {
+  forecast(it, @sample, door_limit: limit)
 } else {
   none
 }
