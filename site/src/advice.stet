@@ -4,6 +4,7 @@ import ./appointments
 import ./day { play }
 import ./demand { SampleDay }
 import ./forecast { Setup, forecast, visitors_of }
+import ./luck { door_limit }
 import ./plan { Block, Counter, Duty, Plan }
 import ./waiting
 
@@ -63,17 +64,17 @@ pub fn strain(setup: Setup, sample: SampleDay) -> Int {
 pub data Score { turned_away: Int, longest_wait: Int, average_wait: Int }
 
 // These are the figures that the page shows for this setup. With nobody let in, the waits are 0.
-spec fn Score.is_of(self, setup: Setup, sample: SampleDay) -> Bool {
-  day = forecast(setup, sample)
+spec fn Score.is_of(self, setup: Setup, sample: SampleDay, is_cautious: Bool) -> Bool {
+  day = forecast(setup, sample, door_limit: door_limit(setup, is_cautious))
   @turned_away == day.tally.turned_away()
     and @longest_wait == (waiting.longest_wait(day.visits, setup.plan.hours) else 0)
     and @average_wait == (waiting.average_wait(day.visits, setup.plan.hours) else 0)
 }
 
-fn score(setup: Setup, sample: SampleDay) -> Score {
-  claim result.is_of(setup, sample)
+fn score(setup: Setup, sample: SampleDay, is_cautious: Bool) -> Score {
+  claim result.is_of(setup, sample, is_cautious)
 
-  day = forecast(setup, sample)
+  day = forecast(setup, sample, door_limit: door_limit(setup, is_cautious))
   Score {
     turned_away: day.tally.turned_away(),
     longest_wait: waiting.longest_wait(day.visits, setup.plan.hours) else 0,
@@ -106,14 +107,15 @@ pub fn rank(rated: [Candidate]) -> List<Block> {
 }
 
 // Returns the first of these blocks that does better than the plan as it stands.
-pub fn choose(setup: Setup, sample: SampleDay, blocks: [Block]) -> Suggestion? {
+pub fn choose(setup: Setup, sample: SampleDay, is_cautious: Bool, blocks: [Block]) -> Suggestion? {
   claim if result is some(it) {
     keeps_the_rota(setup.plan, it.block) and it.after.turned_away <= it.before.turned_away
   }
 
   // The figures are the plan's as it stands, and the ones that drawing the block will give.
   claim if result is some(it) {
-    it.before.is_of(setup, sample) and it.after.is_of(with_block(setup, it.block), sample)
+    it.before.is_of(setup, sample, is_cautious)
+      and it.after.is_of(with_block(setup, it.block), sample, is_cautious)
   }
 
   // It does better, and there's none only if no block that was tried would.
@@ -121,15 +123,18 @@ pub fn choose(setup: Setup, sample: SampleDay, blocks: [Block]) -> Suggestion? {
   claim if result is none {
     every block in blocks {
       if keeps_the_rota(setup.plan, block) {
-        not does_better(score(setup, sample), score(with_block(setup, block), sample))
+        not does_better(
+          score(setup, sample, is_cautious),
+          score(with_block(setup, block), sample, is_cautious),
+        )
       }
     }
   }
 
-  before = score(setup, sample)
+  before = score(setup, sample, is_cautious)
   for block in blocks {
     if not keeps_the_rota(setup.plan, block) { continue }
-    after = score(with_block(setup, block), sample)
+    after = score(with_block(setup, block), sample, is_cautious)
     if after.beats(before) { return Suggestion { block, before, after } }
   }
 

@@ -11,12 +11,20 @@ fn suggest(setup: Setup) -> Suggestion? {
     }
   }
 
-  choose(setup, 1, rank(rated))
+  choose(setup, 1, false, rank(rated))
 }
 
 // Works the figures out from the visits, without the help of waiting.stet or the tally.
-fn figures(setup: Setup, sample: SampleDay) -> Score {
-  visits = forecast(setup, sample).visits
+fn figures(setup: Setup, sample: SampleDay, is_cautious: Bool) -> Score {
+  own = forecast(setup, sample)
+  var door_shuts = own.last_admission
+  if is_cautious {
+    for other in 1..=20 {
+      door_shuts = min(door_shuts, forecast(setup, other).last_admission)
+    }
+  }
+
+  visits = play(setup.plan, own.visits.map(visit => visit.visitor), door_shuts).visits
   var waits = List<Int>()
   for visit in visits {
     if visit.outcome is :served(service) { waits.push(service.from - visit.visitor.arrives) }
@@ -40,13 +48,16 @@ test "an idle counter is given to the line that needs it" {
 test "a suggestion's figures are those of the sample day that was asked about" (
   seed: u32,
   sample: SampleDay,
+  is_cautious: Bool,
 ) {
+  set_time_limit(120s)
   demand = Demand { ..steady(walk_ins: 9, collections: 4, appointments: 6), variety: :erratic }
   var setup = Setup { plan: helpers.busy_morning(seed).0, demand }
-  found = choose(setup, sample, candidates(setup.plan, seed % counter_count)) else return
-  expect found.before == figures(setup, sample)
+  found =
+    choose(setup, sample, is_cautious, candidates(setup.plan, seed % counter_count)) else return
+  expect found.before == figures(setup, sample, is_cautious)
   edits.Edit.draw(found.block).apply(edit setup.plan)
-  expect found.after == figures(setup, sample)
+  expect found.after == figures(setup, sample, is_cautious)
 }
 
 test "a break isn't given up and a closed counter isn't opened, however long the line" {

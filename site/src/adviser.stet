@@ -7,12 +7,15 @@ import ./forecast { Setup }
 import ./plan { counter_count }
 import ./planner
 
-data Answer { setup: Setup, sample: SampleDay, suggestion: Suggestion? }
+data Answer { setup: Setup, sample: SampleDay, is_cautious: Bool, suggestion: Suggestion? }
 
 var latest: Answer? = none
 
-// An answer only holds for the day that it was worked out on.
-live answer = if @latest is some(it) and it.setup == planner.saved and it.sample == planner.sample {
+// An answer only holds for the day that it was worked out on, with the switch as it was.
+live answer = if @latest is some(it)
+    and it.setup == planner.saved
+    and it.sample == planner.sample
+    and it.is_cautious == planner.is_cautious {
   some(it)
 } else {
   none
@@ -24,9 +27,9 @@ var is_searching = false
 
 task search {
   run while @is_searching
-  restart on planner.saved, planner.sample
+  restart on planner.saved, planner.sample, planner.is_cautious
 
-  (setup, sample) = (copy planner.saved, planner.sample)
+  (setup, sample, is_cautious) = (copy planner.saved, planner.sample, planner.is_cautious)
   var rated = List<Candidate>()
   for counter in 0..counter_count {
     for block in advice.candidates(setup.plan, counter) {
@@ -42,11 +45,11 @@ task search {
   var found: Suggestion? = none
   for blocks in advice.rank(rated).chunks(5) {
     await sleep(1ms)
-    found = advice.choose(setup, sample, blocks)
+    found = advice.choose(setup, sample, is_cautious, blocks)
     if found is not none { break }
   }
 
-  @latest = Answer { setup, sample, suggestion: found }
+  @latest = Answer { setup, sample, is_cautious, suggestion: found }
   @is_searching = false
 }
 

@@ -1,7 +1,7 @@
 import test_tabs { BrowserTab, css, wait }
 import ./demand { Demand }
 import ./helpers { block, morning, steady }
-import ./pages { blocks, drag, figures, open_with }
+import ./pages { blocks, drag, figures, flip_switch, open_with }
 
 with test_tabs
 
@@ -39,6 +39,7 @@ test "a suggestion's figures are the summary's, before and after, on the day tha
   tab = open_with(Setup { plan, demand: Demand { ..steady(walk_ins: 10), variety: :erratic } })
   wait(1s)
   tab.click(css(".days button:nth-child({each(1, 20)})"))
+  if each(false, true) { flip_switch(tab) }
   tab.click("Suggest")
   wait(1s)
   (promised, before) = (tab.texts(css(".answer dd")), summary(tab))
@@ -65,6 +66,16 @@ test "a suggestion is withdrawn when another sample day is picked" {
   expect tab.is_visible("Suggest")
 }
 
+test "a suggestion is withdrawn when the switch is flipped, either way" {
+  tab = open_lopsided()
+  if each(false, true) { flip_switch(tab) }
+  tab.click("Suggest")
+  wait(1s)
+  expect tab.is_visible("Draw it")
+  flip_switch(tab)
+  expect tab.is_visible("Suggest") and tab.count(css(".suggested")) == 0
+}
+
 // The blocks that serve more people here all make a collection wait longer, so they rank poorly.
 test "a block that turns fewer away is offered, however poorly it ranks" {
   plan = morning([
@@ -89,11 +100,11 @@ test "Suggest is answered, even if it's pressed while an outdated search is runn
   expect tab.is_visible("Draw it")
 }
 
-type Step = ask | resize_block | undo | pick_day | pause
+type Step = ask | resize_block | undo | pick_day | flip | pause
 
 test "whatever happens during a search, it ends with the answer for the day as it then is" {
   set_time_limit(120s)
-  steps = [Step.all[each(0..5)], Step.all[each(0..5)]]
+  steps = [Step.all[each(0..6)], Step.all[each(0..6)]]
   tab = open_lopsided()
   wait(1s)
   tab.click("Suggest")
@@ -103,6 +114,7 @@ test "whatever happens during a search, it ends with the answer for the day as i
       :resize_block => tab.press_in(css("#lane-1 .block"), "shift+left")
       :undo => tab.press("ctrl+z")
       :pick_day => tab.click(css(".days button:first-child"))
+      :flip => flip_switch(tab)
       :pause => wait(1ms)
     }
   }
