@@ -3,7 +3,7 @@
 import ./appointments
 import ./day { play }
 import ./demand { SampleDay }
-import ./forecast { Setup, forecast, visitors_of }
+import ./forecast { Setup, Tally, forecast, visitors_of }
 import ./luck { door_limit }
 import ./plan { Block, Counter, Duty, Plan }
 import ./waiting
@@ -61,12 +61,15 @@ pub fn strain(setup: Setup, sample: SampleDay) -> Int {
     + unserved * unserved_as_wait.pow(2)
 }
 
-pub data Score { turned_away: Int, longest_wait: Int, average_wait: Int }
+pub data Score { slots: Int, tally: Tally, longest_wait: Int, average_wait: Int }
+
+pub fn Score.turned_away(self) -> Int { @tally.turned_away() }
 
 // These are the figures that the page shows for this setup. With nobody let in, the waits are 0.
 spec fn Score.is_of(self, setup: Setup, sample: SampleDay, is_cautious: Bool) -> Bool {
   day = forecast(setup, sample, door_limit: door_limit(setup, is_cautious))
-  @turned_away == day.tally.turned_away()
+  @slots == day.slots.size
+    and @tally == day.tally
     and @longest_wait == (waiting.longest_wait(day.visits, setup.plan.hours) else 0)
     and @average_wait == (waiting.average_wait(day.visits, setup.plan.hours) else 0)
 }
@@ -76,7 +79,8 @@ fn score(setup: Setup, sample: SampleDay, is_cautious: Bool) -> Score {
 
   day = forecast(setup, sample, door_limit: door_limit(setup, is_cautious))
   Score {
-    turned_away: day.tally.turned_away(),
+    slots: day.slots.size,
+    tally: day.tally,
     longest_wait: waiting.longest_wait(day.visits, setup.plan.hours) else 0,
     average_wait: waiting.average_wait(day.visits, setup.plan.hours) else 0,
   }
@@ -84,16 +88,20 @@ fn score(setup: Setup, sample: SampleDay, is_cautious: Bool) -> Score {
 
 // Something gets better, nobody more is turned away, and a wait only grows so that more are served.
 spec fn does_better(before: Score, after: Score) -> Bool {
-  after != before
-    and after.turned_away <= before.turned_away
-    and (after.turned_away < before.turned_away
+  (after.turned_away() < before.turned_away()
+      or after.longest_wait < before.longest_wait
+      or after.average_wait < before.average_wait)
+    and after.turned_away() <= before.turned_away()
+    and (after.turned_away() < before.turned_away()
       or (after.longest_wait <= before.longest_wait and after.average_wait <= before.average_wait))
 }
 
 // Serving more people comes first. Otherwise one wait has to shrink, and neither may grow.
 fn Score.beats(self, other: Score) -> Bool {
-  if @turned_away != other.turned_away { return @turned_away < other.turned_away }
-  self != other and @longest_wait <= other.longest_wait and @average_wait <= other.average_wait
+  if @turned_away() != other.turned_away() { return @turned_away() < other.turned_away() }
+  (@longest_wait, @average_wait) != (other.longest_wait, other.average_wait)
+    and @longest_wait <= other.longest_wait
+    and @average_wait <= other.average_wait
 }
 
 pub data Candidate { block: Block, strain: Int }
@@ -109,7 +117,7 @@ pub fn rank(rated: [Candidate]) -> List<Block> {
 // Returns the first of these blocks that does better than the plan as it stands.
 pub fn choose(setup: Setup, sample: SampleDay, is_cautious: Bool, blocks: [Block]) -> Suggestion? {
   claim if result is some(it) {
-    keeps_the_rota(setup.plan, it.block) and it.after.turned_away <= it.before.turned_away
+    keeps_the_rota(setup.plan, it.block) and it.after.turned_away() <= it.before.turned_away()
   }
 
   // The figures are the plan's as it stands, and the ones that drawing the block will give.

@@ -32,7 +32,13 @@ fn figures(setup: Setup, sample: SampleDay, is_cautious: Bool) -> Score {
   }
 
   Score {
-    turned_away: 3 * (9 + 4) + 6 - visits.count(visit => visit.is_served()),
+    slots: own.slots.size,
+    tally: Tally {
+      served: visits.count(visit => visit.is_served()),
+      no_slot: 3 * (9 + 4) + 6 - visits.size,
+      stopped_at_door: visits.count(visit => visit.outcome == :stopped_at_door),
+      sent_home: visits.count(visit => visit.outcome == :sent_home),
+    },
     longest_wait: waits.max() else 0,
     average_wait: (F64(waits.sum()) / F64(waits.size)).round().to_int() else 0,
   }
@@ -42,7 +48,7 @@ test "an idle counter is given to the line that needs it" {
   plan = morning([block(0, :walk_ins, 900, 1200), block(1, :collections, 1000, 1200)])
   found = suggest(Setup { plan, demand: steady(walk_ins: 10) }) else panic("there's no suggestion")
   expect found.block == block(1, :walk_ins, 1000, 1200)
-  expect (found.before.turned_away, found.after.turned_away) == (12, 0)
+  expect (found.before.turned_away(), found.after.turned_away()) == (12, 0)
 }
 
 test "a suggestion's figures are those of the sample day that was asked about" (
@@ -68,4 +74,10 @@ test "a break isn't given up and a closed counter isn't opened, however long the
 test "there's no advice when nobody waits" {
   plan = morning([block(0, :walk_ins, 900, 1200), block(1, :collections, 900, 1200)])
   expect suggest(Setup { plan, demand: steady(walk_ins: 3) }) is none
+}
+
+test "a block that only changes the number of slots does no better" {
+  plan = morning([block(0, :walk_ins, 900, 1200), block(1, :collections, 900, 1200)])
+  setup = Setup { plan, demand: steady(walk_ins: 3) }
+  expect choose(setup, 1, false, [block(1, :appointments, 900, 1000)]) is none
 }

@@ -11,6 +11,6 @@ p { margin: 0; max-width: none }
   font-weight: 600;
 }
 
-dl { display: flex; justify-content: space-between; margin: .5rem 0 0 }
+dl { display: grid; grid-template-columns: repeat(3, auto); justify-content: space-between; gap: .4rem .5rem; margin: .5rem 0 0 }
 dt { color: var(--muted-foreground); font-size: .85rem; font-weight: 400 }
 dd { margin: 0; white-space: nowrap }

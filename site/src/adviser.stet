@@ -113,16 +113,32 @@ view Proposal(suggestion: Suggestion) {
       after={after.average_wait}
       unit=" min"
     />
-    <Effect label="Turned away" before={before.turned_away} after={after.turned_away}/>
+    <Effect label="Turned away" before={before.turned_away()} after={after.turned_away()}/>
+    <Reason
+      label="At the door"
+      before={before.tally.stopped_at_door}
+      after={after.tally.stopped_at_door}
+    />
+    <Reason label="With no slot" before={before.tally.no_slot} after={after.tally.no_slot}/>
+    <Reason label="At closing" before={before.tally.sent_home} after={after.tally.sent_home}/>
+    if after.slots != before.slots {
+      <Effect label="Slots" before={before.slots} after={after.slots} is_more_better/>
+    }
   </dl>
 }
 
-view Effect(label: Str, before: Int, after: Int, unit: Str = "") {
+view Reason(label: Str, before: Int, after: Int) {
+  if before > 0 or after > 0 { <Effect label={label} before={before} after={after}/> }
+}
+
+view Effect(label: Str, before: Int, after: Int, unit: Str = "", is_more_better: Bool = false) {
+  gain = if is_more_better { after - before } else { before - after }
+
   <div>
     <dt>{label}</dt>
     <dd>
       "{before} → "
-      <b class.success={after < before} class.danger={after > before}>"{after}{unit}"</b>
+      <b class.success={gain > 0} class.danger={gain < 0}>"{after}{unit}"</b>
     </dd>
   </div>
 }

@@ -1,4 +1,4 @@
-import test_tabs { BrowserTab, css, wait }
+import test_tabs { BrowserTab, css, open_tab, wait }
 import ./demand { Demand }
 import ./helpers { block, morning, steady }
 import ./pages { blocks, drag, figures, flip_switch, open_with }
@@ -11,6 +11,34 @@ fn open_lopsided() -> BrowserTab {
   open_with(Setup { plan, demand: steady(walk_ins: 10) })
 }
 
+fn effects(tab: BrowserTab) -> List<Text> {
+  (labels, changes) = (tab.texts(css(".answer dt")), tab.texts(css(".answer dd")))
+  List.filled_by(labels.size, i => "{labels[i]} {changes[i]}")
+}
+
+test "a suggestion shows the slots that it takes, and each reason for being turned away" {
+  tab = open_tab("/")
+  tab.click("Suggest")
+  wait(1s)
+  expect tab.is_visible("Give counter 1 to walk-ins, 14:00–16:00")
+  expect effects(tab)[2..] == [
+    "Turned away 14 → 10",
+    "At the door 14 → 2",
+    "With no slot 0 → 7",
+    "At closing 0 → 1",
+    "Slots 37 → 29",
+  ]
+  expect tab.texts(css(".answer .danger")) == ["7", "1", "29"]
+}
+
+test "a reason is shown even if it doesn't change, but the slots aren't" {
+  plan = morning([block(0, :walk_ins, 900, 1200), block(1, :collections, 1000, 1200)])
+  tab = open_with(Setup { plan, demand: steady(walk_ins: 10, appointments: 2) })
+  tab.click("Suggest")
+  wait(1s)
+  expect effects(tab)[2..] == ["Turned away 14 → 2", "At the door 12 → 0", "With no slot 2 → 2"]
+}
+
 test "a suggestion does what it says once it's drawn, and then there's no other" {
   tab = open_lopsided()
   tab.click("Suggest")
@@ -19,7 +47,12 @@ test "a suggestion does what it says once it's drawn, and then there's no other"
   expect tab.count(css("#lane-2 .suggested")) == 1
 
   // The 30 walk-ins would then wait 306 minutes between them.
-  expect tab.texts(css(".answer dd")) == ["68 → 24 min", "34 → 10 min", "12 → 0"]
+  expect effects(tab) == [
+    "Longest wait 68 → 24 min",
+    "Average wait 34 → 10 min",
+    "Turned away 12 → 0",
+    "At the door 12 → 0",
+  ]
 
   tab.click("Draw it")
   wait(1s)
@@ -28,10 +61,13 @@ test "a suggestion does what it says once it's drawn, and then there's no other"
   expect tab.has_text(css(".answer"), "No block that was tried does better.")
 }
 
-// The longest wait, the average wait and the number turned away, as the summary has them.
+// The longest wait, the average wait and the number turned away, as the summary has them. Then come
+// those stopped at the door, which is the only reason when everyone is a walk-in.
 fn summary(tab: BrowserTab) -> List<Text> {
   average = tab.texts(css("#longest-wait dd:last-child"))[0]
-  [figures(tab)[1], average.replace(" on average", ""), figures(tab)[3]]
+  reasons = tab.texts(css("#turned-away dd:last-child"))[0]
+  at_the_door = reasons.replace(" at the door", "").replace("Everyone is served", "0")
+  [figures(tab)[1], average.replace(" on average", ""), figures(tab)[3], at_the_door]
 }
 
 test "a suggestion's figures are the summary's, before and after, on the day that's picked" {
@@ -45,7 +81,7 @@ test "a suggestion's figures are the summary's, before and after, on the day tha
   (promised, before) = (tab.texts(css(".answer dd")), summary(tab))
   tab.click("Draw it")
   after = summary(tab)
-  expect promised == List.filled_by(3, i => "{before[i].replace(" min", "")} → {after[i]}")
+  expect promised == List.filled_by(4, i => "{before[i].replace(" min", "")} → {after[i]}")
 }
 
 test "a suggestion is withdrawn when the plan changes under it" {
