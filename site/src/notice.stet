@@ -4,7 +4,11 @@ import widgets/toasts
 import ./appointments { Opening }
 import ./clock { span_text, time_text }
 import ./demand { sample_days }
+import ./missed { MissedTime, missed_times }
 import ./planner
+
+// The warning names this many times, and only counts the rest.
+const most_named = 5
 
 live openings = appointments.openings(planner.today.slots)
 live hours_line = "Open {span_text(planner.hours.start(), planner.hours.end())}"
@@ -17,9 +21,7 @@ live door_line = if @door_shuts == planner.hours.start() {
   "Walk-ins are admitted until {time_text(@door_shuts)}"
 }
 
-live bookings_missed = planner.today.visits.count(visit => {
-  visit.visitor.line == :appointments and not visit.is_served()
-})
+live missed = missed_times(planner.saved, planner.saved_last_admission)
 
 pub view Notice() {
   <section class="panel publish" aria-labelledby="publish-title">
@@ -55,12 +57,7 @@ pub view Notice() {
     <p class="supply">
       {supply(planner.today.slots.size, planner.setup.demand.appointments_wanted)}
     </p>
-    if @bookings_missed > 0 {
-      <p class="missed danger">
-        "{@bookings_missed.with_noun("person who booked is", "people who booked are")} never called, "
-        "because appointments are running late when their last block ends."
-      </p>
-    }
+    if not @missed.is_empty() { <p class="missed danger">{warning(@missed)}</p> }
     <label>
       <input
         type="checkbox"
@@ -80,6 +77,13 @@ fn supply(slots: Int, wanted: Int) -> Text {
   }
 
   if slots > wanted { "{counts}, with {slots - wanted} to spare." } else { "{counts}." }
+}
+
+fn warning(times: [MissedTime]) -> Text {
+  named = times[..min(times.size, most_named)]
+  var parts = named.map(it => "{time_text(it.time)} on {it.days} of {sample_days} days")
+  if times.size > named.size { parts.push("and {times.size - named.size} more") }
+  "Times at which someone who booked is never called: {parts.join(", ")}."
 }
 
 action copy_notice() {

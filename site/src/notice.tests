@@ -1,7 +1,8 @@
-import test_tabs { css, open_tab, wait }
+import test_tabs { BrowserTab, css, open_tab, wait }
+import ./demand { Demand }
 import ./forecast { Setup }
 import ./helpers { block, morning, steady }
-import ./pages { drag, open_with, small_morning }
+import ./pages { add_block, drag, flip_switch, open_with, small_morning }
 
 with test_tabs
 
@@ -48,16 +49,89 @@ test "the time that suits every sample day follows the plan" {
   expect tab.texts(css(".stamp")) == ["Walk-ins are admitted until 12:00"]
 }
 
+// What the warning says after its opening words, if there is one.
+fn warning_in(tab: BrowserTab) -> Text? {
+  text = try tab.texts(css(".missed")).first()
+  text.replace("Times at which someone who booked is never called: ", "")
+}
+
 test "there's a warning when someone with a published time would never be called" {
   var setup = small_morning()
   expect open_with(setup).count(css(".missed")) == 0
 
   // Counter 2 calls at 09:00, 09:20 and 09:40, and has closed by the time that it's free again.
   setup.demand.appointment_minutes = 20
-  expect open_with(setup).has_text(css(".missed"), "1 person who booked is never called")
+  expect open_with(setup).texts(css(".missed"))
+    == ["Times at which someone who booked is never called: 09:45 on 20 of 20 days."]
 }
 
-// The README asks the owner about this. A door at 10:30 would let the booking be kept.
+test "a time that fails on other days is warned of, and still published" {
+  tab = open_tab("/")
+  tab.type("Visitors are", "Erratic")
+  expect warning_in(tab) == "16:30 on 2 of 20 days."
+  wait(1s)
+  tab.click(css(".days button:nth-child(10)"))
+  expect warning_in(tab) == "16:30 on 2 of 20 days."
+  expect tab.is_visible(css(".sheet li", text: "16:30"))
+
+  tab.click("Copy")
+  copied = tab.copied() else ""
+  expect copied.contains("16:30") and not copied.contains("never called")
+  tab.set_printing(true)
+  expect tab.is_visible(css(".sheet li", text: "16:30")) and warning_in(tab) is none
+}
+
+test "the warning counts days, and not people" {
+  tab = open_tab("/")
+  add_block(tab, 2, "Appointments", "09:00", "12:00")
+  add_block(tab, 1, "Walk-ins", "12:00", "13:00")
+  add_block(tab, 1, "Walk-ins", "13:45", "17:00")
+  tab.type("Wanted each day", "24")
+  tab.type("An appointment", "15")
+  tab.press("tab")
+  expect warning_in(tab) == "11:45 on 8 of 20 days."
+}
+
+test "the warning names five times, earliest first, and counts the rest" {
+  // The counter calls at 09:00 and 10:00, so every booking from 09:30 is missed.
+  (until, ending) = each((1045, "."), (1100, ", and 1 more."))
+  plan = morning([block(0, :appointments, 900, until)])
+  tab = open_with(Setup {
+    plan,
+    demand: Demand { ..steady(appointments: 12), appointment_minutes: 60 },
+  })
+
+  named = ["09:30", "09:45", "10:00", "10:15", "10:30"].map(time => "{time} on 20 of 20 days")
+  expect warning_in(tab) == "{named.join(", ")}{ending}"
+}
+
+test "drawing a suggestion that strands someone brings a warning" {
+  tab = open_tab("/")
+  tab.click("Suggest")
+  wait(1s)
+  expect warning_in(tab) is none
+  tab.click("Draw it")
+  expect warning_in(tab) == "16:45 on 1 of 20 days."
+}
+
+test "every day is played with the notice's last admission, with the switch on or off" {
+  var demand = Demand {
+    ..steady(walk_ins: 4, appointments: 1),
+    slot_length: 10,
+    variety: :ordinary,
+  }
+
+  demand.walk_ins.minutes = 25
+  plan = morning([block(0, :walk_ins, 900, 1145), block(0, :appointments, 1145, 1155)])
+  tab = open_with(Setup { plan, demand })
+  expect tab.texts(css(".stamp")) == ["Walk-ins are admitted until 10:30"]
+  expect warning_in(tab) == "11:45 on 8 of 20 days."
+  flip_switch(tab)
+  expect tab.texts(css(".stamp")) == ["Walk-ins are admitted until 10:10"]
+  expect warning_in(tab) == "11:45 on 1 of 20 days."
+}
+
+// The last admission is only a promise to walk-ins. A door at 10:30 would let the booking be kept.
 test "the door isn't shut early for a booking that a walk-in crowds out, but there's a warning" {
   var demand = steady(walk_ins: 4, appointments: 1)
   demand.walk_ins.minutes = 25
@@ -65,7 +139,7 @@ test "the door isn't shut early for a booking that a walk-in crowds out, but the
   plan = morning([block(0, :walk_ins, 900, 1145), block(0, :appointments, 1145, 1155)])
   tab = open_with(Setup { plan, demand })
   expect tab.texts(css(".stamp, .sheet li")) == ["Walk-ins are admitted until 10:45", "11:45"]
-  expect tab.has_text(css(".missed"), "1 person who booked is never called")
+  expect warning_in(tab) == "11:45 on 20 of 20 days."
 }
 
 test "only the notice is printed" {

@@ -42,6 +42,9 @@ live door_limit = luck.door_limit(@saved, @is_cautious)
 // The whole page shows this one day, and the notice gives its last admission.
 pub live today = forecast(@setup, @sample, door_limit: @door_limit)
 
+// This is today's last admission, except that it stays put during a drag.
+pub live saved_last_admission = forecast(@saved, @sample, door_limit: @door_limit).last_admission
+
 // What to compare today with. Another day's hours wouldn't fit the same axis.
 live compared = if @setup != @saved { some(@saved) } else { @previous }
 
