@@ -1,5 +1,5 @@
 import json
-import test_tabs { BrowserTab, wait }
+import test_tabs { BrowserTab, css, open_tab, wait }
 import ./clock { Hours }
 import ./helpers { block, morning }
 import ./pages { blocks, drag, open_with, small_morning }
@@ -11,6 +11,17 @@ const coffee = "Counter 1, Break, 10:00–10:30"
 // A tab that's asleep in the background doesn't hear what another one saves.
 fn save_unheard(tab: BrowserTab, setup: Setup) {
   tab.store(:local, "setup", json.encode(setup), is_heard: false)
+}
+
+test "a tab that slept through another's save shows it once it's back in view" {
+  tab = open_tab("/")
+  tab.hide()
+  var newer = example.setup()
+  newer.plan.draw(block(0, :walk_ins, 1400, 1600))
+  save_unheard(tab, newer)
+  tab.show()
+  expect blocks(tab, 1).has("Walk-ins, 14:00–16:00")
+  expect tab.texts(css(".stamp")) == ["Walk-ins are admitted until 16:50"]
 }
 
 test "deleting a break that another tab has replaced doesn't erase what replaced it" {
