@@ -2,7 +2,7 @@ import json
 import test_tabs { BrowserTab, css, open_tab, wait }
 import ./clock { Hours }
 import ./helpers { block, morning }
-import ./pages { blocks, drag, open_with, small_morning }
+import ./pages { add_block, blocks, drag, flip_switch, open_with, small_morning }
 
 with test_tabs
 
@@ -22,6 +22,53 @@ test "a tab that slept through another's save shows it once it's back in view" {
   tab.show()
   expect blocks(tab, 1).has("Walk-ins, 14:00–16:00")
   expect tab.texts(css(".stamp")) == ["Walk-ins are admitted until 16:50"]
+}
+
+type Save = block | number | hours | day | switch
+
+// It copies every key that's stored, so that one that's added later is covered too.
+test "whatever was saved while a tab slept, it wakes to show what a reload would" {
+  set_time_limit(120s)
+  tab = open_tab("/")
+  other = open_tab("/", browser: "other")
+  wait(1s)
+  first = each(0..5)
+  for save in [Save.all[first], Save.all[(first + 1) % 5]] {
+    match save {
+      :block => add_block(other, 1, "Walk-ins", "14:00", "16:00")
+      :number => other.type("One every", "20 min")
+      :hours => other.type("Closes", "16:00")
+      :day => other.click(css(".days button:first-child"))
+      :switch => flip_switch(other)
+    }
+
+    tab.hide()
+    for key in other.stored_keys(:local) {
+      tab.store(:local, key, other.stored(:local, key), is_heard: false)
+    }
+
+    tab.show()
+    wait(1s)
+    awake = tab.screen()
+    tab.reload()
+    wait(1s)
+    expect awake == tab.screen()
+  }
+}
+
+test "a tab that wakes keeps its steps to undo, unless they'd undo another tab's work" {
+  tab = open_tab("/")
+  tab.set_storage_full(each(false, true))
+  tab.type("Closes", "16:00")
+  tab.hide()
+  tab.show()
+  expect tab.value("Closes") == "16" and tab.is_enabled("Undo")
+
+  tab.hide()
+  tab.set_storage_full(false)
+  save_unheard(tab, small_morning())
+  tab.show()
+  expect tab.value("Closes") == "12" and tab.is_disabled("Undo")
 }
 
 test "deleting a break that another tab has replaced doesn't erase what replaced it" {
