@@ -124,7 +124,9 @@ reading the page back. These are only tested too:
 - The arrow keys and Delete do nothing to a block while a drag is changing the plan.
 - A typed number counts, and is saved, at Enter or when the focus leaves its field.
 - The sample day that's picked and the switch for all twenty are saved, but aren't steps to undo.
-- Tabs share what's saved. An edit to a block is dropped if another tab has changed the plan meanwhile.
+- Tabs share what's saved, with the picked day and the switch, and one that was hidden catches up when
+  it's back in view. An edit to a block is dropped if another tab has changed the plan meanwhile.
+- A tab that couldn't save says so, and keeps its own work in place of another tab's.
 - If the saved day can't be read, the page says so and shows the example.
 - No service takes less than a minute, so a typical time of 1 averages up to 1.2 when visitors vary.
 - The office keeps whole hours between 06:00 and 21:00. Each line takes up to 200 arrivals an hour, up

@@ -32,43 +32,50 @@ test "whatever was saved while a tab slept, it wakes to show what a reload would
   tab = open_tab("/")
   other = open_tab("/", browser: "other")
   wait(1s)
-  first = each(0..5)
-  for save in [Save.all[first], Save.all[(first + 1) % 5]] {
-    match save {
-      :block => add_block(other, 1, "Walk-ins", "14:00", "16:00")
-      :number => other.type("One every", "20 min")
-      :hours => other.type("Closes", "16:00")
-      :day => other.click(css(".days button:first-child"))
-      :switch => flip_switch(other)
-    }
-
-    tab.hide()
-    for key in other.stored_keys(:local) {
-      tab.store(:local, key, other.stored(:local, key), is_heard: false)
-    }
-
-    tab.show()
-    wait(1s)
-    awake = tab.screen()
-    tab.reload()
-    wait(1s)
-    expect awake == tab.screen()
+  match Save.all[each(0..5)] {
+    :block => add_block(other, 1, "Walk-ins", "14:00", "16:00")
+    :number => other.type("One every", "20 min")
+    :hours => other.type("Closes", "16:00")
+    :day => other.click(css(".days button:first-child"))
+    :switch => flip_switch(other)
   }
+
+  tab.hide()
+  for key in other.stored_keys(:local) {
+    tab.store(:local, key, other.stored(:local, key), is_heard: false)
+  }
+
+  tab.show()
+  wait(1s)
+  awake = tab.screen()
+  tab.reload()
+  wait(1s)
+  expect awake == tab.screen()
 }
 
 test "a tab that wakes keeps its steps to undo, unless they'd undo another tab's work" {
   tab = open_tab("/")
-  tab.set_storage_full(each(false, true))
   tab.type("Closes", "16:00")
   tab.hide()
   tab.show()
   expect tab.value("Closes") == "16" and tab.is_enabled("Undo")
 
   tab.hide()
-  tab.set_storage_full(false)
   save_unheard(tab, small_morning())
   tab.show()
   expect tab.value("Closes") == "12" and tab.is_disabled("Undo")
+}
+
+test "a tab that couldn't save keeps its work when it wakes, and still says so" {
+  tab = open_tab("/")
+  tab.set_storage_full(true)
+  tab.type("Closes", "16:00")
+  tab.hide()
+  tab.set_storage_full(false)
+  if each(false, true) { save_unheard(tab, small_morning()) }
+  tab.show()
+  expect tab.value("Closes") == "16" and tab.is_enabled("Undo")
+  expect tab.has_text(css("body"), "Your changes couldn't be saved")
 }
 
 test "deleting a break that another tab has replaced doesn't erase what replaced it" {
