@@ -27,6 +27,13 @@ test "the notice lists each time once, with its places, and copies as it reads" 
     """
 }
 
+test "a time that's alone in its hour is in the first column" {
+  tab = open_tab("/")
+  tab.resize(1400, 1000)
+  expect tab.bounding_box(css(".sheet li", text: "13:45")).x
+    == tab.bounding_box(css(".sheet li", text: "14:00")).x
+}
+
 test "with nothing drawn, the notice promises nothing" {
   tab = open_with(small_morning())
   tab.click("More")
