@@ -34,6 +34,25 @@ test "a time that's alone in its hour is in the first column" {
     == tab.bounding_box(css(".sheet li", text: "14:00")).x
 }
 
+test "every row of times fills the same columns from the left, on any screen and in print" {
+  set_time_limit(120s)
+  tab = open_tab("/")
+  tab.type("One every", each("5 min", "25 min"))
+  for (width, is_printing) in [(360, false), (800, false), (1400, false), (800, true)] {
+    tab.resize(width, 1000)
+    tab.set_printing(is_printing)
+    var rows = Map<Int?, List<F64>>()
+    for box in tab.bounding_boxes(css(".sheet li")) {
+      rows.get_or_insert(box.y.round().to_int(), []).push(box.x)
+    }
+
+    columns = rows.values().max_by(row => row.size) else panic("there are times")
+    for _, row in rows { expect row == columns[..row.size] }
+
+    expect not tab.overflows_horizontally(css(".sheet, .sheet li"))
+  }
+}
+
 test "with nothing drawn, the notice promises nothing" {
   tab = open_with(small_morning())
   tab.click("More")
