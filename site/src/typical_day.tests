@@ -79,3 +79,10 @@ test "clearing the counters and loading the example can both be undone" {
   tab.click("Undo")
   expect figures(tab) == ["11:10", "60 min", "21", "8"] and tab.value("A walk-in") == "12"
 }
+
+test "with the longest hours, the arrivals stay on one row in a window of 1400 pixels" {
+  tab = open_with(small_morning())
+  tab.type("Opens", "06:00")
+  tab.type("Closes", "21:00")
+  expect tab.bounding_box("Walk-ins from 20:00").y == tab.bounding_box("Walk-ins from 06:00").y
+}
