@@ -86,3 +86,25 @@ test "with the longest hours, the arrivals stay on one row in a window of 1400 p
   tab.type("Closes", "21:00")
   expect tab.bounding_box("Walk-ins from 20:00").y == tab.bounding_box("Walk-ins from 06:00").y
 }
+
+// The window is narrower by a scroll bar, which the test's browser doesn't draw.
+test "however long the hours, each hour's arrivals are under it on the board, and can be read" {
+  set_time_limit(120s)
+  var setup = small_morning()
+  setup.demand.walk_ins.arrivals[6] = 200
+  tab = open_with(setup)
+  tab.resize(1400 - 17, 1000)
+  tab.type("Opens", "06:00")
+  for closes in reverse 7..=21 {
+    tab.type("Closes", time_text(closes * 60))
+    hours = tab.bounding_boxes(css(".waits .hour"))
+    fields = tab.bounding_boxes(css(".arrivals input"))
+    expect fields.size == 2 * hours.size
+    for i, field in fields {
+      hour = hours[i / 2]
+      expect hour.x - 1.0 <= field.x and field.x + field.width <= hour.x + hour.width + 1.0
+    }
+
+    expect not tab.overflows_horizontally(css(".arrivals input, .arrivals > div"))
+  }
+}
