@@ -3,15 +3,16 @@
 .names { display: grid; grid-auto-rows: 2.4rem; align-content: start; gap: .25rem; padding-top: 1.5rem; font-size: .9rem; font-weight: 600 }
 .names > span { display: flex; align-items: center; gap: .35rem }
 
-.arrivals { display: grid; grid-template-columns: repeat(auto-fit, minmax(3.6rem, 1fr)); gap: .5rem .25rem }
-.arrivals > div { display: grid; grid-template: 1.25rem 2.4rem 2.4rem / minmax(0, 1fr); gap: .25rem }
+/* With no gap between them, the columns are the board's hours. Fifteen fit a window of 1400 pixels. */
+.arrivals { display: grid; grid-template-columns: repeat(auto-fit, minmax(3.35rem, 1fr)); row-gap: .5rem }
+.arrivals > div { display: grid; grid-template: 1.25rem 2.4rem 2.4rem / minmax(0, 1fr); gap: .25rem; padding-right: .2rem }
 .arrivals small { color: var(--muted-foreground) }
 
 .arrivals input {
   width: 100%;
   min-height: 0;
   height: 100%;
-  padding-inline: .5rem .15rem;
+  padding-inline: .3rem 0;
   border-color: color-mix(in oklab, var(--ink) 70%, var(--card));
   background: linear-gradient(to top, var(--wash) var(--fill), transparent 0);
 }
