@@ -26,7 +26,7 @@ h4 { margin: 0 0 .3em; font: 600 1em var(--font-heading) }
   rotate: -2deg;
 }
 
-ul { display: grid; grid-template-columns: repeat(auto-fill, minmax(4.2em, 1fr)); margin: 0; padding: .1em 0 .1em .5em; border-top: 1px solid var(--rule); list-style: none }
+ul { display: grid; grid-template-columns: repeat(auto-fill, minmax(4em, 1fr)); margin: 0; padding: .1em 0 .1em .5em; border-top: 1px solid var(--rule); list-style: none }
 li { margin: 0; text-align: left; white-space: nowrap }
 li small { color: var(--primary-text); font-size: .75em }
 .supply { margin: .6rem 0 0; color: var(--muted-foreground); font-size: .9rem }

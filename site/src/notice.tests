@@ -34,6 +34,13 @@ test "a time that's alone in its hour is in the first column" {
     == tab.bounding_box(css(".sheet li", text: "14:00")).x
 }
 
+test "a phone has room for an hour's four times on one row" {
+  tab = open_tab("/")
+  tab.resize(360, 800)
+  expect tab.bounding_box(css(".sheet li", text: "14:45")).y
+    == tab.bounding_box(css(".sheet li", text: "14:00")).y
+}
+
 test "every row of times fills the same columns from the left, on any screen and in print" {
   set_time_limit(120s)
   tab = open_tab("/")
