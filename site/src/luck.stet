@@ -44,12 +44,14 @@ pub fn cautious_last_admission(setup: Setup) -> Mark {
 // Returns the limit to give `forecast`, so that any day is played with the time on the notice.
 pub fn door_limit(setup: Setup, is_cautious: Bool) -> Mark {
   claim every sample: SampleDay {
-    forecast(setup, sample, door_limit: result).last_admission
-      == if is_cautious {
-        cautious_last_admission(setup)
-      } else {
-        forecast(setup, sample).last_admission
-      }
+    if forecast(setup, sample, door_limit: result) returns day {
+      day.last_admission
+        == if is_cautious {
+          cautious_last_admission(setup)
+        } else {
+          forecast(setup, sample).last_admission
+        }
+    }
   }
 
   if is_cautious { cautious_last_admission(setup) } else { minutes_a_day }

@@ -7,18 +7,11 @@ import ./forecast { Setup, visitors_of }
 // On this many sample days, someone who booked this time is never called.
 pub data MissedTime { time: Int, days: Int }
 
-spec fn is_missed(setup: Setup, sample: SampleDay, door_shuts: Int, time: Int) -> Bool {
-  slots = appointments.slots(setup.plan, setup.demand.slot_length)
-  any visit in play(setup.plan, visitors_of(setup, slots, sample), door_shuts).visits {
-    visit.visitor.line == :appointments
-      and visit.visitor.arrives == time
-      and visit.outcome is not :served(_)
-  }
-}
-
 // A day counts once, however many miss the time on it.
 spec fn days_missed(setup: Setup, door_shuts: Int, time: Int) -> Int {
-  range_list(1, sample_days + 1).count(sample => is_missed(setup, sample, door_shuts, time))
+  opaque
+
+  range_list(1, sample_days + 1).count(sample => missed_on(setup, sample, door_shuts).has(time))
 }
 
 // The door shuts at the same time on every day, even on one whose own last admission is earlier.
@@ -32,24 +25,54 @@ pub fn missed_times(setup: Setup, door_shuts: Int) -> List<MissedTime> {
 
   claim every i in 1..result.size { result[i - 1].time < result[i].time }
 
-  days = List.filled_by(sample_days, i => missed_on(setup, i + 1, door_shuts))
+  var days = List<List<Int>>()
+  for sample in 1..sample_days + 1 {
+    invariant every done in 1..sample { missed_on(setup, done, door_shuts) returns _ }
+    invariant every time: Int {
+      days.count(missed => missed.has(time))
+        == range_list(1, sample).count(done => missed_on(setup, done, door_shuts).has(time))
+    }
+
+    invariant every missed in days {
+      every time in missed { setup.plan.hours.has(time) }
+    }
+
+    days.push(missed_on(setup, sample, door_shuts))
+  }
+
   var found = List<MissedTime>()
   for time in setup.plan.hours.start()..setup.plan.hours.end() {
+    invariant every it in found { it.days == days_missed(setup, door_shuts, it.time) > 0 }
+    invariant every done in setup.plan.hours.start()..time {
+      if days_missed(setup, door_shuts, done) > 0 {
+        any it in found { it.time == done }
+      }
+    }
+
     count = days.count(missed => missed.has(time))
+    prove count == days_missed(setup, door_shuts, time)
     if count > 0 { found.push(MissedTime { time, days: count }) }
   }
 
   found
 }
 
-fn missed_on(setup: Setup, sample: SampleDay, door_shuts: Int) -> Set<Int> {
-  slots = appointments.slots(setup.plan, setup.demand.slot_length)
-  var times = Set<Int>()
-  for visit in play(setup.plan, visitors_of(setup, slots, sample), door_shuts).visits {
-    if visit.visitor.line == :appointments and not visit.is_served() {
-      times.add(visit.visitor.arrives)
+// Returns just the times at which someone who booked is never called on this day.
+fn missed_on(setup: Setup, sample: SampleDay, door_shuts: Int) -> List<Int> {
+  spec offered = appointments.slots(setup.plan, setup.demand.slot_length)
+  spec played = play(setup.plan, visitors_of(setup, offered, sample), door_shuts)
+  claim every time: Int {
+    result.has(time) == any visit in played.visits {
+      visit.visitor.line == :appointments
+        and visit.visitor.arrives == time
+        and visit.outcome is not :served(_)
     }
   }
 
-  times
+  claim every time in result { setup.plan.hours.has(time) }
+
+  slots = appointments.slots(setup.plan, setup.demand.slot_length)
+  visits = play(setup.plan, visitors_of(setup, slots, sample), door_shuts).visits
+  missed = visits.filter(visit => visit.visitor.line == :appointments and not visit.is_served())
+  missed.map(visit => visit.visitor.arrives)
 }
