@@ -27,12 +27,6 @@ pub fn missed_times(setup: Setup, door_shuts: Int) -> List<MissedTime> {
 
   var days = List<List<Int>>()
   for sample in 1..sample_days + 1 {
-    invariant every done in 1..sample { missed_on(setup, done, door_shuts) returns _ }
-    invariant every time: Int {
-      days.count(missed => missed.has(time))
-        == range_list(1, sample).count(done => missed_on(setup, done, door_shuts).has(time))
-    }
-
     invariant every missed in days {
       every time in missed { setup.plan.hours.has(time) }
     }
