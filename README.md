@@ -22,7 +22,8 @@ server: the plan is saved in the browser.
 
 The figures are for one of twenty sample days, which have your numbers and different luck. **Was that
 a lucky day?** shows all twenty, and the notice can use a last admission that suits them all. A real
-day can still be worse than any of them.
+day can still be worse than any of them. With that switch on, **Suggest** plays twenty days for each
+block, so it's much slower when few blocks help.
 
 ## The owner's rules
 
@@ -60,7 +61,8 @@ These are proved of every forecast that the page makes, for any plan and any num
 - **Everyone is counted.** Those served and those turned away add up to the numbers that were entered,
   and each of the three reasons counts just those that it's true of.
 - **Every walk-in who comes before the last admission is served,** on that sample day. Any earlier
-  time would do too. No later one would, up to when the last counter stops taking walk-ins.
+  time would do too. With the switch off no later one would, up to when the last counter stops taking
+  walk-ins.
 - **The appointment times fit the plan.** Each slot lies wholly inside an appointments block, no two
   on a counter overlap, and there's no room for another. No time is booked more often than it has
   places, and nobody goes without while one is free.
@@ -70,15 +72,20 @@ It's also proved that:
 - The last admission for all 20 sample days clears the line on each of them, and is the latest that
   does. Under **Was that a lucky day?**, a day counts as cleared just if playing it with that door
   would serve every walk-in who's let in.
+- Whichever day is picked, its forecast has the twenty-day time with the switch on, and its own with
+  the switch off.
+- For a given last admission, the warning's list has a time just if someone who booked it is never
+  called on a sample day. It has each once, earliest first, with the right number of days.
 - The times to publish are the slots' own, each once and in order, with the right number of places.
 - The longest wait, in all and for each line and hour, is someone's wait, and nobody's there is
   longer. The average is right to the nearest minute. The queue at each minute is the number who
   have come in and not been called, on the chart and in the hall, and its peak is the first of its
   highest points.
-- A suggestion's figures are those of the plan without its block, and with it. It only covers time
-  when its counter is already serving. It does better: it turns fewer away, or else as many, with the
-  longest or the average wait shorter and neither longer. That's checked on each suggestion before
-  it's offered. If there's none, then no block that was tried does better.
+- A suggestion's waits, slots and reasons are those of the plan without its block, and with it, each
+  played with the last admission that its notice would give. It only covers time when its counter is
+  already serving. It does better: it turns fewer away, or else as many, with the longest or the
+  average wait shorter and neither longer. That's checked on each suggestion before it's offered. If
+  there's none, then no block that was tried does better.
 - Drawing a block changes nothing else, even outside the opening hours. The blocks that are listed
   for a lane are the plan's.
 - A block that's slid keeps its length, and stays within the hours. Resizing moves only one end.
@@ -91,9 +98,9 @@ They're about calls that return. A forecast is proved to end, but that it never 
 on drawn setups and on the largest one. They take as given which line each duty serves, and that a
 break starts where a counter's duty turns to one.
 
-They also stop at the values that the views are handed. That a view asks about the right setup and
-day, such as each of the twenty in turn, and all that it draws, prints and copies, is tested by
-reading the page back. These are only tested too:
+They also stop at the values that the views are handed. That the page asks about the right setup, day
+and last admission, such as the notice's for the warning, and all that it draws, prints and copies,
+is tested by reading the page back. These are only tested too:
 
 - Which free counter calls first. Whole mornings are compared with a slow model that's written
   separately.
@@ -119,6 +126,8 @@ reading the page back. These are only tested too:
   evenly over them, and everyone comes on time.
 - Time that a block gives up goes to the work next to it. Next to a break, the counter closes instead.
 - A block replaces whatever it lands on, even a break, and joins any of its own kind that it touches.
+- During a drag, the other nineteen days wait for the drop, and so does the warning. With the switch
+  on, the door keeps its time until then, unless the picked day needs an earlier one.
 - Like a drag, a run of arrow keys puts back whatever the block has passed over. The run ends at any
   other key, a press on a lane, or another change to the plan.
 - The arrow keys and Delete do nothing to a block while a drag is changing the plan.
@@ -135,10 +144,10 @@ reading the page back. These are only tested too:
 ## The code
 
 It's all in site/src. The files that have no vars or views hold the rules: start with rules.stet,
-which states them, and office.stet, which keeps them. forecast.stet goes from a setup to a day, and
-luck.stet tries it on all twenty. planner.stet has the state, and app.stet lays out the views.
-site/src/proofs has the argument that an earlier door always works, and the proofs/found at the top
-has the searches that `stet prove` saved.
+which states them, and office.stet, which keeps them. forecast.stet goes from a setup to a day,
+luck.stet tries it on all twenty, and missed.stet finds the bookings that can't be kept. planner.stet
+has the state, and app.stet lays out the views. site/src/proofs has the argument that an earlier door
+always works, and the proofs/found at the top has the searches that `stet prove` saved.
 
 The page uses Stet's look, icons, data table, undo, dialogs, menus, toasts, tooltips and shortcuts. It
 leaves three parts that might have fitted:

@@ -3,7 +3,7 @@ import test_tabs { css, open_tab, role, wait }
 import ./clock { Hours }
 import ./forecast { Setup }
 import ./helpers { block, steady }
-import ./pages { blocks, drag, figures, open_with, small_morning }
+import ./pages { blocks, drag, figures, flip_switch, open_with, small_morning }
 import ./plan { Plan }
 
 with test_tabs
@@ -67,6 +67,8 @@ test "the largest day that can be entered is counted in full" {
   })
 
   // The counter gets through 90 walk-ins, of whom 84 have come by 06:25.
+  expect figures(tab) == ["06:25", "900 min", "84", "6416"]
+  flip_switch(tab)
   expect figures(tab) == ["06:25", "900 min", "84", "6416"]
 }
 
