@@ -2,7 +2,6 @@
 // from it. Every change to it goes through `change`, so that it can be undone.
 import json { Json }
 import storage
-import tab
 import extra/undo
 import ./demand { SampleDay }
 import ./edits { Edit }
@@ -27,10 +26,11 @@ pub live is_cautious = @choices.value.is_cautious
 
 // A hidden tab may be asleep, and not hear what another one saves.
 task catch_up {
-  run while tab.visible
-
-  @store.read_again()
-  @choices.read_again()
+  loop {
+    await Window.wait_for(["visibilitychange", "pageshow"])
+    @store.read_again()
+    @choices.read_again()
+  }
 }
 
 // An edit that's shown but not yet made, as in the middle of a drag.
