@@ -81,6 +81,7 @@ test "with the switch on, a drag redraws the queue, and the drop settles the tim
   (door, queue) = (figures(tab)[0], tab.texts(css(".peak")))
   hold_and_drag(tab, 2, 901, 1159)
   expect tab.texts(css(".peak")) != queue and figures(tab)[0] == door
+  expect tab.count(css("#last-admission .badge")) == 0
 
   tab.pointer_up()
   wait(1s)
