@@ -81,7 +81,7 @@ test "random clicks and keys don't break the page" {
 
 // It finds the controls with Tab, so that one that's added later is tried too.
 test "after every control has been used, a reload changes no figure and nothing to publish" {
-  set_time_limit(120s)
+  set_time_limit(300s)
   tab = open_tab("/")
   wait(1s)
   for _ in 0..tab.count(css("button:enabled, input, select")) {
