@@ -44,6 +44,27 @@ block, so it's much slower when few blocks help.
 - **A block may replace a break, and breaks may join,** since that's the supervisor's own edit and
   she can undo it. Undo doesn't outlast a reload.
 
+### Second lines
+
+- **A working block may name one of the other two lines as its second.** Changing its work to that
+  line, or to a break, clears it. The example and older saved plans have none.
+- **Own lines come first.** Each minute, a break that's due comes first. Then the free counters call
+  from their own lines, lowest number first, and only then do those still free call from their second
+  lines, in the same order. The block that a counter is in at that minute decides.
+- A counter doesn't hold back for someone who's yet to come, even with a booking. Help is a service
+  like any other: it's never cut off, and can make a break late.
+- **A counter that helps walk-ins counts as taking them,** so the last admission may be as late as the
+  end of its block. The twenty days, the switch and the warning all play the second lines.
+- **Second lines never change the appointment times or their places.** Helping appointments adds no
+  slots, and slots run on across touching appointments blocks as though they were one.
+- **Touching blocks join only if their work and their second line are the same.** A block keeps its
+  second line when it's slid, resized or split. Time that it gives up goes to the work beside it, with
+  that work's second line. A drag with a drawing tool makes a block with none.
+- The board, a block's form, the hall and the list of visitors all show the help. Visitors still count
+  in their own line in the queue and the waits.
+- **Suggest** also tries each working block, whole, with each other choice of second line, or none.
+  The other blocks that it tries have no second line.
+
 ## The rules, and what's proved
 
 These are proved of every forecast that the page makes, for any plan and any numbers:
@@ -119,13 +140,13 @@ is tested by reading the page back. These are only tested too:
   lines may still be turned away, and the page says why.
 - Someone is turned away at the door, for want of an appointment slot, or because they're still in
   line at closing time. In that last case their wait until closing counts.
-- A counter calls only from its own line, even if it's idle. A service or a break that has begun may
-  run past closing time. The block after a late break still ends on time.
+- With no second line, a counter calls only from its own, even if it's idle. A service or a break that
+  has begun may run past closing time. The block after a late break still ends on time.
 - A wait belongs to the hour in which the visitor arrived.
 - Slots run from the start of each appointments block, and all are published. Bookings are spread
   evenly over them, and everyone comes on time.
 - Time that a block gives up goes to the work next to it. Next to a break, the counter closes instead.
-- A block replaces whatever it lands on, even a break, and joins any of its own kind that it touches.
+- A block replaces whatever it lands on, even a break.
 - During a drag, the other nineteen days wait for the drop, and so does the warning. With the switch
   on, the door keeps its time until then, unless the picked day needs an earlier one.
 - Like a drag, a run of arrow keys puts back whatever the block has passed over. The run ends at any
