@@ -58,7 +58,8 @@ pub live saved_last_admission = forecast(@saved, @sample, door_limit: @door_limi
 live compared = if @setup != @saved { some(@saved) } else { @previous }
 
 // A drag compares with the saved plan, whose twenty days have been tried already.
-live compared_limit = @compared.map(it => if it == @saved { @door_limit } else { luck.door_limit(it, @is_cautious) })
+live compared_limit =
+  @compared.map(it => if it == @saved { @door_limit } else { luck.door_limit(it, @is_cautious) })
 
 pub live before = if @compared is some(it)
     and it.plan.hours == @hours
