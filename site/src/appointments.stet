@@ -66,7 +66,8 @@ spec fn fits(plan: Plan, slot: Spell, length: Int) -> Bool {
     and every minute in slot.from..slot.to { plan.duty_at(slot.counter, minute) == :appointments }
 }
 
-// Slots run on from the start of each block. What's left at its end, too short for one, stays free.
+// Slots run on across appointments blocks that touch, whatever their second lines. What's left at
+// the end, too short for one, stays free.
 fn slots_of(plan: Plan, counter: Counter, length: SlotLength) -> List<Spell> {
   claim every slot in result { slot.counter == counter and fits(plan, slot, length) }
   claim every later in 0..result.size {
@@ -79,12 +80,12 @@ fn slots_of(plan: Plan, counter: Counter, length: SlotLength) -> List<Spell> {
 
   var found = List<Spell>(), from = plan.hours.start()
   while from < plan.hours.end() {
-    block = plan.block_from(counter, from)
-    if block.duty == :appointments and block.length() >= length {
+    ends = plan.duty_ends(counter, from)
+    if plan.duty_at(counter, from) == :appointments and ends - from >= length {
       found.push(Spell { counter, from, to: from + length })
       from += length
     } else {
-      from = block.to
+      from = ends
     }
   }
 

@@ -35,3 +35,17 @@ test "no time is booked more often than it's offered" (seed: u32, people: List<N
     expect booked.count(visitor => visitor.arrives == opening.time) <= opening.places
   }
 }
+
+test "slots run on across a change of second line, and helping appointments adds none" {
+  plan = morning([
+    block(0, :appointments, 900, 1000),
+    block(0, :appointments, 920, 940, helps: :walk_ins),
+    block(1, :collections, 900, 1200, helps: :appointments),
+  ])
+  expect times(plan, 15) == [at(900), at(915), at(930), at(945)]
+}
+
+test "second lines never change the slots" (seed: u32, length: SlotLength) {
+  expect slots(helpers.busy_morning(seed).0, length)
+    == slots(helpers.busy_morning(seed, has_help: false).0, length)
+}

@@ -70,24 +70,52 @@ test "a block is held by an end or by its middle" {
     == [none, some(:start(coffee)), some(:whole(coffee)), some(:whole(coffee)), some(:end(coffee))]
 }
 
-// A model of a slide, on a list of the duty in each minute of the morning.
-fn slide_slowly(take duties: List<Duty>, moved: Block, by: Int) -> List<Duty> {
+test "a block keeps its second line, and what it gives up gets its neighbor's" {
+  held = block(0, :collections, 1000, 1100, helps: :walk_ins)
+  (change, from, to) = each(
+    (slide(held, hours, 15), 1015, 1115),
+    (slide(held, hours, -15), 945, 1045),
+    (start_at(held, hours, at(1030)), 1030, 1100),
+    (end_at(held, hours, at(1030)), 1000, 1030),
+  )
+  var plan = morning([
+    block(0, :walk_ins, 900, 1000, helps: :appointments),
+    held,
+    block(0, :collections, 1100, 1200),
+  ])
+  change.apply(edit plan)
+  expect plan.blocks() == [
+    block(0, :walk_ins, 900, from, helps: :appointments),
+    block(0, :collections, from, to, helps: :walk_ins),
+    block(0, :collections, to, 1200),
+  ]
+}
+
+test "an erased block leaves no second line behind" {
+  held = block(0, :collections, 1000, 1100, helps: :walk_ins)
+  var plan = morning([held])
+  erase(held).apply(edit plan)
+  expect plan == morning([])
+}
+
+// A model of a slide, on a list of the role in each minute of the morning.
+fn slide_slowly(take roles: List<Role>, moved: Block, by: Int) -> List<Role> {
   var from = moved.from - at(900), to = moved.to - at(900)
-  (left, right) = (duties.get(from - 1), duties.get(to))
+  (left, right, closed) = (roles.get(from - 1), roles.get(to), Role { duty: :closed })
   (behind, ahead) = if by > 0 { (left, right) } else { (right, left) }
-  next = behind else (if moved.duty == :rest { ahead else :closed } else { Duty.closed })
-  duties[from..to].fill(if next == :rest { :closed } else { next })
+  next = behind else (if moved.duty == :rest { ahead else closed } else { closed })
+  roles[from..to].fill(if next.duty == :rest { closed } else { next })
   for _ in 0..by.abs() {
     if by > 0 and to < 180 { (from, to) = (from + 1, to + 1) }
     if by < 0 and from > 0 { (from, to) = (from - 1, to - 1) }
   }
 
-  duties[from..to].fill(moved.duty)
-  duties
+  roles[from..to].fill(Role { duty: moved.duty, second: moved.second })
+  roles
 }
 
-fn duties_of(plan: Plan, counter: Counter) -> List<Duty> {
-  List.filled_by(180, minute => plan.duty_at(counter, at(900) + minute))
+fn roles_of(plan: Plan, counter: Counter) -> List<Role> {
+  List.filled_by(180, minute => plan.role_at(counter, at(900) + minute))
 }
 
 test "any block that's slid leaves its counter's day as it is in the model" (seed: u32, steps: i8) {
@@ -96,8 +124,7 @@ test "any block that's slid leaves its counter's day as it is in the model" (see
     by = step * (Int(steps) % 40)
     var plan = copy before
     slide(moved, hours, by).apply(edit plan)
-    expect duties_of(plan, moved.counter)
-      == slide_slowly(duties_of(before, moved.counter), moved, by)
+    expect roles_of(plan, moved.counter) == slide_slowly(roles_of(before, moved.counter), moved, by)
   }
 }
 

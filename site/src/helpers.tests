@@ -9,8 +9,8 @@ import ./visit { Visitor }
 // Reads a time that's written as 945 for 09:45.
 pub fn at(time: Int) -> Int { time / 100 * 60 + time % 100 }
 
-pub fn block(counter: Counter, duty: Duty, from: Int, to: Int) -> Block {
-  Block { counter, duty, from: at(from), to: at(to) }
+pub fn block(counter: Counter, duty: Duty, from: Int, to: Int, helps: Line? = none) -> Block {
+  Block { counter, duty, second: helps, from: at(from), to: at(to) }
 }
 
 pub fn comes(line: Line, time: Int, needs: Int) -> Visitor {
@@ -21,12 +21,21 @@ pub fn comes(line: Line, time: Int, needs: Int) -> Visitor {
 pub fn morning(blocks: [Block]) -> Plan { Plan(Hours { opens: 9, closes: 12 }, blocks) }
 
 // Makes up a morning with many short blocks, and enough visitors that they tie and have to wait.
-pub fn busy_morning(seed: u32) -> (Plan, List<Visitor>) {
+// Leaving out the second lines changes nothing else about it.
+pub fn busy_morning(seed: u32, has_help: Bool = true) -> (Plan, List<Visitor>) {
   var rng = random.new(seed), plan = morning([]), visitors = List<Visitor>()
   for _ in 0..rng.below(40) {
     from = at(830) + 5 * rng.below(42)
     duty = Duty.all[rng.below(Duty.all.size)]
-    plan.draw(Block { counter: rng.below(5), duty, from, to: from + 5 * rng.between(1, 20) })
+    line = Line.all[rng.below(Line.all.size)]
+    second = if has_help and duty.allows(line) { some(line) } else { none }
+    plan.draw(Block {
+      counter: rng.below(5),
+      duty,
+      second,
+      from,
+      to: from + 5 * rng.between(1, 20),
+    })
   }
 
   for _ in 0..rng.below(70) {

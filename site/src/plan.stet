@@ -23,16 +23,40 @@ pub table Duty | label: Str     | line: Line? {
 
 Duty is Json
 
-pub data Block { counter: Counter, duty: Duty, from: Mark, to: Mark } where from < to
+// Only work can have a second line, which is one of the other two.
+pub fn Duty.allows(self, second: Line?) -> Bool {
+  second is none or (@line is not none and @line != second)
+}
+
+// What a counter is given over to, and the line that it helps when nobody is waiting in its own.
+pub data Role { duty: Duty, second: Line? = none } where duty.allows(second)
+
+pub data Block { counter: Counter, duty: Duty, second: Line? = none, from: Mark, to: Mark }
+  where from < to and duty.allows(second)
+
+pub fn Block.role(self) -> Role { Role { duty: @duty, second: @second } }
+
+pub fn Block.given_to(self, role: Role) -> Block {
+  Block { ..self, duty: role.duty, second: role.second }
+}
 
 pub fn Block.has(self, minute: Int) -> Bool { @from <= minute < @to }
 pub fn Block.length(self) -> Int { @to - @from }
 
 const cells_a_day = minutes_a_day / step
 
-// A counter has one duty for each five minutes, so blocks can't overlap, and two that touch and
-// have the same duty are one block. What's drawn outside the hours is kept, in case they widen.
-pub type Plan { pub hours: Hours, cells: [[Duty; cells_a_day]; counter_count] }
+// A counter has one role for each five minutes, so blocks can't overlap, and two that touch and
+// have the same role are one block. What's drawn outside the hours is kept, in case they widen.
+pub type Plan {
+  pub hours: Hours,
+  cells: [[Duty; cells_a_day]; counter_count],
+  // Each cell's second line. Plans that were saved before there were any lack this field.
+  seconds: [[Line?; cells_a_day]; counter_count] = [[none; cells_a_day]; counter_count],
+}
+  claim every counter in 0..counter_count {
+    every cell in 0..cells_a_day { @cells[counter][cell].allows(@seconds[counter][cell]) }
+  }
+
 pub Plan is Json
 
 // Later blocks are drawn over earlier ones.
@@ -46,12 +70,23 @@ pub fn Plan.new(hours: Hours, blocks: [Block]) -> Plan {
 pub fn Plan.duty_at(self, counter: Counter, minute: Int) -> Duty {
   claim result
     == if @hours.opens * 60 <= minute < @hours.closes * 60 {
-      @drawn_at(counter, minute)
+      @drawn_at(counter, minute).duty
     } else {
       :closed
     }
 
   if @hours.has(minute) { @cells[counter][minute / step] } else { :closed }
+}
+
+pub fn Plan.second_at(self, counter: Counter, minute: Int) -> Line? {
+  claim result == if @hours.has(minute) { @drawn_at(counter, minute).second } else { none }
+  claim @duty_at(counter, minute).allows(result)
+
+  if @hours.has(minute) { @seconds[counter][minute / step] } else { none }
+}
+
+pub fn Plan.role_at(self, counter: Counter, minute: Int) -> Role {
+  Role { duty: @duty_at(counter, minute), second: @second_at(counter, minute) }
 }
 
 // Whether any counter is given over to this line.
@@ -69,31 +104,32 @@ pub fn Plan.starts_break(self, counter: Counter, minute: Int) -> Bool {
   @duty_at(counter, minute) == :rest and @duty_at(counter, minute - 1) != :rest
 }
 
-// This is the plan `before`, with the block's time given to its duty. Nothing else has changed,
+// This is the plan `before`, with the block's time given to its role. Nothing else has changed,
 // even outside the hours.
 pub spec fn Plan.is_drawn_on(self, before: Plan, block: Block) -> Bool {
   @hours == before.hours and every counter: Counter {
     every minute in 0..minutes_a_day {
       is_inside = counter == block.counter and block.has(minute)
       @drawn_at(counter, minute)
-        == if is_inside { block.duty } else { before.drawn_at(counter, minute) }
+        == if is_inside { block.role() } else { before.drawn_at(counter, minute) }
     }
   }
 }
 
 // What's drawn at a minute, whether or not the office is open then.
-pub spec fn Plan.drawn_at(self, counter: Counter, minute: Int) -> Duty {
-  if 0 <= minute < minutes_a_day { @cells[counter][minute / step] } else { :closed }
+pub spec fn Plan.drawn_at(self, counter: Counter, minute: Int) -> Role {
+  if minute < 0 or minute >= minutes_a_day { return Role { duty: :closed } }
+  Role { duty: @cells[counter][minute / step], second: @seconds[counter][minute / step] }
 }
 
-// Gives the block's time to its duty, and changes nothing else.
+// Gives the block's time to its role, and changes nothing else.
 pub fn Plan.draw(edit self, block: Block) {
   claim @is_drawn_on(old self, block)
   claim every counter: Counter {
     every minute in @hours.start()..@hours.end() {
       is_inside = counter == block.counter and block.has(minute)
-      @duty_at(counter, minute)
-        == if is_inside { block.duty } else { (old self).duty_at(counter, minute) }
+      @role_at(counter, minute)
+        == if is_inside { block.role() } else { (old self).role_at(counter, minute) }
     }
   }
 
@@ -103,33 +139,50 @@ pub fn Plan.draw(edit self, block: Block) {
       every other in 0..cells_a_day {
         is_drawn = counter == block.counter and first <= other < cell
         @cells[counter][other] == if is_drawn { block.duty } else { (old @cells)[counter][other] }
+          and @seconds[counter][other]
+            == if is_drawn { block.second } else { (old @seconds)[counter][other] }
       }
     }
 
     @cells[block.counter][cell] = block.duty
+    @seconds[block.counter][cell] = block.second
   }
 }
 
-// Returns the stretch that starts at `from`, and lasts until the counter's duty changes.
+// Returns the stretch that starts at `from`, and lasts until the counter's role changes.
 pub fn Plan.block_from(self, counter: Counter, from: Mark) -> Block {
   require @hours.has(from)
   claim result.counter == counter and result.from == from and result.to <= @hours.end()
-  claim every minute in from..result.to { @duty_at(counter, minute) == result.duty }
-  claim result.to == @hours.end() or @duty_at(counter, result.to) != result.duty
+  claim every minute in from..result.to { @role_at(counter, minute) == result.role() }
+  claim result.to == @hours.end() or @role_at(counter, result.to) != result.role()
+
+  role = @role_at(counter, from)
+  var to = from + step
+  while to < @hours.end() and @role_at(counter, to) == role { to += step }
+
+  Block { counter, duty: role.duty, second: role.second, from, to }
+}
+
+// Returns when the counter's duty next changes, whatever its second lines are until then.
+pub fn Plan.duty_ends(self, counter: Counter, from: Mark) -> Mark {
+  require @hours.has(from)
+  claim from < result <= @hours.end()
+  claim every minute in from..result { @duty_at(counter, minute) == @duty_at(counter, from) }
+  claim result == @hours.end() or @duty_at(counter, result) != @duty_at(counter, from)
 
   duty = @duty_at(counter, from)
   var to = from + step
   while to < @hours.end() and @duty_at(counter, to) == duty { to += step }
 
-  Block { counter, duty, from, to }
+  to
 }
 
-// The counter has this duty for the whole of the block, and for no longer on either side.
+// The counter has this role for the whole of the block, and for no longer on either side.
 pub spec fn Plan.is_one_block(self, block: Block) -> Bool {
   block.duty != :closed
-    and (every minute in block.from..block.to { @duty_at(block.counter, minute) == block.duty })
-    and @duty_at(block.counter, block.from - 1) != block.duty
-    and @duty_at(block.counter, block.to) != block.duty
+    and (every minute in block.from..block.to { @role_at(block.counter, minute) == block.role() })
+    and @role_at(block.counter, block.from - 1) != block.role()
+    and @role_at(block.counter, block.to) != block.role()
 }
 
 // Returns a counter's blocks in order, without the times when it's closed.
@@ -148,7 +201,7 @@ pub fn Plan.blocks_of(self, counter: Counter) -> List<Block> {
 
     invariant from == @hours.start()
       or from == @hours.end()
-      or @duty_at(counter, from - 1) != @duty_at(counter, from)
+      or @role_at(counter, from - 1) != @role_at(counter, from)
 
     block = @block_from(counter, from)
     from = block.to

@@ -1,3 +1,4 @@
+import json
 import ./helpers { block, morning }
 
 test "a block that's drawn inside another splits it" {
@@ -22,4 +23,40 @@ test "what's drawn outside the hours comes back when they widen" {
   expect plan.blocks() == [block(0, :walk_ins, 900, 1200)]
   plan.hours = Hours { opens: 7, closes: 14 }
   expect plan.blocks() == [block(0, :walk_ins, 800, 1300)]
+}
+
+test "blocks that touch join only if their second lines are the same too" {
+  plan = morning([
+    block(0, :collections, 900, 930, helps: :walk_ins),
+    block(0, :collections, 930, 1000, helps: :walk_ins),
+    block(0, :collections, 1000, 1030, helps: :appointments),
+    block(0, :walk_ins, 1030, 1100, helps: :appointments),
+    block(0, :walk_ins, 1100, 1130),
+  ])
+  expect plan.blocks() == [
+    block(0, :collections, 900, 1000, helps: :walk_ins),
+    block(0, :collections, 1000, 1030, helps: :appointments),
+    block(0, :walk_ins, 1030, 1100, helps: :appointments),
+    block(0, :walk_ins, 1100, 1130),
+  ]
+}
+
+test "only work can have a second line, and never its own" {
+  expect Duty.all.map(
+    duty => Line.all.filter(line => duty.allows(line)).map(it => it.name).join(" ")
+  ) == ["walk_ins collections", "appointments collections", "appointments walk_ins", "", ""]
+}
+
+test "second lines are saved, and a plan from before there were any has none" {
+  plan = morning([block(0, :collections, 900, 1000, helps: :walk_ins)])
+  saved = json.encode(plan)
+  expect json.decode<Plan>(saved) == plan
+
+  older = saved.cut_text(`,"seconds":`).0 + "}"
+  expect json.decode<Plan>(older) == morning([block(0, :collections, 900, 1000)])
+}
+
+test "a saved plan can't be read if a second line doesn't go with its duty" {
+  saved = json.encode(morning([block(0, :collections, 900, 1000, helps: :walk_ins)]))
+  expect json.try_decode<Plan>(saved.replace("collections", each("walk_ins", "rest"))) is none
 }
