@@ -12,6 +12,16 @@ test "on a quiet day, the door stays open for as long as a counter takes walk-in
   expect last_admission(morning([block(4, :walk_ins, 900, 1030)]), []) == at(1030)
 }
 
+test "a counter that helps walk-ins keeps the door open until the end of its block" {
+  plan =
+    morning([block(0, :walk_ins, 900, 1000), block(1, :collections, 900, 1130, helps: :walk_ins)])
+  expect last_admission(plan, [comes(:walk_ins, 1129, 9)]) == at(1130)
+
+  // Its own line would keep it busy until then.
+  expect last_admission(plan, [comes(:walk_ins, 1100, 9), comes(:collections, 1100, 30)])
+    == at(1100)
+}
+
 test "with no counter for walk-ins, none is let in" {
   expect last_admission(morning([block(0, :collections, 900, 1200)]), [comes(:walk_ins, 1000, 5)])
     == at(900)

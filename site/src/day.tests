@@ -45,7 +45,7 @@ test "a quick walk-in doesn't pass a slow one, even in the same minute" {
   expect outcomes(day) == [served(2, 900, 930), served(2, 930, 931)]
 }
 
-test "a counter serves only its own line" {
+test "a counter with no second line serves only its own" {
   plan = morning([block(0, :appointments, 900, 1200), block(1, :collections, 900, 1200)])
   day = play(plan, [comes(:walk_ins, 900, 5), comes(:collections, 905, 5)], noon)
   expect outcomes(day) == [:sent_home, served(1, 905, 910)]
@@ -69,7 +69,35 @@ test "a day with nobody in it still has its breaks" {
   expect day.visits.is_empty() and day.rests.map(rest => rest.taken) == [spell(4, 900, 915)]
 }
 
-// A model that's written from the rules, and shares nothing with `play` but the plan's duties. Each
+test "every counter calls from its own line before any helps, and the lowest number helps first" {
+  plan = morning([
+    block(0, :collections, 900, 1200, helps: :walk_ins),
+    block(1, :appointments, 900, 1200, helps: :walk_ins),
+    block(4, :walk_ins, 900, 1200),
+  ])
+  expect outcomes(play(plan, List.filled(4, comes(:walk_ins, 900, 5)), noon))
+    == [served(4, 900, 905), served(0, 900, 905), served(1, 900, 905), served(4, 905, 910)]
+}
+
+test "a counter's own line comes first, however long its second has waited" {
+  plan = morning([block(0, :collections, 1000, 1200, helps: :walk_ins)])
+  visitors = [comes(:walk_ins, 900, 5), comes(:collections, 1000, 4), comes(:collections, 1004, 4)]
+  expect outcomes(play(plan, visitors, noon))
+    == [served(0, 1008, 1013), served(0, 1000, 1004), served(0, 1004, 1008)]
+}
+
+test "help makes a break late, and the block after the break decides whether there's more" {
+  plan = morning([
+    block(0, :collections, 900, 1000, helps: :walk_ins),
+    block(0, :rest, 1000, 1030),
+    block(0, :collections, 1030, 1200),
+  ])
+  day = play(plan, [comes(:walk_ins, 955, 12), comes(:walk_ins, 956, 5)], noon)
+  expect outcomes(day) == [served(0, 955, 1007), :sent_home]
+  expect day.rests.map(rest => rest.taken) == [spell(0, 1007, 1037)]
+}
+
+// A model that's written from the rules, and shares nothing with `play` but the plan's roles. Each
 // clerk counts down the minutes of the job in hand, and keeps a list of the breaks that are owed.
 data Clerk { minutes_left: Int = 0, breaks_owed: List<Int> = [] }
 
@@ -102,6 +130,17 @@ fn play_slowly(plan: Plan, visitors: [Visitor], door_shuts: Int) -> (List<Outcom
         clerk.minutes_left = visitors[who].needs
         results[who] = :served(Spell { counter, from: now, to: now + clerk.minutes_left })
       }
+    }
+
+    // Those who are still in the hall go, in order, to the first idle clerk who helps their line.
+    for who in copy hall {
+      counter = [0, 1, 2, 3, 4].first_where(it => {
+        clerks[it].minutes_left == 0 and plan.second_at(it, now) == visitors[who].line
+      }) else continue
+
+      hall.retain(other => other != who)
+      clerks[counter].minutes_left = visitors[who].needs
+      results[who] = :served(Spell { counter, from: now, to: now + visitors[who].needs })
     }
   }
 

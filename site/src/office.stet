@@ -1,9 +1,11 @@
-// The office partway through a day, which goes forward by one counter's minute at a time.
+// The office partway through a day, which goes forward by one counter's turn at a time.
 import ./plan { Block, Counter, Line, Plan, counter_count }
 import ./rules
 import ./visit { Outcome, Rest, Spell, Visit, Visitor }
 
 part proofs/office
+
+type Round = own_lines | second_lines
 
 pub type Office {
   pub readonly plan: Plan,
@@ -13,7 +15,8 @@ pub type Office {
   pub readonly visits: List<Visit>,
   pub readonly rests: List<Rest> = [],
   pub readonly now: Int,
-  // In each minute the counters take turns, from the lowest number up.
+  // Each minute has two rounds, in which the counters take turns from the lowest number up.
+  round: Round = :own_lines,
   turn: Counter = 0,
   // When each counter will have finished with its visitor, and with any break that has come due.
   free_at: [Int; counter_count] = [0; counter_count],
@@ -28,14 +31,27 @@ pub type Office {
   claim rules.breaks_are_taken_once(@rests)
   claim rules.nothing_overlaps(@visits, @rests)
   claim rules.lines_keep_their_order(@visits)
+  claim rules.help_comes_second(@plan, @visits, @rests)
   claim rules.door_is_fair(@visits, @door_shuts)
   claim every counter: Counter {
-    every minute in @plan.hours.start()..if counter < @turn { @now + 1 } else { @now } {
+    every minute in @plan.hours.start()..@next_turn(counter, :own_lines) {
       rules.skips_no_break(@plan, @rests, counter, minute)
-        and rules.keeps_working(@plan, @visits, @rests, counter, minute)
+    }
+  }
+  claim every counter: Counter {
+    every minute in @plan.hours.start()..@next_turn(counter, :second_lines) {
+      rules.keeps_working(@plan, @visits, @rests, counter, minute)
     }
   }
   // The rest is what the next turn relies on.
+  claim every counter: Counter {
+    if @free_at[counter] <= @now < @next_turn(counter, :own_lines) {
+      rules.own_line_is_empty(@plan, @visits, counter, @now)
+    }
+  }
+  claim if @round == :own_lines {
+    every visit in @visits { not rules.is_helped_at(@plan, visit, @now) }
+  }
   claim @now >= 0
   claim every later in 0..@visits.size {
     every earlier in 0..later {
@@ -49,7 +65,7 @@ pub type Office {
   }
   claim every rest in @rests { rest.taken.to <= @free_at[rest.taken.counter] }
   claim every rest in @rests {
-    rest.planned.from < if rest.planned.counter < @turn { @now + 1 } else { @now }
+    rest.planned.from < @next_turn(rest.planned.counter, :own_lines)
   }
   claim every i, visit in @visits {
     if i < @fronts[Int(visit.visitor.line)] { visit.outcome != :sent_home }
@@ -57,6 +73,12 @@ pub type Office {
   claim every counter: Counter {
     every minute in @now..@free_at[counter] { rules.is_busy(@visits, @rests, counter, minute) }
   }
+
+// The minute in which the counter next has a turn in this round.
+spec fn Office.next_turn(self, counter: Counter, round: Round) -> Int {
+  has_had_it = if round == @round { counter < @turn } else { round == :own_lines }
+  if has_had_it { @now + 1 } else { @now }
+}
 
 pub fn Office.new(plan: Plan, visitors: [Visitor], door_shuts: Int) -> Office {
   proved require rules.is_in_arrival_order(visitors)
@@ -77,7 +99,9 @@ pub fn Office.take_turn(edit self) {
   claim @visits.size == old @visits.size
   claim every i, visit in @visits { visit.visitor == (old @visits)[i].visitor }
 
-  if @plan.starts_break(@turn, @now) {
+  if @round == :second_lines {
+    if @free_at[@turn] <= @now and @plan.second_at(@turn, @now) is some(line) { @call_next(line) }
+  } else if @plan.starts_break(@turn, @now) {
     rest = @break_that_is_due()
     @free_at[@turn] = rest.taken.to
     @rests.push(rest)
@@ -85,7 +109,13 @@ pub fn Office.take_turn(edit self) {
     @call_next(line)
   }
 
-  if @turn + 1 < counter_count { @turn += 1 } else { (@now, @turn) = (@now + 1, 0) }
+  if @turn + 1 < counter_count {
+    @turn += 1
+  } else if @round == :own_lines {
+    (@round, @turn) = (:second_lines, 0)
+  } else {
+    (@now, @round, @turn) = (@now + 1, :own_lines, 0)
+  }
 }
 
 // A break waits for the visitor at the counter, and then runs for as long as it was drawn.
@@ -98,11 +128,17 @@ fn Office.break_that_is_due(self) -> Rest {
 }
 
 fn Office.call_next(edit self, line: Line) {
-  proved require @free_at[@turn] <= @now and @plan.duty_at(@turn, @now).line == some(line)
+  proved require @free_at[@turn] <= @now
+  proved require some(line) == match @round {
+    :own_lines => @plan.duty_at(@turn, @now).line
+    :second_lines => @plan.second_at(@turn, @now)
+  }
   claim identical(self, Office { ..old self, visits: @visits, free_at: @free_at, fronts: @fronts })
   claim @visits.size == old @visits.size
   claim every i, visit in @visits { visit.visitor == (old @visits)[i].visitor }
-  claim rules.keeps_working(@plan, @visits, @rests, @turn, @now)
+  claim @free_at[@turn] > @now or every visit in @visits {
+    visit.visitor.line != line or not rules.is_left_waiting(visit, @now)
+  }
 
   front = next_to_call(@visits, line, @fronts[Int(line)])
   @fronts[Int(line)] = front

@@ -89,12 +89,17 @@ pub fn Plan.role_at(self, counter: Counter, minute: Int) -> Role {
   Role { duty: @duty_at(counter, minute), second: @second_at(counter, minute) }
 }
 
-// Whether any counter is given over to this line.
+// Whether the counter is given over to this line, or helps it.
+pub fn Plan.takes(self, counter: Counter, line: Line, minute: Int) -> Bool {
+  @duty_at(counter, minute).line == some(line) or @second_at(counter, minute) == some(line)
+}
+
+// Whether any counter takes this line.
 pub fn Plan.is_staffed(self, line: Line, minute: Int) -> Bool {
-  claim result == any counter: Counter { @duty_at(counter, minute).line == some(line) }
+  claim result == any counter: Counter { @takes(counter, line, minute) }
 
   for counter in 0..counter_count {
-    if @duty_at(counter, minute).line == some(line) { return true }
+    if @takes(counter, line, minute) { return true }
   }
 
   false

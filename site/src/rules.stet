@@ -11,6 +11,7 @@ pub spec fn are_kept(plan: Plan, visits: [Visit], rests: [Rest]) -> Bool {
     and breaks_are_taken_once(rests)
     and nothing_overlaps(visits, rests)
     and lines_keep_their_order(visits)
+    and help_comes_second(plan, visits, rests)
     and every counter: Counter {
       every minute in plan.hours.start()..plan.hours.end() {
         skips_no_break(plan, rests, counter, minute)
@@ -30,14 +31,14 @@ pub spec fn has_everyone(visits: [Visit], visitors: [Visitor]) -> Bool {
   visits.size == visitors.size and every i, visit in visits { visit.visitor == visitors[i] }
 }
 
-// Whoever is served has arrived, is called by a counter that's given over to their line just then,
-// and gets all the time that they need, wherever the block ends.
+// Whoever is served has arrived, is called by a counter that's given over to their line just then
+// or helps it, and gets all the time that they need, wherever the block ends.
 pub spec fn services_are_whole(plan: Plan, visits: [Visit]) -> Bool {
   every visit in visits {
     if visit.outcome is :served(service) {
       service.from >= visit.visitor.arrives
         and service.to == service.from + visit.visitor.needs
-        and plan.duty_at(service.counter, service.from).line == some(visit.visitor.line)
+        and plan.takes(service.counter, visit.visitor.line, service.from)
     }
   }
 }
@@ -157,7 +158,7 @@ pub spec fn is_left_waiting(visit: Visit, minute: Int) -> Bool {
   }
 }
 
-// At this minute, the counter isn't idle while someone is waiting in its line.
+// At this minute, the counter isn't idle while someone is waiting in its own line or its second.
 pub spec fn keeps_working(
   plan: Plan,
   visits: [Visit],
@@ -166,8 +167,36 @@ pub spec fn keeps_working(
   minute: Int,
 ) -> Bool {
   is_busy(visits, rests, counter, minute) or every visit in visits {
-    if plan.duty_at(counter, minute).line == some(visit.visitor.line) {
+    if plan.takes(counter, visit.visitor.line, minute) {
       not is_left_waiting(visit, minute)
     }
   }
+}
+
+// A counter calls from its second line only when nobody is waiting in its own, and no counter
+// that's given over to that second line is free.
+pub spec fn help_comes_second(plan: Plan, visits: [Visit], rests: [Rest]) -> Bool {
+  every visit in visits {
+    if visit.outcome is :served(service) and visit.is_helped(plan) {
+      own_line_is_empty(plan, visits, service.counter, service.from) and every other: Counter {
+        if plan.duty_at(other, service.from).line == some(visit.visitor.line) {
+          is_busy(visits, rests, other, service.from)
+        }
+      }
+    }
+  }
+}
+
+// Nobody is waiting in the counter's own line, even before this minute's help is given. So two
+// counters can't each take the other's visitor.
+pub spec fn own_line_is_empty(plan: Plan, visits: [Visit], counter: Counter, minute: Int) -> Bool {
+  every visit in visits {
+    if plan.duty_at(counter, minute).line == some(visit.visitor.line) {
+      not is_left_waiting(visit, minute) and not is_helped_at(plan, visit, minute)
+    }
+  }
+}
+
+pub spec fn is_helped_at(plan: Plan, visit: Visit, minute: Int) -> Bool {
+  visit.outcome is :served(service) and service.from == minute and visit.is_helped(plan)
 }

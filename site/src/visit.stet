@@ -1,5 +1,5 @@
 // The people who come to the office, and what becomes of them and of the staff's breaks.
-import ./plan { Block, Counter, Line }
+import ./plan { Block, Counter, Line, Plan }
 
 pub type Needs = Int where 1 <= it
 
@@ -23,3 +23,8 @@ pub data Rest { planned: Block, taken: Spell }
 pub fn Rest.delay(self) -> Int { @taken.from - @planned.from }
 
 pub fn Visit.is_served(self) -> Bool { @outcome is :served(_) }
+
+// Whether they were called by a counter that had their line as its second.
+pub fn Visit.is_helped(self, plan: Plan) -> Bool {
+  @outcome is :served(service) and plan.second_at(service.counter, service.from) == some(@visitor.line)
+}

@@ -7,7 +7,7 @@ part of office
 pub spec fn are_in_step(early: Office, late: Office) -> Bool {
   identical(early.plan, late.plan)
     and early.door_shuts <= late.door_shuts
-    and (early.now, early.turn) == (late.now, late.turn)
+    and (early.now, early.round, early.turn) == (late.now, late.round, late.turn)
     and early.visits.size == late.visits.size
     and (every i, visit in early.visits { visit.visitor == late.visits[i].visitor })
     and (rules.line_is_cleared(early.visits) or have_made_the_same_calls(early, late))
