@@ -1,4 +1,5 @@
 // The office partway through a day, which goes forward by one counter's turn at a time.
+import ./clock { step }
 import ./plan { Block, Counter, Line, Plan, counter_count }
 import ./rules
 import ./visit { Outcome, Rest, Spell, Visit, Visitor }
@@ -101,7 +102,7 @@ pub fn Office.take_turn(edit self) {
 
   if @round == :second_lines {
     if @free_at[@turn] <= @now and @plan.second_at(@turn, @now) is some(line) { @call_next(line) }
-  } else if @plan.starts_break(@turn, @now) {
+  } else if @now % step == 0 and @plan.starts_break(@turn, @now) {
     rest = @break_that_is_due()
     @free_at[@turn] = rest.taken.to
     @rests.push(rest)
@@ -111,11 +112,20 @@ pub fn Office.take_turn(edit self) {
 
   if @turn + 1 < counter_count {
     @turn += 1
-  } else if @round == :own_lines {
+  } else if @round == :own_lines and @has_free_helper() {
     (@round, @turn) = (:second_lines, 0)
   } else {
     (@now, @round, @turn) = (@now + 1, :own_lines, 0)
   }
+}
+
+// Without one there's no need for a second round, which would make a day half as slow again.
+fn Office.has_free_helper(self) -> Bool {
+  for counter in 0..counter_count {
+    if @free_at[counter] <= @now and @plan.second_at(counter, @now) is not none { return true }
+  }
+
+  false
 }
 
 // A break waits for the visitor at the counter, and then runs for as long as it was drawn.
