@@ -47,8 +47,13 @@
 .block[data-duty="rest"] { background: var(--hatch), var(--muted) }
 .times { opacity: .75 }
 .delay { color: var(--primary-text); font-weight: 600 }
+.second { font-weight: 600 }
 
-@container (width < 5rem) { .block .times { display: none } }
+/* A band in the second line's color, which fits a block of any width. */
+.block .mark { position: absolute; inset: 0 0 auto; height: 4px; padding: 0; background: var(--ink) }
+
+@container (width < 13rem) { .with-second .times { display: none } }
+@container (width < 5rem) { .block :is(.times, .second) { display: none } }
 @container (width < 4.2rem) { .block .delay { display: none } }
 @container (width < 3rem) { .block b { display: none } }
 

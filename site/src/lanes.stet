@@ -59,6 +59,12 @@ view DrawnBlock(block: Block) {
     <b>{block.duty.label}</b>
     if @delay > 0 {
       <span class="delay">"{@delay} min late"</span>
+    } else if block.second is some(line) {
+      <span class="with-second">
+        <span class="times">"{span_text(block.from, block.to)} · "</span>
+        <span class="second">"helps {line.plural()}"</span>
+      </span>
+      <i class="mark" data-duty={line.name}></i>
     } else {
       <span class="times">{span_text(block.from, block.to)}</span>
     }
@@ -90,7 +96,8 @@ fn keep_focus_on(block: Block) {
 }
 
 fn describe(block: Block) -> Text {
-  "Counter {block.counter + 1}, {block.duty.label}, {span_text(block.from, block.to)}"
+  helps = block.second.map(line => ", helps {line.plural()}") else ""
+  "Counter {block.counter + 1}, {block.duty.label}{helps}, {span_text(block.from, block.to)}"
 }
 
 // Each service and break where it really fell, which shows the overruns and the idle time.

@@ -13,6 +13,9 @@ pub table Line | label: Str     | singular: Str {
   collections  | "Collections"  | "collection"
 }
 
+// The line's name in the middle of a sentence.
+pub fn Line.plural(self) -> Text { @label.lower_ascii() }
+
 pub table Duty | label: Str     | line: Line? {
   appointments | "Appointments" | some(:appointments)
   walk_ins     | "Walk-ins"     | some(:walk_ins)
