@@ -2,7 +2,7 @@
 import widgets/dialog
 import ./clock { Mark, span_text, step, time_text }
 import ./edits { Edit }
-import ./plan { Block, Counter, Duty, counter_count }
+import ./plan { Block, Counter, Duty, Line, counter_count }
 import ./planner
 
 type Subject = new(Block) | existing(Block)
@@ -36,6 +36,7 @@ task close_when_outdated {
 view BlockForm(block: Block, is_new: Bool = false) {
   var counter: Counter = block.counter
   var duty = block.duty
+  var second = block.second
   var from: Mark = block.from
   var to: Mark = block.to
 
@@ -46,9 +47,14 @@ view BlockForm(block: Block, is_new: Bool = false) {
     close()
   }
 
+  fn set_duty(chosen: Duty) {
+    @duty = chosen
+    if not chosen.allows(@second) { @second = none }
+  }
+
   fn save() {
     if @from >= @to { return }
-    entered = Block { counter: @counter, duty: @duty, from: @from, to: @to }
+    entered = Block { counter: @counter, duty: @duty, second: @second, from: @from, to: @to }
     finish(if is_new { :draw(entered) } else { :reshape(block, entered) })
   }
 
@@ -56,7 +62,8 @@ view BlockForm(block: Block, is_new: Bool = false) {
     <form on.submit={save()}>
       <h2>{@title}</h2>
       if is_new { <CounterField counter={edit @counter}/> } else { <HowItWent block={block}/> }
-      <DutyField duty={edit @duty}/>
+      <DutyField duty={@duty} on.choose={set_duty(value)}/>
+      <SecondField duty={@duty} second={edit @second}/>
       <div class="times">
         <TimeField label="From" time={edit @from}/>
         <TimeField label="Until" time={edit @to}/>
@@ -83,13 +90,17 @@ view HowItWent(block: Block) {
       "On the sample day, this break runs {span_text(rest.taken.from, rest.taken.to)}."
     </p>
   } else {
-    called = planner.today.visits.count(visit => {
+    called = planner.today.visits.filter(visit => {
       visit.outcome is :served(service)
         and service.counter == block.counter
         and block.has(service.from)
     })
     <p class="muted">
-      "On the sample day, this block serves {called.with_noun("visitor", "visitors")}."
+      "On the sample day, this block serves {called.size.with_noun("visitor", "visitors")}"
+      if block.second is not none {
+        ", with {called.count(visit => visit.is_helped(planner.plan))} from its second line"
+      }
+      "."
     </p>
   }
 }
@@ -103,14 +114,29 @@ view CounterField(edit counter: Counter) {
   </label>
 }
 
-view DutyField(edit duty: Duty) {
+view DutyField(duty: Duty, on.choose: Duty) {
   <label>
     "Given over to"
-    <select value={edit @duty}>
+    <select value={duty} on.change={on.choose(value)}>
       for choice in Duty.all {
         if choice != :closed { <option value={choice.name}>{choice.label}</option> }
       }
     </select>
+  </label>
+}
+
+view SecondField(duty: Duty, edit second: Line?) {
+  <label>
+    "Second line"
+    <select value={edit @second} disabled={duty.line is none} aria-describedby="second-hint">
+      <option value="">"None"</option>
+      for choice in Line.all {
+        if duty.allows(choice) { <option value={choice.name}>{choice.label}</option> }
+      }
+    </select>
+    <small id="second-hint" aria-hidden="true">
+      "The counter helps this line when nobody is waiting in its own."
+    </small>
   </label>
 }
 

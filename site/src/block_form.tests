@@ -138,3 +138,43 @@ test "a run of arrow keys doesn't bring back the plan from before another change
   tab.click("Undo")
   expect blocks(tab, 1)[1] == "Break, 10:05–10:35"
 }
+
+test "the form offers the other two lines as a second, and none for a break" {
+  tab = open_with(small_morning())
+  tab.click("Add a block")
+  choices = css("dialog label:nth-of-type(3) option")
+  expect tab.value("Second line") == ""
+  expect tab.texts(choices) == ["None", "Appointments", "Collections"]
+  tab.type("Given over to", "Appointments")
+  expect tab.texts(choices) == ["None", "Walk-ins", "Collections"]
+  tab.type("Given over to", "Break")
+  expect tab.is_disabled("Second line")
+}
+
+test "changing the work to the second line or to a break clears it, and other work keeps it" {
+  (duties, expected) = each<(List<Text>, Text)>(
+    (["Appointments"], "Appointments, helps walk-ins"),
+    (["Walk-ins"], "Walk-ins"),
+    (["Break"], "Break"),
+    (["Walk-ins", "Collections"], "Collections"),
+    (["Break", "Collections"], "Collections"),
+  )
+  tab = open_with(small_morning())
+  pages.add_block(tab, 5, "Collections", "09:00", "10:00", helps: "Walk-ins")
+  tab.press_in("Counter 5, Collections, helps walk-ins, 09:00–10:00", "enter")
+  expect tab.value("Second line") == "walk_ins"
+  for duty in duties { tab.type("Given over to", duty) }
+
+  expect tab.value("Second line") == if expected.contains("helps") { "walk_ins" } else { "" }
+  tab.click("Save")
+  expect blocks(tab, 5) == ["{expected}, 09:00–10:00"]
+}
+
+test "a second line is shared with another tab, and so is undoing it" {
+  first = open_with(small_morning())
+  second = open_tab("/")
+  pages.set_second(first, "Counter 3, Collections, 09:00–11:00", "Walk-ins")
+  expect blocks(second, 3) == ["Collections, helps walk-ins, 09:00–11:00"]
+  first.click("Undo")
+  expect blocks(second, 3) == ["Collections, 09:00–11:00"]
+}

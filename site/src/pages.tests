@@ -35,12 +35,20 @@ pub fn open_with(setup: Setup) -> BrowserTab {
 pub fn flip_switch(tab: BrowserTab) { tab.click("Shut the door in time for all 20 sample days") }
 
 // Draws a block with the form, on a counter that's numbered as it is on the page.
-pub fn add_block(tab: BrowserTab, counter: Int, duty: Str, from: Str, to: Str) {
+pub fn add_block(tab: BrowserTab, counter: Int, duty: Str, from: Str, to: Str, helps: Str? = none) {
   tab.click("Add a block")
   tab.type("Counter", "Counter {counter}")
   tab.type("Given over to", duty)
+  if helps is some(line) { tab.type("Second line", line) }
   tab.type("From", from)
   tab.type("Until", to)
+  tab.click("Save")
+}
+
+// Opens the block that a screen reader calls this, and saves it with another second line.
+pub fn set_second(tab: BrowserTab, name: Str, line: Str) {
+  tab.press_in(name, "enter")
+  tab.type("Second line", line)
   tab.click("Save")
 }
 
