@@ -20,6 +20,7 @@ test "the help opens from the menu and from its key" {
   tab.click("More")
   tab.click("How the day is played")
   expect tab.has_text(css("dialog"), "the break starts late and keeps its length")
+  expect tab.has_text(css("dialog"), "helps its block's second line")
   tab.click("Close")
   expect not tab.is_visible(css("dialog"))
   tab.press("?")

@@ -6,6 +6,7 @@ text { fill: var(--foreground); font-size: 9px }
 .booth text { text-anchor: middle }
 .booth .numeral { font: 700 13px var(--font-heading); font-variant-numeric: lining-nums }
 .window { fill: var(--wash); stroke: var(--ink); stroke-opacity: .5 }
+.helping { fill: var(--wash) }
 .desk { fill: light-dark(#8a6a4b, #6f563e) }
 .clerk { fill: light-dark(var(--cover), var(--gold)) }
 .cup { fill: none; stroke: var(--muted-foreground); stroke-width: 1.5; stroke-linecap: round }

@@ -62,6 +62,7 @@ view Floor() {
       <Booth
         counter={counter}
         duty={scene.duty_of(planner.plan, planner.today, counter, playback.minute)}
+        helping={scene.line_helped(planner.plan, planner.today, counter, playback.minute)}
       />
     }
     for line in [Line.walk_ins, :collections, :appointments] {
@@ -92,7 +93,7 @@ fn position(person: Person) -> (Int, Int)? {
   }
 }
 
-view Booth(counter: Counter, duty: Duty) {
+view Booth(counter: Counter, duty: Duty, helping: Line?) {
   <g
     class="booth"
     data-duty={duty.name}
@@ -100,7 +101,12 @@ view Booth(counter: Counter, duty: Duty) {
   >
     <rect class="window" x="-31" y="6" width="62" height="56" rx="5"/>
     <text class="numeral" y="20">{counter + 1}</text>
-    <text y="31">{duty.label}</text>
+    if helping is some(line) {
+      <rect class="helping" data-duty={line.name} x="-30" y="21.5" width="60" height="19"/>
+      <text y="29.5">"Helping " <tspan x="0" y="38">{line.plural()}</tspan></text>
+    } else {
+      <text y="31">{duty.label}</text>
+    }
     if duty.line is not none { <g class="clerk" transform="translate(0 51)"><Figure/></g> }
     if duty == :rest {
       <path

@@ -1,6 +1,6 @@
 import test_tabs { BrowserTab, css, wait }
 import ./forecast { Setup }
-import ./helpers { at, morning, steady }
+import ./helpers { at, block, morning, steady }
 import ./pages { drag, open_with, small_morning }
 
 with test_tabs
@@ -73,5 +73,20 @@ test "someone who's being served stands at their counter" {
   for counter, line in ["walk_ins", "appointments", "collections"] {
     person = tab.bounding_box(css(".person[data-duty={line}]"))
     expect booths[counter].x < person.x < booths[counter].x + booths[counter].width
+  }
+}
+
+test "a counter shows that it's helping for just as long as it is, even past its block" {
+  var demand = steady(walk_ins: 1, collections: 2)
+  demand.walk_ins.minutes = 20
+  plan =
+    morning([block(1, :collections, 900, 1010, helps: :walk_ins), block(1, :walk_ins, 1010, 1200)])
+  tab = open_with(Setup { plan, demand })
+  for (time, sign) in [
+    (903, "Collections"), (904, "Helping walk-ins"), (924, "Collections"),
+    (1023, "Helping walk-ins"), (1024, "Walk-ins"), (1100, "Walk-ins"),
+  ] {
+    tab.type("Time of day", "{at(time)}")
+    expect signs(tab)[..3] == ["Closed", sign, "Closed"]
   }
 }

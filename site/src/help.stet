@@ -14,11 +14,19 @@ pub view HelpDialog() {
         <li>
           "The same people want the same things whatever you draw, so any change is your plan's doing."
         </li>
-        <li>"A counter calls only from its own line, and each line goes in order of arrival."</li>
         <li>
-          "A service is never cut off. If it runs into a break, the break starts late and keeps its "
-          "length."
+          "Each minute, a break that's due comes first. Then the free counters call from their own "
+          "lines, lowest number first. Each line goes in order of arrival."
         </li>
+        <li>
+          "A counter that's still free then helps its block's second line, if it has one. It doesn't "
+          "hold back for someone who's yet to come, even with a booking."
+        </li>
+        <li>
+          "A service is never cut off, and nor is help. If it runs into a break, the break starts late "
+          "and keeps its length."
+        </li>
+        <li>"Helping walk-ins can keep the door open later. Helping appointments adds no slots."</li>
         <li>"People come on time for appointments. Anyone who finds no slot is turned away."</li>
         <li>"Anyone who's still in line at closing time is turned away, and their wait counts."</li>
         <li>

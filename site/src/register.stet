@@ -1,7 +1,8 @@
 // The list of everyone who came, and what became of each of them.
 import fields
 import extra/data_table { DataTable, column }
-import ./clock { Hours, time_text }
+import ./clock { time_text }
+import ./plan { Plan }
 import ./planner
 import ./visit { Outcome, Visit }
 import ./waiting
@@ -46,7 +47,7 @@ pub view Register() {
 
 view Entries() {
   live visits = planner.today.visits
-  live entries = List.filled_by(@visits.size, i => entry(i, @visits[i], planner.hours))
+  live entries = List.filled_by(@visits.size, i => entry(i, @visits[i], planner.plan))
   live table = data_table.table(@entries, it => "{it.number}", columns)
   live no_slot = planner.today.tally.no_slot
 
@@ -58,17 +59,21 @@ view Entries() {
   <DataTable table={@table} label="Visitors"/>
 }
 
-fn entry(number: Int, visit: Visit, hours: Hours) -> Entry {
+fn entry(number: Int, visit: Visit, plan: Plan) -> Entry {
   service = if visit.outcome is :served(spell) { some(spell) } else { none }
   Entry {
     number,
     arrived: time_text(visit.visitor.arrives),
     line: visit.visitor.line.label,
-    waited: waiting.wait_of(visit, hours),
+    waited: waiting.wait_of(visit, plan.hours),
     called: service.map(it => time_text(it.from)) else "",
     finished: service.map(it => time_text(it.to)) else "",
     counter: service.map(it => it.counter + 1),
-    outcome: outcome_text(visit.outcome),
+    outcome: if visit.is_helped(plan) {
+      "Served by a helping counter"
+    } else {
+      outcome_text(visit.outcome)
+    },
   }
 }
 

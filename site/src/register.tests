@@ -1,4 +1,5 @@
 import test_tabs { css, wait }
+import ./helpers { block }
 import ./pages { open_with, small_morning }
 
 with test_tabs
@@ -15,4 +16,15 @@ test "the register says what became of each visitor, and who never came" {
   expect tab.texts(css("tbody td:first-child"))
     == ["11:00", "11:10", "11:20", "11:30", "11:30", "11:40", "11:50"]
   expect tab.count(css("tbody tr"), showing: "Turned away at closing") == 2
+}
+
+test "the register marks those who were helped, and keeps them in their own line" {
+  var setup = small_morning()
+  setup.plan.draw(block(3, :appointments, 1100, 1110, helps: :collections))
+  tab = open_with(setup)
+  tab.click("Show the list")
+  tab.type(css("#register input[type=search]"), "helping")
+  wait(1s)
+  expect tab.texts(css("tbody td"))
+    == ["11:00", "Collections", "0", "4", "11:00", "11:04", "Served by a helping counter"]
 }

@@ -15,6 +15,15 @@ pub fn duty_of(plan: Plan, day: Forecast, counter: Counter, minute: Int) -> Duty
   if is_resting { :rest } else { plan.duty_at(counter, minute) }
 }
 
+// The line that a counter is helping, if its visitor was called from its second line.
+pub fn line_helped(plan: Plan, day: Forecast, counter: Counter, minute: Int) -> Line? {
+  visit = try day.visits.first_where(it => {
+    it.outcome is :served(service) and service.counter == counter and service.has(minute)
+  })
+
+  if visit.is_helped(plan) { visit.visitor.line } else { none }
+}
+
 // A place in a line counts from 0, at its front.
 pub type Place = at_counter(Counter) | in_line(Int)
 
