@@ -5,7 +5,7 @@ import ./day { play }
 import ./demand { SampleDay }
 import ./forecast { Setup, Tally, forecast, visitors_of }
 import ./luck { door_limit }
-import ./plan { Block, Counter, Duty, Plan }
+import ./plan { Block, Counter, Duty, Line, Plan }
 import ./waiting
 
 // Who works when is the supervisor's business, so advice only changes what a counter works on.
@@ -22,8 +22,13 @@ pub fn keeps_the_rota(plan: Plan, block: Block) -> Bool {
   block.duty.line is not none
 }
 
-// Returns the blocks that are worth trying on a counter. Each starts on a half hour.
+// Returns the blocks that are worth trying on a counter.
 pub fn candidates(plan: Plan, counter: Counter) -> List<Block> {
+  other_work(plan, counter) + other_second_lines(plan, counter)
+}
+
+// Each of these starts on a half hour, and has no second line.
+fn other_work(plan: Plan, counter: Counter) -> List<Block> {
   var found = List<Block>()
   for from in plan.hours.start()..plan.hours.end() by 30 {
     for length in [30, 60, 120] {
@@ -31,6 +36,22 @@ pub fn candidates(plan: Plan, counter: Counter) -> List<Block> {
         block = Block { counter, duty, from, to: from + length }
         is_new = plan.duty_at(counter, from) != duty and plan.duty_at(counter, block.to - 1) != duty
         if is_new and keeps_the_rota(plan, block) { found.push(block) }
+      }
+    }
+  }
+
+  found
+}
+
+const second_choices: List<Line?> = [none, :appointments, :walk_ins, :collections]
+
+// Each working block, whole, with each second line that it could have in place of its own.
+fn other_second_lines(plan: Plan, counter: Counter) -> List<Block> {
+  var found = List<Block>()
+  for block in plan.blocks_of(counter) {
+    for second in second_choices {
+      if second != block.second and block.duty.allows(second) {
+        found.push(Block { ..block, second })
       }
     }
   }

@@ -1,5 +1,6 @@
 import ./demand { Demand }
 import ./edits
+import ./example
 import ./helpers { at, block, morning, steady }
 import ./plan { counter_count }
 
@@ -80,4 +81,27 @@ test "a block that only changes the number of slots does no better" {
   plan = morning([block(0, :walk_ins, 900, 1200), block(1, :collections, 900, 1200)])
   setup = Setup { plan, demand: steady(walk_ins: 3) }
   expect choose(setup, 1, false, [block(1, :appointments, 900, 1000)]) is none
+}
+
+test "each working block is tried whole with every other second line, and other work has none" {
+  plan = morning([
+    block(0, :collections, 905, 1010, helps: :walk_ins),
+    block(0, :rest, 1010, 1030),
+    block(0, :appointments, 1030, 1155),
+  ])
+  tried = candidates(plan, 0)
+  expect tried.filter(it => it.duty == plan.duty_at(0, it.from) or it.second is not none) == [
+    block(0, :collections, 905, 1010),
+    block(0, :collections, 905, 1010, helps: :appointments),
+    block(0, :appointments, 1030, 1155, helps: :walk_ins),
+    block(0, :appointments, 1030, 1155, helps: :collections),
+  ]
+  expect tried.has(block(0, :walk_ins, 930, 1000))
+}
+
+test "a block that takes slots from the example may still be offered" {
+  found =
+    choose(example.setup(), 3, false, [block(0, :walk_ins, 1400, 1600)]) else panic("it isn't")
+  expect (found.before.slots, found.after.slots) == (37, 29)
+  expect found.after.tally == Tally { served: 199, no_slot: 7, stopped_at_door: 2, sent_home: 1 }
 }

@@ -4,7 +4,7 @@ import ./advice { Candidate, Suggestion }
 import ./clock { span_text }
 import ./demand { SampleDay }
 import ./forecast { Setup }
-import ./plan { counter_count }
+import ./plan { Block, Plan, counter_count }
 import ./planner
 
 data Answer { setup: Setup, sample: SampleDay, is_cautious: Bool, suggestion: Suggestion? }
@@ -79,26 +79,37 @@ pub view Adviser() {
       if @suggestion is some(it) {
         <Proposal suggestion={it}/>
       } else if @is_searching {
-        <p class="muted">"Trying each counter on other work…"</p>
+        <p class="muted">"Trying each counter on other work and second lines…"</p>
       } else if @answer is not none {
         <p>
           "No block that was tried does better. Try moving a break out of the rush, or opening a closed counter."
         </p>
       } else {
         <p class="muted">
-          "Ask for a suggestion, and the page tries each counter on other work through the day. "
-          "It leaves your breaks alone."
+          "Ask for a suggestion, and the page tries each counter on other work through the day, "
+          "and on other second lines. It leaves your breaks alone."
         </p>
       }
     </div>
   </section>
 }
 
+// Says what drawing the block would change.
+fn instruction(plan: Plan, block: Block) -> Text {
+  (counter, now) = ("counter {block.counter + 1}", plan.role_at(block.counter, block.from))
+  match (now.second, block.second) {
+    (none, some(line)) => "Let {counter} help {line.plural()}"
+    (some(was), some(line)) => "Let {counter} help {line.plural()} instead of {was.plural()}"
+    (some(was), none) if now.duty == block.duty => "Stop {counter} helping {was.plural()}"
+    else => "Give {counter} to {block.duty.label.lower_ascii()}"
+  }
+}
+
 view Proposal(suggestion: Suggestion) {
   (block, before, after) = (suggestion.block, suggestion.before, suggestion.after)
 
   <p class="proposal" data-duty={block.duty.name}>
-    "Give counter {block.counter + 1} to {block.duty.label.lower_ascii()}, {span_text(block.from, block.to)}"
+    "{instruction(planner.saved.plan, block)}, {span_text(block.from, block.to)}"
   </p>
   <dl>
     <Effect

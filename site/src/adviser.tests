@@ -2,6 +2,7 @@ import test_tabs { BrowserTab, css, open_tab, wait }
 import ./demand { Demand }
 import ./helpers { block, morning, steady }
 import ./pages { blocks, drag, figures, flip_switch, open_with }
+import ./plan { Line }
 
 with test_tabs
 
@@ -16,19 +17,27 @@ fn effects(tab: BrowserTab) -> List<Text> {
   List.filled_by(labels.size, i => "{labels[i]} {changes[i]}")
 }
 
-test "a suggestion shows the slots that it takes, and each reason for being turned away" {
+test "the example's first suggestion is a second line" {
   tab = open_tab("/")
   tab.click("Suggest")
   wait(1s)
-  expect tab.is_visible("Give counter 1 to walk-ins, 14:00–16:00")
+  expect tab.is_visible("Let counter 5 help walk-ins, 13:15–17:00")
+  expect effects(tab)[2..] == ["Turned away 14 → 3", "At the door 14 → 3"]
+}
+
+test "a suggestion shows the slots that it takes, and each reason for being turned away" {
+  tab = open_with(pages.crowded_morning())
+  tab.click("Suggest")
+  wait(1s)
+  expect tab.is_visible("Give counter 1 to walk-ins, 09:00–11:00")
   expect effects(tab)[2..] == [
-    "Turned away 14 → 10",
-    "At the door 14 → 2",
-    "With no slot 0 → 7",
+    "Turned away 18 → 11",
+    "At the door 18 → 6",
+    "With no slot 0 → 4",
     "At closing 0 → 1",
-    "Slots 37 → 29",
+    "Slots 12 → 4",
   ]
-  expect tab.texts(css(".answer .danger")) == ["7", "1", "29"]
+  expect tab.texts(css(".answer .danger")) == ["4", "1", "4"]
 }
 
 test "a reason is shown even if it doesn't change, but the slots aren't" {
@@ -59,6 +68,50 @@ test "a suggestion does what it says once it's drawn, and then there's no other"
   expect blocks(tab, 2) == ["Walk-ins, 10:00–12:00"]
   expect figures(tab) == ["12:00", "24 min", "30", "0"] and tab.is_visible("10 min on average")
   expect tab.has_text(css(".answer"), "No block that was tried does better.")
+}
+
+test "a second line is suggested where no other work would help" {
+  var demand = Demand { ..steady(appointments: 12), appointment_minutes: 10 }
+  demand.collections.arrivals[9] = 1
+  (helps, words) = each<(Line?, Text)>((none, ""), (some(:walk_ins), " instead of walk-ins"))
+  tab = open_with(Setup {
+    plan: morning([block(0, :appointments, 900, 1200, helps: helps)]),
+    demand,
+  })
+
+  tab.click("Suggest")
+  wait(1s)
+  expect tab.is_visible("Let counter 1 help collections{words}, 09:00–12:00")
+  expect effects(tab) == [
+    "Longest wait 180 → 10 min",
+    "Average wait 14 → 1 min",
+    "Turned away 1 → 0",
+    "At closing 1 → 0",
+  ]
+
+  tab.click("Draw it")
+  expect blocks(tab, 1) == ["Appointments, helps collections, 09:00–12:00"]
+  expect figures(tab) == ["09:00", "10 min", "13", "0"]
+    and tab.is_visible("12 slots for 12 wanted.")
+}
+
+// The walk-in is called at 09:10 and needs an hour, so the other three bookings are never called.
+test "taking a second line away is suggested when the help does harm" {
+  var demand = Demand { ..steady(appointments: 4), appointment_minutes: 10 }
+  demand.walk_ins.arrivals[9] = 1
+  demand.walk_ins.minutes = 60
+  tab = open_with(Setup {
+    plan: morning([block(0, :appointments, 900, 1000, helps: :walk_ins)]),
+    demand,
+  })
+
+  tab.click("Suggest")
+  wait(1s)
+  expect tab.is_visible("Stop counter 1 helping walk-ins, 09:00–10:00")
+  expect effects(tab)[2..] == ["Turned away 3 → 1", "At the door 0 → 1", "At closing 3 → 0"]
+
+  tab.click("Draw it")
+  expect blocks(tab, 1) == ["Appointments, 09:00–10:00"]
 }
 
 // The longest wait, the average wait and the number turned away, as the summary has them. Then come
@@ -118,13 +171,15 @@ test "a block that turns fewer away is offered, however poorly it ranks" {
     block(0, :walk_ins, 900, 1130), block(0, :collections, 1130, 1200),
     block(1, :collections, 1000, 1030), block(1, :walk_ins, 1100, 1200),
   ])
-  tab = open_with(Setup { plan, demand: steady(walk_ins: 12, collections: 3, appointments: 6) })
-  expect figures(tab)[3] == "21"
+  var demand = steady(walk_ins: 13, collections: 7, appointments: 6)
+  (demand.walk_ins.minutes, demand.collections.minutes) = (6, 11)
+  tab = open_with(Setup { plan, demand })
+  expect figures(tab)[3] == "25"
   tab.click("Suggest")
   wait(1s)
   expect not tab.has_text(css(".answer"), "No block that was tried does better.")
   tab.click("Draw it")
-  expect figures(tab)[3] == "19"
+  expect figures(tab)[3] == "24"
 }
 
 test "Suggest is answered, even if it's pressed while an outdated search is running" {

@@ -139,11 +139,17 @@ test "the warning names five times, earliest first, and counts the rest" {
 }
 
 test "drawing a suggestion that strands someone brings a warning" {
-  tab = open_tab("/")
+  tab = open_with(pages.crowded_morning())
   tab.click("Suggest")
   wait(1s)
   expect warning_in(tab) is none
   tab.click("Draw it")
+  expect warning_in(tab) == "11:45 on 20 of 20 days."
+}
+
+test "a block that strands someone on just one of the example's days brings a warning" {
+  tab = open_tab("/")
+  pages.add_block(tab, 1, "Walk-ins", "14:00", "16:00")
   expect warning_in(tab) == "16:45 on 1 of 20 days."
 }
 
