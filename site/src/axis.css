@@ -15,10 +15,10 @@
 .playhead { position: absolute; inset-block: 0; border-left: 1px solid color-mix(in oklab, var(--foreground) 45%, transparent) }
 .playhead::before { position: absolute; top: -3px; left: -5.5px; border: 5px solid transparent; border-top-color: var(--foreground); content: "" }
 
-/* The label sits at the top of the queue's chart, on the side that has room. */
+/* The label has a strip to itself between the lanes and the queue, and takes the side that has room. */
 .door span {
   position: absolute;
-  top: 17.55rem;
+  top: 16.8rem;
   right: .3rem;
   color: var(--primary-text);
   font-size: .8rem;
@@ -26,7 +26,7 @@
   white-space: nowrap;
 }
 
-.door.early span { right: auto; left: 1.5rem }
+.door.early span { right: auto; left: .3rem }
 
 @media (width < 640px) {
   .door span { display: none }

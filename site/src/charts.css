@@ -81,6 +81,11 @@
   .bar { transition: height .15s }
 }
 
+/* This leaves room for the door's label, which a phone doesn't show. */
+@media (width >= 640px) {
+  .under-door { margin-top: 1.45rem }
+}
+
 @media (width < 640px) {
   .chart > .band-label { display: flex; grid-column: 2; align-items: baseline; gap: .5rem; margin-bottom: .3rem }
   .chart > .track { grid-column: 2 }

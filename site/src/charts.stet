@@ -23,7 +23,7 @@ pub view QueueChart() {
     "{@peak.length} waiting at {time_text(@peak.minute)}"
   }
 
-  <div class="band chart">
+  <div class="band chart under-door">
     <div class="band-label">
       <h2>"The queue"</h2>
       <small>"People waiting"</small>

@@ -1,4 +1,4 @@
-import test_tabs { BrowserTab, css, role, wait }
+import test_tabs { BrowserTab, css, open_tab, role, wait }
 import ./forecast { Setup }
 import ./helpers { morning, steady }
 import ./pages { drag, figures, open_with, small_morning }
@@ -79,4 +79,22 @@ test "the keyboard can reach every tooltip, such as the one that says what a bad
   tab.press("tab")
   wait(1s)
   expect tab.texts(role(:tooltip)) == ["Since your last change"]
+}
+
+// The peak is at the door's time with 16 minutes, and the door's label changes sides by 30.
+test "the door's label is between the lanes and the queue, where the peak's can't cover it" {
+  set_time_limit(120s)
+  tab = open_tab("/")
+  tab.resize(each(700, 1400), 1000)
+  for minutes in [16, 10, 30, 60] {
+    tab.type("A walk-in", "{minutes}")
+    tab.press("tab")
+    if minutes == 16 {
+      expect tab.texts(css(".peak, .door span")) == ["42 waiting at 13:25", "Door shuts 13:25"]
+    }
+
+    (door, lane) = (tab.bounding_box(css(".door span")), tab.bounding_box(css("#lane-5")))
+    expect door.y >= lane.y + lane.height
+    expect tab.bounding_boxes(css(".peak, .queue")).all(box => door.y + door.height <= box.y)
+  }
 }

@@ -6,7 +6,7 @@
   margin: 0;
 }
 
-.panel { padding-block: .7rem }
+.panel { padding-block: .7rem; container-type: inline-size }
 dt { font-weight: 600; color: var(--foreground) }
 dd { margin: 0; color: var(--muted-foreground); font-size: .9rem }
 dt + dd { display: flex; align-items: center; gap: .5rem; white-space: nowrap }
@@ -28,5 +28,18 @@ dt + dd { display: flex; align-items: center; gap: .5rem; white-space: nowrap }
 @media (width < 800px) {
   .summary { grid-template-columns: repeat(2, minmax(0, 1fr)) }
   .figure { font-size: 1.7rem }
-  dt { font-size: .78rem; white-space: nowrap }
+  dt { font-size: .78rem }
+
+  /* These have a row to themselves, and their badges are short enough to stay beside the figures. */
+  #served, #turned-away { container-type: normal }
+}
+
+/* In a narrow card the badge goes under the figure, in a row that's there even with no badge. */
+@container (width < 13.5rem) {
+  dt + dd { display: grid; grid-template-rows: auto 1.6rem; place-items: start; gap: 0 }
+}
+
+/* The longest title wraps here, and the figures stay level. */
+@container (width < 10rem) {
+  dt { min-height: 2lh; line-height: 1.2; text-wrap: balance }
 }
