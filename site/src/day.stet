@@ -14,7 +14,11 @@ pub fn play(plan: Plan, visitors: [Visitor], door_shuts: Int) -> Day {
   claim rules.are_kept(plan, result.visits, result.rests)
 
   var office = Office(plan, visitors, door_shuts)
-  while office.now < plan.hours.end() { office.take_turn() }
+  while office.now < plan.hours.end() {
+    decreases office.turns_until(plan.hours.end())
+
+    office.take_turn()
+  }
 
   Day { visits: office.visits, rests: office.rests }
 }
@@ -30,7 +34,20 @@ pub proof fn earlier_door_works(plan: Plan, visitors: [Visitor], early: Int, lat
     early_turns = play.given(plan, visitors, early).passes()
     late_turns = play.given(plan, visitors, late).passes()
     days_keep_in_step(plan, visitors, early, late, min(early_turns, late_turns))
+    stays_cleared(plan, visitors, early, min(early_turns, late_turns), early_turns)
   }
+}
+
+// Once the line is cleared, it's still cleared after any more turns.
+proof fn stays_cleared(plan: Plan, visitors: [Visitor], door_shuts: Int, from: Int, to: Int) {
+  require rules.is_in_arrival_order(visitors), 0 <= from <= to
+  require play.given(plan, visitors, door_shuts).reaches(from)
+  require play.given(plan, visitors, door_shuts).reaches(to)
+  claim if rules.line_is_cleared(play.given(plan, visitors, door_shuts).after(from).office.visits) {
+    rules.line_is_cleared(play.given(plan, visitors, door_shuts).after(to).office.visits)
+  }
+
+  if from < to { stays_cleared(plan, visitors, door_shuts, from, to - 1) }
 }
 
 proof fn days_keep_in_step(plan: Plan, visitors: [Visitor], early: Int, late: Int, turns: Int) {

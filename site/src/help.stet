@@ -26,7 +26,9 @@ pub view HelpDialog() {
           "A service is never cut off, and nor is help. If it runs into a break, the break starts late "
           "and keeps its length."
         </li>
-        <li>"Helping walk-ins can keep the door open later. Helping appointments adds no slots."</li>
+        <li>
+          "Helping walk-ins can keep the door open later. Helping appointments adds no slots."
+        </li>
         <li>"People come on time for appointments. Anyone who finds no slot is turned away."</li>
         <li>"Anyone who's still in line at closing time is turned away, and their wait counts."</li>
         <li>

@@ -81,6 +81,11 @@ spec fn Office.next_turn(self, counter: Counter, round: Round) -> Int {
   if has_had_it { @now + 1 } else { @now }
 }
 
+// The most turns that there can be before this minute.
+pub spec fn Office.turns_until(self, minute: Int) -> Int {
+  (2 * (minute - @now) - Int(@round)) * counter_count - @turn
+}
+
 pub fn Office.new(plan: Plan, visitors: [Visitor], door_shuts: Int) -> Office {
   proved require rules.is_in_arrival_order(visitors)
   claim result.plan == plan and result.door_shuts == door_shuts
@@ -112,7 +117,7 @@ pub fn Office.take_turn(edit self) {
 
   if @turn + 1 < counter_count {
     @turn += 1
-  } else if @round == :own_lines and @has_free_helper() {
+  } else if @round == :own_lines and has_free_helper(@plan, @free_at, @now) {
     (@round, @turn) = (:second_lines, 0)
   } else {
     (@now, @round, @turn) = (@now + 1, :own_lines, 0)
@@ -120,9 +125,13 @@ pub fn Office.take_turn(edit self) {
 }
 
 // Without one there's no need for a second round, which would make a day half as slow again.
-fn Office.has_free_helper(self) -> Bool {
+fn has_free_helper(plan: Plan, free_at: [Int; counter_count], now: Int) -> Bool {
+  claim result == any counter: Counter {
+    free_at[counter] <= now and plan.second_at(counter, now) is not none
+  }
+
   for counter in 0..counter_count {
-    if @free_at[counter] <= @now and @plan.second_at(counter, @now) is not none { return true }
+    if free_at[counter] <= now and plan.second_at(counter, now) is not none { return true }
   }
 
   false
@@ -143,6 +152,7 @@ fn Office.call_next(edit self, line: Line) {
     :own_lines => @plan.duty_at(@turn, @now).line
     :second_lines => @plan.second_at(@turn, @now)
   }
+
   claim identical(self, Office { ..old self, visits: @visits, free_at: @free_at, fronts: @fronts })
   claim @visits.size == old @visits.size
   claim every i, visit in @visits { visit.visitor == (old @visits)[i].visitor }

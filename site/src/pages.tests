@@ -24,8 +24,8 @@ pub fn small_morning() -> Setup {
   Setup { plan, demand }
 }
 
-// Counter 2 gets through half of the 36 walk-ins, and counter 1 has little time to help. Giving it to
-// walk-ins until 11:00 serves 12 more, but leaves four slots, and the last is never called.
+// Counter 2 gets through half of the 36 walk-ins, and counter 1 has little time to help. Giving it
+// to walk-ins until 11:00 serves 12 more, but leaves four slots, and the last is never called.
 pub fn crowded_morning() -> Setup {
   var demand = steady(walk_ins: 12, appointments: 8)
   demand.appointment_minutes = 20

@@ -167,9 +167,7 @@ pub spec fn keeps_working(
   minute: Int,
 ) -> Bool {
   is_busy(visits, rests, counter, minute) or every visit in visits {
-    if plan.takes(counter, visit.visitor.line, minute) {
-      not is_left_waiting(visit, minute)
-    }
+    if plan.takes(counter, visit.visitor.line, minute) { not is_left_waiting(visit, minute) }
   }
 }
 
