@@ -4,6 +4,8 @@ import ./plan { Counter, Plan, counter_count }
 import ./rules
 import ./visit { Needs, Spell, Visitor }
 
+part proofs/appointments
+
 // Returns a slot for each appointment that's offered, in order of time.
 pub fn slots(plan: Plan, length: SlotLength) -> List<Spell> {
   claim suit(plan, result, length)

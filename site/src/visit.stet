@@ -26,6 +26,11 @@ pub fn Visit.is_served(self) -> Bool { @outcome is :served(_) }
 
 // Whether they were called by a counter that had their line as its second.
 pub fn Visit.is_helped(self, plan: Plan) -> Bool {
+  claim result
+    == (@outcome is :served(service)
+      and plan.takes(service.counter, @visitor.line, service.from)
+      and plan.duty_at(service.counter, service.from).line != some(@visitor.line))
+
   @outcome is :served(service)
     and plan.second_at(service.counter, service.from) == some(@visitor.line)
 }
