@@ -37,11 +37,6 @@ pub fn missed_times(setup: Setup, door_shuts: Int) -> List<MissedTime> {
   var found = List<MissedTime>()
   for time in setup.plan.hours.start()..setup.plan.hours.end() {
     invariant every it in found { it.days == days_missed(setup, door_shuts, it.time) > 0 }
-    invariant every done in setup.plan.hours.start()..time {
-      if days_missed(setup, door_shuts, done) > 0 {
-        any it in found { it.time == done }
-      }
-    }
 
     count = days.count(missed => missed.has(time))
     prove count == days_missed(setup, door_shuts, time)

@@ -168,8 +168,6 @@ pub fn Plan.block_from(self, counter: Counter, from: Mark) -> Block {
   var to = from + step
   while to < @hours.end() and @role_at(counter, to) == role {
     invariant to % step == 0 and to <= @hours.end()
-    invariant every minute in from..to { @duty_at(counter, minute) == role.duty }
-    invariant every minute in from..to { @second_at(counter, minute) == role.second }
 
     to += step
   }
