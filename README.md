@@ -15,7 +15,8 @@ server: the plan is saved in the browser.
 
 1. Under **A typical day**, enter the arrivals for each hour and the service times.
 2. Pick Appointments, Walk-ins, Collections or Break, and drag along a counter. **Move** slides or
-   resizes a block, and a click opens it for exact times. Press `?` for the keys.
+   resizes a block, and a click opens it for exact times and a **second line** to help when it's idle.
+   Press `?` for the keys.
 3. Read **the queue** and **the longest wait** by hour. A dashed line shows the queue before your last
    change. Press **Play** to watch the hall, or **Suggest** for a block that would help.
 4. Copy or print the notice under **To publish**, with the appointment times and the last admission.
@@ -73,20 +74,22 @@ These are proved of every forecast that the page makes, for any plan and any num
   once and with their own arrival and needs, whatever is drawn. Each hour has as many as were entered.
   Those who book keep their needs too, and the plan only decides their times and how many get one.
 - **A service is never cut off.** Whoever is called gets all the time that they need, at a counter
-  that's given over to their line when it calls them. No counter does two things at once.
+  that's given over to their line, or helps it, when it calls them. No counter does two things at once.
 - **A break starts late, and keeps its length.** Every break that's drawn is taken just once, at its
   full length, never early, and late only for as long as its counter is busy. Once it's due, that
   counter calls nobody until it's over.
 - **Walk-ins are served in arrival order,** and so are the other two lines. No counter is idle while
-  someone waits in its line.
+  someone waits in its own line or its second.
+- **Help comes second.** A counter calls from its second line only when nobody is waiting in its own,
+  and no counter that's given over to that second line is free.
 - **Everyone is counted.** Those served and those turned away add up to the numbers that were entered,
   and each of the three reasons counts just those that it's true of.
 - **Every walk-in who comes before the last admission is served,** on that sample day. Any earlier
   time would do too. With the switch off no later one would, up to when the last counter stops taking
-  walk-ins.
-- **The appointment times fit the plan.** Each slot lies wholly inside an appointments block, no two
-  on a counter overlap, and there's no room for another. No time is booked more often than it has
-  places, and nobody goes without while one is free.
+  walk-ins, as its own line or its second.
+- **The appointment times fit the plan.** Each slot lies wholly in time that's given over to
+  appointments, no two on a counter overlap, and there's no room for another. No time is booked more
+  often than it has places, and nobody goes without while one is free.
 
 It's also proved that:
 
@@ -97,6 +100,8 @@ It's also proved that:
   the switch off.
 - For a given last admission, the warning's list has a time just if someone who booked it is never
   called on a sample day. It has each once, earliest first, with the right number of days.
+- Two plans that differ only in their second lines have the same slots.
+- Only work has a second line in a plan, and it's never the work's own line.
 - The times to publish are the slots' own, each once and in order, with the right number of places.
 - The longest wait, in all and for each line and hour, is someone's wait, and nobody's there is
   longer. The average is right to the nearest minute. The queue at each minute is the number who
@@ -111,7 +116,8 @@ It's also proved that:
   for a lane are the plan's.
 - A block that's slid keeps its length, and stays within the hours. Resizing moves only one end.
   Either changes the plan only where the block left or landed. What it left never becomes a break,
-  and goes to the work beside it, if there's any on that side.
+  and goes to the work beside it, if there's any on that side. The block keeps its second line, and
+  the work that takes over brings its own.
 
 ### Where the proofs stop
 
@@ -123,16 +129,17 @@ They also stop at the values that the views are handed. That the page asks about
 and last admission, such as the notice's for the warning, and all that it draws, prints and copies,
 is tested by reading the page back. These are only tested too:
 
-- Which free counter calls first. Whole mornings are compared with a slow model that's written
-  separately.
+- Which free counter calls first, or helps first. Whole mornings are compared with a slow model that's
+  written separately.
+- That with no second lines, every figure is what it was before there were any.
 - When in its hour a sample visitor comes, how long they need, and that sample days differ.
 - That bookings are spread evenly over spare slots.
-- Which blocks are tried for a suggestion, and that the page's search gets through them all. They
-  start on a half hour, and last 30, 60 or 120 minutes.
+- Which blocks are tried for a suggestion, and that the page's search gets through them all. Those
+  with other work start on a half hour, and last 30, 60 or 120 minutes.
 - What a slid block leaves behind when there's no work beside it, which is compared with a model.
 - Which block a pointer takes hold of, how far a drag moves it, and that a run of arrow keys counts
   as one slide.
-- Erasing, undo, saving, and what happens when two tabs are open.
+- Erasing, undo, saving, opening an older plan, and what happens when two tabs are open.
 
 ## Where the brief is silent
 
@@ -143,8 +150,13 @@ is tested by reading the page back. These are only tested too:
 - With no second line, a counter calls only from its own, even if it's idle. A service or a break that
   has begun may run past closing time. The block after a late break still ends on time.
 - A wait belongs to the hour in which the visitor arrived.
-- Slots run from the start of each appointments block, and all are published. Bookings are spread
+- Slots run from the start of each stretch of appointments, and all are published. Bookings are spread
   evenly over them, and everyone comes on time.
+- A block with a second line has a band of that line's color along its top. Where there's only room for
+  its times or its second line in words, it shows the second line.
+- The hall says that a counter is helping just while it serves someone from its second line.
+- A second line is given to the block as it's shown. Any of it that's outside the opening hours stays
+  as it was.
 - Time that a block gives up goes to the work next to it. Next to a break, the counter closes instead.
 - A block replaces whatever it lands on, even a break.
 - During a drag, the other nineteen days wait for the drop, and so does the warning. With the switch
@@ -167,8 +179,9 @@ is tested by reading the page back. These are only tested too:
 It's all in site/src. The files that have no vars or views hold the rules: start with rules.stet,
 which states them, and office.stet, which keeps them. forecast.stet goes from a setup to a day,
 luck.stet tries it on all twenty, and missed.stet finds the bookings that can't be kept. planner.stet
-has the state, and app.stet lays out the views. site/src/proofs has the argument that an earlier door
-always works, and the proofs/found at the top has the searches that `stet prove` saved.
+has the state, and app.stet lays out the views. site/src/proofs has the arguments that an earlier door
+always works and that second lines change no slots, and the proofs/found at the top has the searches
+that `stet prove` saved.
 
 The page uses Stet's look, icons, data table, undo, dialogs, menus, toasts, tooltips and shortcuts. It
 leaves three parts that might have fitted:
