@@ -40,6 +40,6 @@ dt + dd { display: flex; align-items: center; gap: .5rem; white-space: nowrap }
 }
 
 /* The longest title wraps here, and the figures stay level. */
-@container (width < 10rem) {
+@container (width < 10.5rem) {
   dt { min-height: 2lh; line-height: 1.2; text-wrap: balance }
 }
