@@ -11,6 +11,13 @@ server: the plan is saved in the browser.
     stet prove          # proves the rules below
     stet release        # writes the site to site/dist
 
+## A question for the owner
+
+**Should the notice give her own time even when it's too late?** The ticket says that the notice gives
+the time that she chooses, but doesn't lift the rule that every walk-in who's let in is served. On the
+example, 16:30 would let in people who are sent home at closing. The rule is kept: the door shuts at
+16:15, and the page says why. See [Her own time](#her-own-time).
+
 ## Using it
 
 1. Under **A typical day**, enter the arrivals for each hour and the service times.
@@ -20,6 +27,7 @@ server: the plan is saved in the browser.
 3. Read **the queue** and **the longest wait** by hour. A dashed line shows the queue before your last
    change. Press **Play** to watch the hall, or **Suggest** for a block that would help.
 4. Copy or print the notice under **To publish**, with the appointment times and the last admission.
+   Leave **Last admission** on Automatic, or choose your own time and plan the counters around it.
 
 The figures are for one of twenty sample days, which have your numbers and different luck. **Was that
 a lucky day?** shows all twenty, and the notice can use a last admission that suits them all. A real
@@ -28,9 +36,9 @@ block, so it's much slower when few blocks help.
 
 ## The owner's rules
 
-- **The page plays the day that's published.** The notice's last admission is the picked day's own,
-  or with the switch on, the latest that suits all 20 sample days. Once an edit is made, the whole
-  page is played with that time, and every walk-in who's let in is served.
+- **The page plays the day that's published.** On Automatic, the notice's last admission is the picked
+  day's own, or with the switch on, the latest that suits all 20 sample days. Once an edit is made, the
+  whole page is played with the notice's time, and every walk-in who's let in is served.
 - With the switch on, the badges and the dashed line compare with the earlier plan, played with its
   own twenty-day time. **Was that a lucky day?** judges each day by the notice's time, and shows the
   day's own last admission and longest wait.
@@ -44,6 +52,27 @@ block, so it's much slower when few blocks help.
   by the summary's figures, so flipping the switch withdraws it.
 - **A block may replace a break, and breaks may join,** since that's the supervisor's own edit and
   she can undo it. Undo doesn't outlast a reload.
+
+### Her own time
+
+- **Last admission** offers Automatic, and every five minutes from opening to closing. It starts on
+  Automatic, also for anything that was saved before. The choice itself is neither printed nor copied.
+- **The notice gives her time, and the day is played with it.** A walk-in who comes at that minute or
+  later is turned away at the door, and the summary says "Your own time". The charts, the hall, the
+  list, the warning, **Suggest** and the earlier plan all follow it.
+- **A time that's too late gives way to the picked day's own.** It's too late if it would let in a
+  walk-in who's never served, or if no counter takes walk-ins that late. The summary and **To publish**
+  say so. It stays chosen, and is used as soon as the plan, the numbers or the day allow it. The earlier
+  plan and a suggested one are each played with the time that their own notice would give.
+- **Was that a lucky day?** judges each day by her time, even while it's too late for the picked one,
+  and still shows each day's own last admission and longest wait.
+- **The summary, the chart and the notice always give the same last admission,** whether shown, printed
+  or copied. Her choice never changes the appointment times or their places.
+- It stays when she edits the plan or the numbers, or picks another day. It's saved and shared between
+  tabs, isn't a step to undo, and changing it withdraws a suggestion.
+- Choosing a time turns the twenty-day switch off, and turning the switch on goes back to Automatic.
+- While her time is before opening or after closing, it's ignored and the choice shows Automatic. It
+  comes back if the hours include it again, unless she has turned the switch on meanwhile.
 
 ### Second lines
 
