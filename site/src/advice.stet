@@ -4,7 +4,7 @@ import ./appointments
 import ./day { play }
 import ./demand { SampleDay }
 import ./forecast { Setup, Tally, forecast, visitors_of }
-import ./luck { door_limit }
+import ./luck { Door, door_limit }
 import ./plan { Block, Counter, Duty, Line, Plan }
 import ./waiting
 
@@ -87,18 +87,18 @@ pub data Score { slots: Int, tally: Tally, longest_wait: Int, average_wait: Int 
 pub fn Score.turned_away(self) -> Int { @tally.turned_away() }
 
 // These are the figures that the page shows for this setup. With nobody let in, the waits are 0.
-spec fn Score.is_of(self, setup: Setup, sample: SampleDay, is_cautious: Bool) -> Bool {
-  day = forecast(setup, sample, door_limit: door_limit(setup, is_cautious))
+spec fn Score.is_of(self, setup: Setup, sample: SampleDay, door: Door) -> Bool {
+  day = forecast(setup, sample, door_limit: door_limit(setup, door))
   @slots == day.slots.size
     and @tally == day.tally
     and @longest_wait == (waiting.longest_wait(day.visits, setup.plan.hours) else 0)
     and @average_wait == (waiting.average_wait(day.visits, setup.plan.hours) else 0)
 }
 
-fn score(setup: Setup, sample: SampleDay, is_cautious: Bool) -> Score {
-  claim result.is_of(setup, sample, is_cautious)
+fn score(setup: Setup, sample: SampleDay, door: Door) -> Score {
+  claim result.is_of(setup, sample, door)
 
-  day = forecast(setup, sample, door_limit: door_limit(setup, is_cautious))
+  day = forecast(setup, sample, door_limit: door_limit(setup, door))
   Score {
     slots: day.slots.size,
     tally: day.tally,
@@ -136,15 +136,15 @@ pub fn rank(rated: [Candidate]) -> List<Block> {
 }
 
 // Returns the first of these blocks that does better than the plan as it stands.
-pub fn choose(setup: Setup, sample: SampleDay, is_cautious: Bool, blocks: [Block]) -> Suggestion? {
+pub fn choose(setup: Setup, sample: SampleDay, door: Door, blocks: [Block]) -> Suggestion? {
   claim if result is some(it) {
     keeps_the_rota(setup.plan, it.block) and it.after.turned_away() <= it.before.turned_away()
   }
 
   // The figures are the plan's as it stands, and the ones that drawing the block will give.
   claim if result is some(it) {
-    it.before.is_of(setup, sample, is_cautious)
-      and it.after.is_of(with_block(setup, it.block), sample, is_cautious)
+    it.before.is_of(setup, sample, door)
+      and it.after.is_of(with_block(setup, it.block), sample, door)
   }
 
   // It does better, and there's none only if no block that was tried would.
@@ -152,18 +152,15 @@ pub fn choose(setup: Setup, sample: SampleDay, is_cautious: Bool, blocks: [Block
   claim if result is none {
     every block in blocks {
       if keeps_the_rota(setup.plan, block) {
-        not does_better(
-          score(setup, sample, is_cautious),
-          score(with_block(setup, block), sample, is_cautious),
-        )
+        not does_better(score(setup, sample, door), score(with_block(setup, block), sample, door))
       }
     }
   }
 
-  before = score(setup, sample, is_cautious)
+  before = score(setup, sample, door)
   for block in blocks {
     if not keeps_the_rota(setup.plan, block) { continue }
-    after = score(with_block(setup, block), sample, is_cautious)
+    after = score(with_block(setup, block), sample, door)
     if after.beats(before) { return Suggestion { block, before, after } }
   }
 

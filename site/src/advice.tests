@@ -12,14 +12,14 @@ fn suggest(setup: Setup) -> Suggestion? {
     }
   }
 
-  choose(setup, 1, false, rank(rated))
+  choose(setup, 1, :automatic, rank(rated))
 }
 
 // Works the figures out from the visits, without the help of waiting.stet or the tally.
-fn figures(setup: Setup, sample: SampleDay, is_cautious: Bool) -> Score {
+fn figures(setup: Setup, sample: SampleDay, door: Door) -> Score {
   own = forecast(setup, sample)
   var door_shuts = own.last_admission
-  if is_cautious {
+  if door == :cautious {
     for other in 1..=20 {
       door_shuts = min(door_shuts, forecast(setup, other).last_admission)
     }
@@ -55,16 +55,15 @@ test "an idle counter is given to the line that needs it" {
 test "a suggestion's figures are those of the sample day that was asked about" (
   seed: u32,
   sample: SampleDay,
-  is_cautious: Bool,
+  door: Door,
 ) {
   set_time_limit(120s)
   demand = Demand { ..steady(walk_ins: 9, collections: 4, appointments: 6), variety: :erratic }
   var setup = Setup { plan: helpers.busy_morning(seed).0, demand }
-  found =
-    choose(setup, sample, is_cautious, candidates(setup.plan, seed % counter_count)) else return
-  expect found.before == figures(setup, sample, is_cautious)
+  found = choose(setup, sample, door, candidates(setup.plan, seed % counter_count)) else return
+  expect found.before == figures(setup, sample, door)
   edits.Edit.draw(found.block).apply(edit setup.plan)
-  expect found.after == figures(setup, sample, is_cautious)
+  expect found.after == figures(setup, sample, door)
 }
 
 test "a break isn't given up and a closed counter isn't opened, however long the line" {
@@ -80,7 +79,7 @@ test "there's no advice when nobody waits" {
 test "a block that only changes the number of slots does no better" {
   plan = morning([block(0, :walk_ins, 900, 1200), block(1, :collections, 900, 1200)])
   setup = Setup { plan, demand: steady(walk_ins: 3) }
-  expect choose(setup, 1, false, [block(1, :appointments, 900, 1000)]) is none
+  expect choose(setup, 1, :automatic, [block(1, :appointments, 900, 1000)]) is none
 }
 
 test "each working block is tried whole with every other second line, and other work has none" {
@@ -101,7 +100,7 @@ test "each working block is tried whole with every other second line, and other 
 
 test "a block that takes slots from the example may still be offered" {
   found =
-    choose(example.setup(), 3, false, [block(0, :walk_ins, 1400, 1600)]) else panic("it isn't")
+    choose(example.setup(), 3, :automatic, [block(0, :walk_ins, 1400, 1600)]) else panic("it isn't")
   expect (found.before.slots, found.after.slots) == (37, 29)
   expect found.after.tally == Tally { served: 199, no_slot: 7, stopped_at_door: 2, sent_home: 1 }
 }

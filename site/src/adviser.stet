@@ -4,18 +4,19 @@ import ./advice { Candidate, Suggestion }
 import ./clock { span_text }
 import ./demand { SampleDay }
 import ./forecast { Setup }
+import ./luck { Door }
 import ./plan { Block, Plan, counter_count }
 import ./planner
 
-data Answer { setup: Setup, sample: SampleDay, is_cautious: Bool, suggestion: Suggestion? }
+data Answer { setup: Setup, sample: SampleDay, door: Door, suggestion: Suggestion? }
 
 var latest: Answer? = none
 
-// An answer only holds for the day that it was worked out on, with the switch as it was.
+// An answer only holds for the day that it was worked out on, with the door set as it was.
 live answer = if @latest is some(it)
     and it.setup == planner.saved
     and it.sample == planner.sample
-    and it.is_cautious == planner.is_cautious {
+    and it.door == planner.door {
   some(it)
 } else {
   none
@@ -27,9 +28,9 @@ var is_searching = false
 
 task search {
   run while @is_searching
-  restart on planner.saved, planner.sample, planner.is_cautious
+  restart on planner.saved, planner.sample, planner.door
 
-  (setup, sample, is_cautious) = (copy planner.saved, planner.sample, planner.is_cautious)
+  (setup, sample, door) = (copy planner.saved, planner.sample, planner.door)
   var rated = List<Candidate>()
   for counter in 0..counter_count {
     for block in advice.candidates(setup.plan, counter) {
@@ -45,11 +46,11 @@ task search {
   var found: Suggestion? = none
   for blocks in advice.rank(rated).chunks(5) {
     await sleep(1ms)
-    found = advice.choose(setup, sample, is_cautious, blocks)
+    found = advice.choose(setup, sample, door, blocks)
     if found is not none { break }
   }
 
-  @latest = Answer { setup, sample, is_cautious, suggestion: found }
+  @latest = Answer { setup, sample, door, suggestion: found }
   @is_searching = false
 }
 

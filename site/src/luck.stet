@@ -41,20 +41,24 @@ pub fn cautious_last_admission(setup: Setup) -> Mark {
   unluckiest.last_admission
 }
 
+// How the last admission is set: by the picked day, or to suit all twenty.
+pub type Door = automatic | cautious
+
 // Returns the limit to give `forecast`, so that any day is played with the time on the notice.
-pub fn door_limit(setup: Setup, is_cautious: Bool) -> Mark {
+pub fn door_limit(setup: Setup, door: Door) -> Mark {
   claim every sample: SampleDay {
     if forecast(setup, sample, door_limit: result) returns day {
-      day.last_admission
-        == if is_cautious {
-          cautious_last_admission(setup)
-        } else {
-          forecast(setup, sample).last_admission
-        }
+      day.last_admission == match door {
+        :automatic => forecast(setup, sample).last_admission
+        :cautious => cautious_last_admission(setup)
+      }
     }
   }
 
-  if is_cautious { cautious_last_admission(setup) } else { minutes_a_day }
+  match door {
+    :automatic => minutes_a_day
+    :cautious => cautious_last_admission(setup)
+  }
 }
 
 pub data Trial { key sample: SampleDay, last_admission: Mark, longest_wait: Int }

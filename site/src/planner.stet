@@ -7,7 +7,7 @@ import ./demand { SampleDay }
 import ./edits { Edit }
 import ./example
 import ./forecast { Setup, forecast }
-import ./luck
+import ./luck { Door }
 import ./plan { Plan }
 
 live store = storage.slot("setup", example.setup(), on.outside_change: forget_history())
@@ -23,6 +23,7 @@ live choices = storage.slot("choices", Choices {})
 
 pub live sample = @choices.value.sample
 pub live is_cautious = @choices.value.is_cautious
+pub live door: Door = if @is_cautious { :cautious } else { :automatic }
 
 // A hidden tab may be asleep, and not hear what another one saves.
 task catch_up {
@@ -46,7 +47,7 @@ pub live plan = @setup.plan
 pub live hours = @plan.hours
 
 // Trying all twenty days is too slow for a drag, so this waits for the drop.
-live door_limit = luck.door_limit(@saved, @is_cautious)
+live door_limit = luck.door_limit(@saved, @door)
 
 // The whole page shows this one day, and the notice gives its last admission.
 pub live today = forecast(@setup, @sample, door_limit: @door_limit)
@@ -59,7 +60,7 @@ live compared = if @setup != @saved { some(@saved) } else { @previous }
 
 // A drag compares with the saved plan, whose twenty days have been tried already.
 live compared_limit =
-  @compared.map(it => if it == @saved { @door_limit } else { luck.door_limit(it, @is_cautious) })
+  @compared.map(it => if it == @saved { @door_limit } else { luck.door_limit(it, @door) })
 
 pub live before = if @compared is some(it)
     and it.plan.hours == @hours
