@@ -25,6 +25,8 @@ fn figures(setup: Setup, sample: SampleDay, door: Door) -> Score {
     }
   }
 
+  if door is :chosen(time) { door_shuts = min(door_shuts, time) }
+
   visits = play(setup.plan, own.visits.map(visit => visit.visitor), door_shuts).visits
   var waits = List<Int>()
   for visit in visits {
@@ -55,11 +57,14 @@ test "an idle counter is given to the line that needs it" {
 test "a suggestion's figures are those of the sample day that was asked about" (
   seed: u32,
   sample: SampleDay,
-  door: Door,
+  is_cautious: Bool,
+  own_time: u8?,
 ) {
   set_time_limit(120s)
   demand = Demand { ..steady(walk_ins: 9, collections: 4, appointments: 6), variety: :erratic }
   var setup = Setup { plan: helpers.busy_morning(seed).0, demand }
+  door =
+    luck.door_for(setup.plan.hours, is_cautious, own_time.map(it => at(900) + 5 * (Int(it) % 37)))
   found = choose(setup, sample, door, candidates(setup.plan, seed % counter_count)) else return
   expect found.before == figures(setup, sample, door)
   edits.Edit.draw(found.block).apply(edit setup.plan)

@@ -1,6 +1,6 @@
 // Tries a setup on the other sample days, since one day's last admission may be a lucky one.
 import ./admission { can_shut_at, clears_line, strands_someone }
-import ./clock { Mark, minutes_a_day, step }
+import ./clock { Hours, Mark, minutes_a_day, step }
 import ./demand { SampleDay, sample_days }
 import ./forecast { Setup, forecast }
 import ./waiting
@@ -41,16 +41,25 @@ pub fn cautious_last_admission(setup: Setup) -> Mark {
   unluckiest.last_admission
 }
 
-// How the last admission is set: by the picked day, or to suit all twenty.
-pub type Door = automatic | cautious
+// How the last admission is set: by the picked day, to suit all twenty, or by the supervisor.
+pub type Door = automatic | cautious | chosen(Mark)
 
-// Returns the limit to give `forecast`, so that any day is played with the time on the notice.
+// Her own time is ignored while it's outside the hours.
+pub fn door_for(hours: Hours, is_cautious: Bool, own_time: Mark?) -> Door {
+  if is_cautious { return :cautious }
+  time = own_time else return :automatic
+  if hours.start() <= time <= hours.end() { :chosen(time) } else { :automatic }
+}
+
+// Returns the limit to give `forecast`, so that any day is played with the time on the notice. Her
+// own time is only a limit too, since a later door than the day's own would break its promise.
 pub fn door_limit(setup: Setup, door: Door) -> Mark {
   claim every sample: SampleDay {
     if forecast(setup, sample, door_limit: result) returns day {
       day.last_admission == match door {
         :automatic => forecast(setup, sample).last_admission
         :cautious => cautious_last_admission(setup)
+        :chosen(time) => min(time, forecast(setup, sample).last_admission)
       }
     }
   }
@@ -58,6 +67,7 @@ pub fn door_limit(setup: Setup, door: Door) -> Mark {
   match door {
     :automatic => minutes_a_day
     :cautious => cautious_last_admission(setup)
+    :chosen(time) => time
   }
 }
 
