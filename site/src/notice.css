@@ -33,10 +33,12 @@ li small { color: var(--primary-text); font-size: .75em }
 
 .missed { margin: .4rem 0 0; font-size: .9rem }
 label { margin-top: .6rem; font-size: .9rem; font-weight: 400 }
+.own-time { display: flex; flex-direction: row; align-items: center; gap: .6rem }
+.own-time select { width: auto }
 
 /* Only the notice is printed, at a size to read from the street. */
 @media print {
-  header, .supply, .missed, label { display: none }
+  header, .supply, .missed, .own-time, label { display: none }
   .publish { padding: 0; border: 0; background: none }
   .sheet { background: none; color: black; font-size: 18pt }
   .sheet .stamp, li small { color: #7a1f3d }

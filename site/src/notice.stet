@@ -2,7 +2,7 @@
 import icons { Icon }
 import widgets/toasts
 import ./appointments { Opening }
-import ./clock { span_text, time_text }
+import ./clock { span_text, step, time_text }
 import ./demand { sample_days }
 import ./missed { MissedTime, missed_times }
 import ./planner
@@ -58,16 +58,29 @@ pub view Notice() {
       {supply(planner.today.slots.size, planner.setup.demand.appointments_wanted)}
     </p>
     if not @missed.is_empty() { <p class="missed danger">{warning(@missed)}</p> }
-    <label>
-      <input
-        type="checkbox"
-        role="switch"
-        checked={planner.is_cautious}
-        on.change={planner.set_cautious(checked)}
-      />
-      "Shut the door in time for all {sample_days} sample days"
-    </label>
+    <DoorChoices/>
   </section>
+}
+
+view DoorChoices() {
+  <label class="own-time">
+    "Last admission"
+    <select value={planner.own_time} on.change={planner.choose_own_time(value)}>
+      <option value="">"Automatic"</option>
+      for time in planner.hours.start()..=planner.hours.end() by step {
+        <option value={time}>{time_text(time)}</option>
+      }
+    </select>
+  </label>
+  <label>
+    <input
+      type="checkbox"
+      role="switch"
+      checked={planner.is_cautious}
+      on.change={planner.set_cautious(checked)}
+    />
+    "Shut the door in time for all {sample_days} sample days"
+  </label>
 }
 
 fn supply(slots: Int, wanted: Int) -> Text {

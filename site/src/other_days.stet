@@ -25,14 +25,14 @@ task try_every_day {
 }
 
 pub view OtherDays() {
-  // Everything here is from the trials, so that it agrees with itself while it's out of date.
+  // All but her own time is from the trials, so that it agrees with itself while it's out of date.
   live deciding_day = if planner.is_cautious {
     @trials.min_by(trial => trial.last_admission)
   } else {
     @trials.get(planner.sample - 1)
   }
 
-  live door_shuts = @deciding_day?.last_admission else 0
+  live door_shuts = planner.own_time else @deciding_day?.last_admission else 0
 
   <section class="panel" aria-labelledby="days-title" aria-busy={@tried != planner.setup}>
     <h2 id="days-title">"Was that a lucky day?"</h2>

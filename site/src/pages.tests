@@ -43,6 +43,8 @@ pub fn open_with(setup: Setup) -> BrowserTab {
 
 pub fn flip_switch(tab: BrowserTab) { tab.click("Shut the door in time for all 20 sample days") }
 
+pub fn choose_time(tab: BrowserTab, time: Str) { tab.type("Last admission", time) }
+
 // Draws a block with the form, on a counter that's numbered as it is on the page.
 pub fn add_block(tab: BrowserTab, counter: Int, duty: Str, from: Str, to: Str, helps: Str? = none) {
   tab.click("Add a block")

@@ -3,27 +3,32 @@
 import json { Json }
 import storage
 import extra/undo
+import ./clock { Mark }
 import ./demand { SampleDay }
 import ./edits { Edit }
 import ./example
 import ./forecast { Setup, forecast }
-import ./luck { Door }
+import ./luck
 import ./plan { Plan }
 
 live store = storage.slot("setup", example.setup(), on.outside_change: forget_history())
 
 var history = undo.History<Setup>.new(max_steps: 200)
 
-// Which sample day is played through the plan, starting with one that's middling, and whether the
-// notice has to suit them all. These decide what's published, so they're saved too.
-data Choices { sample: SampleDay = 3, is_cautious: Bool = false }
+// Which sample day is played through the plan, starting with one that's middling, whether the
+// notice has to suit them all, and any last admission that she has chosen. These decide what's
+// published, so they're saved too.
+data Choices { sample: SampleDay = 3, is_cautious: Bool = false, own_time: Mark? = none }
 Choices is Json
 
 live choices = storage.slot("choices", Choices {})
 
 pub live sample = @choices.value.sample
 pub live is_cautious = @choices.value.is_cautious
-pub live door: Door = if @is_cautious { :cautious } else { :automatic }
+pub live door = luck.door_for(@saved.plan.hours, @is_cautious, @choices.value.own_time)
+
+// This is none while the choice shows Automatic.
+pub live own_time: Mark? = if @door is :chosen(time) { time } else { none }
 
 // A hidden tab may be asleep, and not hear what another one saves.
 task catch_up {
@@ -80,7 +85,19 @@ fn with_edit(take changed: Setup, pending: Edit?) -> Setup {
 
 pub fn choose_sample(chosen: SampleDay) { @choices.change(it => it.sample = chosen) }
 
-pub fn set_cautious(is_on: Bool) { @choices.change(it => it.is_cautious = is_on) }
+pub fn set_cautious(is_on: Bool) {
+  @choices.change(it => {
+    it.is_cautious = is_on
+    if is_on { it.own_time = none }
+  })
+}
+
+pub fn choose_own_time(time: Mark?) {
+  @choices.change(it => {
+    it.own_time = time
+    if time is not none { it.is_cautious = false }
+  })
+}
 
 pub fn try_out(pending: Edit?) { @trial = pending }
 

@@ -2,7 +2,7 @@ import json
 import test_tabs { BrowserTab, css, open_tab, wait }
 import ./clock { Hours }
 import ./helpers { block, morning }
-import ./pages { add_block, blocks, drag, flip_switch, open_with, small_morning }
+import ./pages { add_block, blocks, choose_time, drag, flip_switch, open_with, small_morning }
 
 with test_tabs
 
@@ -24,7 +24,7 @@ test "a tab that slept through another's save shows it once it's back in view" {
   expect tab.texts(css(".stamp")) == ["Walk-ins are admitted until 16:50"]
 }
 
-type Save = block | number | hours | day | switch
+type Save = block | number | hours | day | switch | own_time
 
 // It copies every key that's stored, so that one that's added later is covered too.
 test "whatever was saved while a tab slept, it wakes to show what a reload would" {
@@ -32,12 +32,13 @@ test "whatever was saved while a tab slept, it wakes to show what a reload would
   tab = open_tab("/")
   other = open_tab("/", browser: "other")
   wait(1s)
-  match Save.all[each(0..5)] {
+  match Save.all[each(0..6)] {
     :block => add_block(other, 1, "Walk-ins", "14:00", "16:00")
     :number => other.type("One every", "20 min")
     :hours => other.type("Closes", "16:00")
     :day => other.click(css(".days button:first-child"))
     :switch => flip_switch(other)
+    :own_time => choose_time(other, "15:30")
   }
 
   tab.hide()

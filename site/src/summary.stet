@@ -23,7 +23,9 @@ view LastAdmission() {
       <Change now={@time} before={planner.before?.last_admission} unit=" min" is_more_better/>
     </dd>
     <dd>
-      if @is_shut_all_day {
+      if planner.own_time == @time {
+        "Your own time"
+      } else if @is_shut_all_day {
         "No walk-ins can be let in"
       } else {
         "Clears their line on sample day {planner.sample}"
