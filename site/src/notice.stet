@@ -72,6 +72,12 @@ view DoorChoices() {
       }
     </select>
   </label>
+  if planner.own_time is some(own) and own > @door_shuts {
+    <p class="too-late danger" role="status">
+      "{time_text(own)} is too late for this plan on sample day {planner.sample}. The door shuts at "
+      "{time_text(@door_shuts)} instead, so that every walk-in who's let in is served."
+    </p>
+  }
   <label>
     <input
       type="checkbox"

@@ -4,7 +4,7 @@ import ./clock { time_text }
 import ./demand { Demand }
 import ./forecast { Setup }
 import ./helpers { at, block, morning, steady }
-import ./pages { blocks, choose_time, figures, flip_switch, open_with, set_second }
+import ./pages { blocks, choose_time, figures, flip_switch, hold_and_drag, open_with, set_second }
 
 with test_tabs
 
@@ -196,4 +196,54 @@ test "a tab that hasn't heard of her time doesn't lose it by picking a day" {
   tab.store(:local, "choices", `{"own_time":930}`, is_heard: false)
   tab.click(css(".days button:first-child"))
   expect choice(tab) == "15:30" and figures(tab) == ["15:30", "74 min", "185", "24"]
+}
+
+test "a time that would leave walk-ins unserved gives way to the day's own, and the page says so" {
+  tab = open_example_at("16:15")
+  expect caption(tab) == "Your own time" and tab.count(css(".too-late")) == 0
+
+  choose_time(tab, "16:30")
+  expect_door(tab, "16:15")
+  expect figures(tab) == ["16:15", "87 min", "195", "14"] and tab.is_visible("14 at the door")
+  expect choice(tab) == "16:30" and caption(tab) == "Your 16:30 is too late on day 3"
+  expect tab.texts(css(".too-late")) == [
+    "16:30 is too late for this plan on sample day 3. The door shuts at 16:15 instead, so that every walk-in who's let in is served.",
+  ]
+  expect tab.has_text(css(".verdict"), "Shutting the door at 16:30")
+  expect tab.count(css(".overrun[aria-pressed=true]")) == 1
+
+  expect not (tab.copied() else "").contains("too late")
+  tab.set_printing(true)
+  expect tab.is_visible("Walk-ins are admitted until 16:15")
+  expect not tab.screen().contains("too late")
+}
+
+test "a time that was too late is used once the plan or the day allows it" {
+  tab = open_example_at("16:30")
+  if each(false, true) {
+    tab.click("Day 1: last admission 16:30, longest wait 74 min")
+  } else {
+    set_second(tab, "Counter 5, Collections, 13:15–17:00", "Walk-ins")
+    expect tab.texts(css("#last-admission .badge")) == ["+15 min"]
+  }
+
+  expect_door(tab, "16:30")
+  expect caption(tab) == "Your own time" and tab.count(css(".too-late")) == 0
+}
+
+test "a drag that makes her time too late lets in nobody who wouldn't be served" {
+  tab = open_steady_morning()
+  choose_time(tab, "11:00")
+  tab.click("Erase")
+  hold_and_drag(tab, 1, 1001, 1159)
+  if each(false, true) { tab.pointer_up() }
+  expect figures(tab) == ["10:00", "0 min", "6", "12"] and tab.is_visible("12 at the door")
+  expect choice(tab) == "11:00" and caption(tab) == "Your 11:00 is too late on day 3"
+}
+
+test "her time doesn't keep the door open once no counter takes walk-ins, even if none comes" {
+  tab = open_with(Setup { plan: morning([block(0, :walk_ins, 900, 1000)]), demand: steady() })
+  choose_time(tab, "11:00")
+  expect_door(tab, "10:00")
+  expect caption(tab) == "Your 11:00 is too late on day 3"
 }

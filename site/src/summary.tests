@@ -1,5 +1,5 @@
 import test_tabs { css, open_tab }
-import ./pages { add_block }
+import ./pages { add_block, choose_time }
 
 with test_tabs
 
@@ -19,5 +19,17 @@ test "long titles and badges stay inside their cards, and a badge doesn't move t
     tab.resize(width, 800)
     expect not tab.overflows_horizontally(css(".summary :is(.panel, dt, dd)"))
     expect tab.bounding_box(css(".summary")).height == heights[i]
+  }
+}
+
+test "the lanes don't move when her time turns out to be too late" {
+  set_time_limit(120s)
+  tab = open_tab("/")
+  for width in [320, 360, 414, 520, 800, 1120, 1150, 1400] {
+    tab.resize(width, 800)
+    choose_time(tab, "15:30")
+    height = tab.bounding_box(css(".summary")).height
+    choose_time(tab, "16:30")
+    expect tab.bounding_box(css(".summary")).height == height
   }
 }
