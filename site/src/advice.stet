@@ -70,12 +70,13 @@ pub fn with_block(take setup: Setup, block: Block) -> Setup {
 // Someone who isn't served counts for as much as a wait of this many minutes.
 const unserved_as_wait = 90
 
-// How hard the day is on its visitors, with the door left open. Squaring makes long waits count
-// most.
-pub fn strain(setup: Setup, sample: SampleDay) -> Int {
+// How hard the day is on its visitors, with the door left open unless she has chosen a time.
+// Squaring makes long waits count most.
+pub fn strain(setup: Setup, sample: SampleDay, door: Door) -> Int {
   hours = setup.plan.hours
+  door_shuts = if door is :chosen(time) { time } else { hours.end() }
   slots = appointments.slots(setup.plan, setup.demand.slot_length)
-  visits = play(setup.plan, visitors_of(setup, slots, sample), hours.end()).visits
+  visits = play(setup.plan, visitors_of(setup, slots, sample), door_shuts).visits
   unserved =
     max(setup.demand.appointments_wanted - slots.size, 0) + visits.count(it => not it.is_served())
   visits.sum(visit => (waiting.wait_of(visit, hours) else 0).pow(2))

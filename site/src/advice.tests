@@ -8,7 +8,7 @@ fn suggest(setup: Setup) -> Suggestion? {
   var rated = List<Candidate>()
   for counter in 0..counter_count {
     for it in candidates(setup.plan, counter) {
-      rated.push(Candidate { block: it, strain: strain(with_block(setup, it), 1) })
+      rated.push(Candidate { block: it, strain: strain(with_block(setup, it), 1, :automatic) })
     }
   }
 

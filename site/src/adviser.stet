@@ -38,7 +38,7 @@ task search {
       if rated.size % 10 == 0 { await sleep(1ms) }
       rated.push(Candidate {
         block,
-        strain: advice.strain(advice.with_block(setup, block), sample),
+        strain: advice.strain(advice.with_block(setup, block), sample, door),
       })
     }
   }

@@ -1,7 +1,7 @@
 import test_tabs { BrowserTab, css, open_tab, wait }
 import ./demand { Demand }
 import ./helpers { block, morning, steady }
-import ./pages { blocks, drag, figures, flip_switch, open_with }
+import ./pages { blocks, choose_time, drag, figures, flip_switch, open_with }
 import ./plan { Line }
 
 with test_tabs
@@ -163,6 +163,55 @@ test "a suggestion is withdrawn when the switch is flipped, either way" {
   expect tab.is_visible("Draw it")
   flip_switch(tab)
   expect tab.is_visible("Suggest") and tab.count(css(".suggested")) == 0
+}
+
+test "a suggestion is withdrawn when she chooses a time, and the next one is played with it" {
+  tab = open_tab("/")
+  tab.click("Suggest")
+  wait(1s)
+  expect tab.is_visible("Draw it")
+  choose_time(tab, "15:30")
+  expect tab.is_visible("Suggest") and tab.count(css(".suggested")) == 0
+
+  tab.click("Suggest")
+  wait(1s)
+  expect effects(tab) == [
+    "Longest wait 87 → 81 min",
+    "Average wait 24 → 22 min",
+    "Turned away 22 → 22",
+    "At the door 22 → 22",
+  ]
+  tab.click("Draw it")
+  expect figures(tab)[0] == "15:30" and summary(tab) == ["81 min", "22 min", "22", "22"]
+}
+
+test "a suggestion is withdrawn when her time changes, or goes back to Automatic" {
+  tab = open_lopsided()
+  choose_time(tab, "10:30")
+  tab.click("Suggest")
+  wait(1s)
+  expect tab.is_visible("Draw it")
+  choose_time(tab, each("10:35", "Automatic"))
+  expect tab.is_visible("Suggest") and tab.count(css(".suggested")) == 0
+}
+
+test "a time that's chosen during a search starts it again" {
+  tab = open_lopsided()
+  tab.click("Suggest")
+  wait(1ms)
+  choose_time(tab, "10:30")
+  wait(1s)
+  expect effects(tab)[2] == "Turned away 15 → 15"
+}
+
+// With the door left open, the most promising blocks would be for walk-ins who are never let in.
+test "with an early time, the search favors those who still come in" {
+  tab = open_tab("/")
+  choose_time(tab, "11:00")
+  tab.click("Suggest")
+  wait(1s)
+  expect tab.is_visible("Give counter 4 to collections, 11:30–13:30")
+  expect effects(tab)[0] == "Longest wait 54 → 24 min"
 }
 
 // The blocks that serve more people here all make a collection wait longer, so they rank poorly.
