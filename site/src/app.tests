@@ -3,7 +3,7 @@ import test_tabs { css, open_tab, role, wait }
 import ./clock { Hours }
 import ./forecast { Setup }
 import ./helpers { block, steady }
-import ./pages { blocks, drag, figures, flip_switch, open_with, small_morning }
+import ./pages { blocks, choose_time, drag, figures, flip_switch, open_with, small_morning }
 import ./plan { Plan }
 
 with test_tabs
@@ -21,6 +21,7 @@ test "the help opens from the menu and from its key" {
   tab.click("How the day is played")
   expect tab.has_text(css("dialog"), "the break starts late and keeps its length")
   expect tab.has_text(css("dialog"), "helps its block's second line")
+  expect tab.has_text(css("dialog"), "Last admission lets you choose your own time")
   tab.click("Close")
   expect not tab.is_visible(css("dialog"))
   tab.press("?")
@@ -71,6 +72,8 @@ test "the largest day that can be entered is counted in full" {
   expect figures(tab) == ["06:25", "900 min", "84", "6416"]
   flip_switch(tab)
   expect figures(tab) == ["06:25", "900 min", "84", "6416"]
+  choose_time(tab, "06:15")
+  expect figures(tab) == ["06:15", "900 min", "50", "6450"]
 }
 
 test "random clicks and keys don't break the page" {

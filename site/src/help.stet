@@ -29,6 +29,11 @@ pub view HelpDialog() {
         <li>
           "Helping walk-ins can keep the door open later. Helping appointments adds no slots."
         </li>
+        <li>
+          "Under To publish, Last admission lets you choose your own time. A walk-in who comes then or "
+          "later is turned away at the door. If it's too late to serve all who'd be let in, the door "
+          "shuts at the latest time that isn't."
+        </li>
         <li>"People come on time for appointments. Anyone who finds no slot is turned away."</li>
         <li>"Anyone who's still in line at closing time is turned away, and their wait counts."</li>
         <li>
