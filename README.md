@@ -61,9 +61,9 @@ block, so it's much slower when few blocks help.
   later is turned away at the door, and the summary says "Your own time". The charts, the hall, the
   list, the warning, **Suggest** and the earlier plan all follow it.
 - **A time that's too late gives way to the picked day's own.** It's too late if it would let in a
-  walk-in who's never served, or if no counter takes walk-ins that late. The summary and **To publish**
-  say so. It stays chosen, and is used as soon as the plan, the numbers or the day allow it. The earlier
-  plan and a suggested one are each played with the time that their own notice would give.
+  walk-in who's never served, or is after the last counter stops taking them. The summary and **To
+  publish** say so. It stays chosen, and is used as soon as the plan, the numbers or the day allow it.
+  The earlier plan and a suggested one are each played with the time that their own notice would give.
 - **Was that a lucky day?** judges each day by her time, even while it's too late for the picked one,
   and still shows each day's own last admission and longest wait.
 - **The summary, the chart and the notice always give the same last admission,** whether shown, printed
@@ -113,9 +113,9 @@ These are proved of every forecast that the page makes, for any plan and any num
   and no counter that's given over to that second line is free.
 - **Everyone is counted.** Those served and those turned away add up to the numbers that were entered,
   and each of the three reasons counts just those that it's true of.
-- **Every walk-in who comes before the last admission is served,** on that sample day. Any earlier
-  time would do too. With the switch off no later one would, up to when the last counter stops taking
-  walk-ins, as its own line or its second.
+- **Every walk-in who comes before the last admission is served,** on that sample day. Any earlier time
+  would do too. On Automatic with the switch off no later one would, up to when the last counter stops
+  taking walk-ins, as its own line or its second.
 - **The appointment times fit the plan.** Each slot lies wholly in time that's given over to
   appointments, no two on a counter overlap, and there's no room for another. No time is booked more
   often than it has places, and nobody goes without while one is free.
@@ -125,8 +125,12 @@ It's also proved that:
 - The last admission for all 20 sample days clears the line on each of them, and is the latest that
   does. Under **Was that a lucky day?**, a day counts as cleared just if playing it with that door
   would serve every walk-in who's let in.
-- Whichever day is picked, its forecast has the twenty-day time with the switch on, and its own with
-  the switch off.
+- Whichever day is picked, its forecast on Automatic has the twenty-day time with the switch on, and
+  its own with the switch off.
+- Her own time counts just while the switch is off and it's from opening to closing. The forecast then
+  has her time or the day's own, whichever is earlier. If that isn't hers, each later time up to hers
+  would leave a walk-in unserved, or is after the last counter stops taking them.
+- No last admission changes the slots, or is after the last counter stops taking walk-ins.
 - For a given last admission, the warning's list has a time just if someone who booked it is never
   called on a sample day. It has each once, earliest first, with the right number of days.
 - Two plans that differ only in their second lines have the same slots.
@@ -160,11 +164,13 @@ is tested by reading the page back. These are only tested too:
 
 - Which free counter calls first, or helps first. Whole mornings are compared with a slow model that's
   written separately.
-- That with no second lines, every figure is what it was before there were any.
+- That with no second lines, every figure is what it was before there were any, and on Automatic, what
+  it was before she could choose a time.
+- That her time and the switch turn each other off, and that the summary, the chart and the notice agree.
 - When in its hour a sample visitor comes, how long they need, and that sample days differ.
 - That bookings are spread evenly over spare slots.
-- Which blocks are tried for a suggestion, and that the page's search gets through them all. Those
-  with other work start on a half hour, and last 30, 60 or 120 minutes.
+- Which blocks are tried for a suggestion, in what order, and that the page's search gets through them
+  all. Those with other work start on a half hour, and last 30, 60 or 120 minutes.
 - What a slid block leaves behind when there's no work beside it, which is compared with a model.
 - Which block a pointer takes hold of, how far a drag moves it, and that a run of arrow keys counts
   as one slide.
@@ -195,8 +201,9 @@ is tested by reading the page back. These are only tested too:
 - The arrow keys and Delete do nothing to a block while a drag is changing the plan.
 - A typed number counts, and is saved, at Enter or when the focus leaves its field.
 - The sample day that's picked and the switch for all twenty are saved, but aren't steps to undo.
-- Tabs share what's saved, with the picked day and the switch, and one that was hidden catches up when
-  it's back in view. An edit to a block is dropped if another tab has changed the plan meanwhile.
+- Tabs share what's saved, with the picked day, the switch and her own time, and one that was hidden
+  catches up when it's back in view. An edit to a block is dropped if another tab has changed the plan
+  meanwhile.
 - A tab that couldn't save says so, and keeps its own work in place of another tab's.
 - If the saved day can't be read, the page says so and shows the example.
 - No service takes less than a minute, so a typical time of 1 averages up to 1.2 when visitors vary.
@@ -205,12 +212,12 @@ is tested by reading the page back. These are only tested too:
 
 ## The code
 
-It's all in site/src. The files that have no vars or views hold the rules: start with rules.stet,
-which states them, and office.stet, which keeps them. forecast.stet goes from a setup to a day,
-luck.stet tries it on all twenty, and missed.stet finds the bookings that can't be kept. planner.stet
-has the state, and app.stet lays out the views. site/src/proofs has the arguments that an earlier door
-always works and that second lines change no slots, and the proofs/found at the top has the searches
-that `stet prove` saved.
+It's all in site/src. The files that have no vars or views hold the rules: start with rules.stet, which
+states them, and office.stet, which keeps them. forecast.stet goes from a setup to a day, luck.stet
+tries it on all twenty and says how the door is set, and missed.stet finds the bookings that can't be
+kept. planner.stet has the state, and app.stet lays out the views. site/src/proofs has the arguments
+that an earlier door always works and that second lines change no slots, and the proofs/found at the
+top has the searches that `stet prove` saved.
 
 The page uses Stet's look, icons, data table, undo, dialogs, menus, toasts, tooltips and shortcuts. It
 leaves three parts that might have fitted:

@@ -92,6 +92,15 @@ pub fn forecast(setup: Setup, sample: SampleDay, door_limit: Mark = minutes_a_da
   Forecast { slots, last_admission, visits: day.visits, rests: day.rests, tally }
 }
 
+// Whatever limit is set, the slots are the same, and the door doesn't outlast the walk-ins'
+// counters.
+pub proof fn any_limit_is_safe(setup: Setup, sample: SampleDay, limit: Mark) {
+  claim if forecast(setup, sample, door_limit: limit) returns day {
+    day.last_admission <= admission.walk_ins_end(setup.plan)
+      and if forecast(setup, sample) returns own { day.slots == own.slots }
+  }
+}
+
 // These are the sample day's people, each just once, with their own lines, arrivals and needs. Only
 // the times of the bookings depend on what's drawn.
 pub spec fn are_the_days_own(

@@ -46,6 +46,12 @@ pub type Door = automatic | cautious | chosen(Mark)
 
 // Her own time is ignored while it's outside the hours.
 pub fn door_for(hours: Hours, is_cautious: Bool, own_time: Mark?) -> Door {
+  claim (result == :cautious) == is_cautious
+  claim every time: Mark {
+    (result == :chosen(time))
+      == (not is_cautious and own_time == time and hours.start() <= time <= hours.end())
+  }
+
   if is_cautious { return :cautious }
   time = own_time else return :automatic
   if hours.start() <= time <= hours.end() { :chosen(time) } else { :automatic }
@@ -56,10 +62,23 @@ pub fn door_for(hours: Hours, is_cautious: Bool, own_time: Mark?) -> Door {
 pub fn door_limit(setup: Setup, door: Door) -> Mark {
   claim every sample: SampleDay {
     if forecast(setup, sample, door_limit: result) returns day {
-      day.last_admission == match door {
-        :automatic => forecast(setup, sample).last_admission
-        :cautious => cautious_last_admission(setup)
-        :chosen(time) => min(time, forecast(setup, sample).last_admission)
+      match door {
+        :automatic => day.last_admission == forecast(setup, sample).last_admission
+        :cautious => day.last_admission == cautious_last_admission(setup)
+        :chosen(time) => if forecast(setup, sample) returns own {
+          day.last_admission == min(time, own.last_admission)
+        }
+      }
+    }
+  }
+
+  // Her time is only refused if it has to be, and then for the latest one that works.
+  claim every sample: SampleDay {
+    if door is :chosen(time) and forecast(setup, sample, door_limit: result) returns day {
+      every later: Mark {
+        if day.last_admission < later <= time and can_shut_at(setup.plan, later) {
+          overruns_day(setup, sample, later)
+        }
       }
     }
   }
