@@ -61,10 +61,10 @@ block, so it's much slower when few blocks help.
   later is turned away at the door, and the summary says "Your own time". The charts, the hall, the
   list, the warning, **Suggest** and the earlier plan all follow it.
 - **A time that's too late gives way to the picked day's own.** It's too late if it would let in a
-  walk-in who's never served, or is after the last counter stops taking them. The summary and **To
-  publish** say so. It stays chosen, and is used as soon as the plan, the numbers or the day allow it.
+  walk-in who's never served, or is after the last counter stops taking them. The summary and a line
+  under the choice say so. It stays chosen, and is used once the plan, the numbers or the day allow it.
   The earlier plan and a suggested one are each played with the time that their own notice would give.
-- **Was that a lucky day?** judges each day by her time, even while it's too late for the picked one,
+- **Was that a lucky day?** judges each day by the notice's time, which is hers unless it's too late,
   and still shows each day's own last admission and longest wait.
 - **The summary, the chart and the notice always give the same last admission,** whether shown, printed
   or copied. Her choice never changes the appointment times or their places.

@@ -32,7 +32,8 @@ pub view OtherDays() {
     @trials.get(planner.sample - 1)
   }
 
-  live door_shuts = planner.own_time else @deciding_day?.last_admission else 0
+  live latest = @deciding_day?.last_admission else 0
+  live door_shuts = if planner.own_time is some(own) { min(own, @latest) } else { @latest }
 
   <section class="panel" aria-labelledby="days-title" aria-busy={@tried != planner.setup}>
     <h2 id="days-title">"Was that a lucky day?"</h2>

@@ -209,8 +209,8 @@ test "a time that would leave walk-ins unserved gives way to the day's own, and 
   expect tab.texts(css(".too-late")) == [
     "16:30 is too late for this plan on sample day 3. The door shuts at 16:15 instead, so that every walk-in who's let in is served.",
   ]
-  expect tab.has_text(css(".verdict"), "Shutting the door at 16:30")
-  expect tab.count(css(".overrun[aria-pressed=true]")) == 1
+  expect tab.has_text(css(".verdict"), "Shutting the door at 16:15 clears the line on 10 of 20")
+  expect tab.count(css(".overrun")) == 10
 
   expect not (tab.copied() else "").contains("too late")
   tab.set_printing(true)
@@ -246,4 +246,6 @@ test "her time doesn't keep the door open once no counter takes walk-ins, even i
   choose_time(tab, "11:00")
   expect_door(tab, "10:00")
   expect caption(tab) == "Your 11:00 is too late on day 3"
+  wait(1s)
+  expect tab.is_visible("Shutting the door at 10:00 clears the line on all 20 sample days.")
 }
