@@ -97,7 +97,8 @@ block, so it's much slower when few blocks help.
 
 ## The rules, and what's proved
 
-These are proved of every forecast that the page makes, for any plan and any numbers:
+A forecast is one sample day played through the plan. These are proved of every forecast, for any plan
+and any numbers:
 
 - **It's the same day's visitors.** They're the sample day's own walk-ins and collections, each just
   once and with their own arrival and needs, whatever is drawn. Each hour has as many as were entered.
@@ -112,55 +113,75 @@ These are proved of every forecast that the page makes, for any plan and any num
 - **Help comes second.** A counter calls from its second line only when nobody is waiting in its own,
   and no counter that's given over to that second line is free.
 - **Everyone is counted.** Those served and those turned away add up to the numbers that were entered,
-  and each of the three reasons counts just those that it's true of.
-- **Every walk-in who comes before the last admission is served,** on that sample day. Any earlier time
-  would do too. On Automatic with the switch off no later one would, up to when the last counter stops
-  taking walk-ins, as its own line or its second.
+  and each person who's turned away is counted under the right reason.
+- **Every walk-in who comes before the last admission is served,** on the picked sample day. Any earlier
+  time would do too. On Automatic with the switch off, any later time would leave a walk-in unserved,
+  or be after the last counter stops taking them, as its own line or its second.
 - **The appointment times fit the plan.** Each slot lies wholly in time that's given over to
   appointments, no two on a counter overlap, and there's no room for another. No time is booked more
-  often than it has places, and nobody goes without while one is free.
+  often than it has places, and nobody goes without while one is free. Someone who books may still be
+  called late, or never.
 
-It's also proved that:
+These are proved too.
 
-- The last admission for all 20 sample days clears the line on each of them, and is the latest that
-  does. Under **Was that a lucky day?**, a day counts as cleared just if playing it with that door
-  would serve every walk-in who's let in.
-- Whichever day is picked, its forecast on Automatic has the twenty-day time with the switch on, and
-  its own with the switch off.
-- Her own time counts just while the switch is off and it's from opening to closing. The forecast then
-  has her time or the day's own, whichever is earlier. If that isn't hers, each later time up to hers
-  would leave a walk-in unserved, or is after the last counter stops taking them.
-- No last admission changes the slots, or is after the last counter stops taking walk-ins.
-- For a given last admission, the warning's list has a time just if someone who booked it is never
-  called on a sample day. It has each once, earliest first, with the right number of days.
-- Two plans that differ only in their second lines have the same slots.
-- Only work has a second line in a plan, and it's never the work's own line.
-- The times to publish are the slots' own, each once and in order, with the right number of places.
-- The longest wait, in all and for each line and hour, is someone's wait, and nobody's there is
-  longer. The average is right to the nearest minute. The queue at each minute is the number who
-  have come in and not been called, on the chart and in the hall, and its peak is the first of its
-  highest points.
-- A suggestion's waits, slots and reasons are those of the plan without its block, and with it, each
-  played with the last admission that its notice would give. It only covers time when its counter is
-  already serving. It does better: it turns fewer away, or else as many, with the longest or the
-  average wait shorter and neither longer. That's checked on each suggestion before it's offered. If
-  there's none, then no block that was tried does better.
+**The last admission**
+
+- On Automatic with the switch on, it's the latest time that clears the line on all 20 sample days,
+  whichever day is picked.
+- Her own time counts exactly when the switch is off and it's from opening to closing. The door then
+  shuts at her time, or at the time that Automatic would give if that's earlier.
+- It's never after the last counter stops taking walk-ins.
+- Under **Was that a lucky day?**, a day counts as cleared exactly when every walk-in who'd be let in
+  would be served.
+
+**The notice**
+
+- It lists each slot's time once, in order, with the right number of places.
+- Neither the last admission nor a second line ever changes the slots.
+- The warning's list has exactly the times at which someone who booked is never called on a sample day.
+  It has each once, earliest first, with the right number of days. It doesn't cover a booking that's
+  called late, or a spare slot that nobody books on the sample days.
+
+**The waits and the queue**
+
+- The longest wait is right, for the whole day and for each line and hour. The average is right to the
+  nearest minute. Both count only those who are let in.
+- The queue at each minute is the number who have come in and not been called, on the chart and in the
+  hall. Its peak is the first minute at which it's longest.
+
+**A suggestion**
+
+- Its waits, slots and reasons are the true ones before and after its block is drawn. Each plan is
+  played with the last admission that its own notice would give, which may be earlier than her time.
+- It only changes time when its counter is already working, and never a break or a closed counter.
+- It does better on the picked day. Either it turns fewer away, even if waits grow. Or it turns as many
+  away, and shortens the longest or the average wait without lengthening the other. That's checked on
+  each suggestion before it's offered. If there's none, then no block that was tried does better.
+
+**Editing the plan**
+
 - Drawing a block changes nothing else, even outside the opening hours. The blocks that are listed
   for a lane are the plan's.
-- A block that's slid keeps its length, and stays within the hours. Resizing moves only one end.
-  Either changes the plan only where the block left or landed. What it left never becomes a break,
-  and goes to the work beside it, if there's any on that side. The block keeps its second line, and
-  the work that takes over brings its own.
+- A block that's slid keeps its length, and stays within the hours. Resizing moves only one end. Either
+  way it keeps its second line, and the plan changes only where the block left or landed.
+- Time that a block gives up never becomes a break. If there's work on the side that the block moved
+  away from, that work takes the time, with its own second line.
 
 ### Where the proofs stop
 
-They're about calls that return. A forecast is proved to end, but that it never panics is only tested,
-on drawn setups and on the largest one. They take as given which line each duty serves, and that a
-break starts where a counter's duty turns to one.
+A forecast is proved never to run forever. That it never stops with an error is only tested, on random
+setups and on the largest one.
 
-They also stop at the values that the views are handed. That the page asks about the right setup, day
-and last admission, such as the notice's for the warning, and all that it draws, prints and copies,
-is tested by reading the page back. These are only tested too:
+The proofs take a few short definitions as given, so those are only tested:
+
+- Which line each kind of block serves, and that a break starts where a counter turns to one.
+- Which second lines are allowed: only on work, and never the work's own line. It's proved that every
+  plan keeps to that definition.
+- That a suggestion's "Turned away" is the sum of its three reasons.
+
+The proofs cover the calculations, and not the page around them. Tests check that the page gives each
+calculation the right plan, numbers, day and last admission, and that it draws, prints and copies the
+answers correctly. These are only tested too:
 
 - Which free counter calls first, or helps first. Whole mornings are compared with a slow model that's
   written separately.
