@@ -11,13 +11,6 @@ server: the plan is saved in the browser.
     stet prove          # proves the rules below
     stet release        # writes the site to site/dist
 
-## A question for the owner
-
-**Should the notice give her own time even when it's too late?** The ticket says that the notice gives
-the time that she chooses, but doesn't lift the rule that every walk-in who's let in is served. On the
-example, 16:30 would let in people who are sent home at closing. The rule is kept: the door shuts at
-16:15, and the page says why. See [Her own time](#her-own-time).
-
 ## Using it
 
 1. Under **A typical day**, enter the arrivals for each hour and the service times.
@@ -43,6 +36,10 @@ block, so it's much slower when few blocks help.
   own twenty-day time. **Was that a lucky day?** judges each day by the notice's time, and shows the
   day's own last admission and longest wait.
 - **The last admission is a promise to walk-ins.** It never moves earlier for a booking or a collection.
+- **A chosen time that's too late gives way,** and the twenty days are judged by the notice's time. See
+  [Her own time](#her-own-time).
+- **Work after closing shows only in the list of visitors.**
+- **Collections that are sent home on other sample days bring no warning.**
 - **Every slot is published, and a warning names those that can't be kept.** All 20 days are played
   with the notice's last admission. The warning gives each time at which someone who booked is never
   called, earliest first, and on how many days. After five times it says how many more there are.
