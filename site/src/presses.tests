@@ -3,7 +3,7 @@ import test_tabs { BrowserTab, css, open_tab, wait }
 import ./demand { Demand }
 import ./forecast { Setup }
 import ./helpers { block, morning, steady }
-import ./pages { blocks, figures, open_with }
+import ./pages { blocks, figures, flip_switch, open_with }
 
 with test_tabs
 
@@ -72,4 +72,75 @@ test "two quick clicks on Draw it draw only the suggestion that was on show" {
   expect figures(tab) is ["16:45", _, "206", _] and tab.has_text(css(".supply"), "37 slots")
   tab.click("Undo")
   expect tab.is_disabled("Undo")
+}
+
+// Looks at the page every 50 ms, and keeps track of what she could have seen.
+data Watcher {
+  tab: BrowserTab,
+  proposal: List<Text> = [],
+  plan: Text?,
+  on_show: Duration = 0s,
+  edits: Int = 0,
+}
+
+fn Watcher.look(edit self) {
+  (proposal, plan) = (@tab.texts(css(".proposal")), @tab.stored(:local, "setup"))
+  if proposal.is_empty() or proposal != @proposal { @on_show = 0s }
+  if plan != @plan { @edits += 1 }
+  (@proposal, @plan) = (proposal, plan)
+}
+
+fn Watcher.pass(edit self, time: Duration, held: Way? = none) {
+  @look()
+  for _ in 0..time.ms() / 50 {
+    if held is some(way) and way is :enter | :space { @tab.key_repeat(way.name) }
+    wait(50ms)
+    @on_show += 50ms
+    @look()
+  }
+}
+
+type Act = press(Way) | hold(Way) | withdraw_and_restore | leave_the_tab | undo
+type Pause = Int where 0 <= it <= 3
+type Acts = List<(Act, Pause)> where 3 <= it.size <= 8
+
+test "whatever she does, a press draws once if it began after half a second on show, or else never" (
+  acts: Acts,
+) {
+  set_time_limit(120s)
+
+  // Each of the idle counters makes for another suggestion.
+  plan = morning(List.filled_by(5, counter => block(counter, :collections, 1000, 1200)))
+  tab = open_with(Setup { plan, demand: steady(walk_ins: 30) })
+  var watcher = Watcher { tab, plan: tab.stored(:local, "setup") }
+  tab.click("Suggest")
+  for (act, pause) in acts {
+    watcher.pass(250ms * pause)
+    (on_show, edits) = (watcher.on_show, watcher.edits)
+    match act {
+      :press(way) | :hold(way) => {
+        push(tab, way)
+        watcher.pass(if act is :hold(_) { 800ms } else { 0s }, held: way)
+        let_go(tab, way)
+        watcher.look()
+
+        // It may have appeared just after a look, and the page may take two frames to notice it.
+        drawn = watcher.edits - edits
+        expect drawn <= 1
+        if on_show + 50ms < 500ms { expect drawn == 0 }
+        if on_show > 500ms { expect drawn == 1 }
+      }
+      :withdraw_and_restore => for _ in 0..2 {
+        flip_switch(tab)
+        watcher.look()
+      }
+      :leave_the_tab => {
+        tab.hide()
+        wait(1s)
+        tab.show()
+        watcher.on_show = 0s
+      }
+      :undo => tab.press("ctrl+z")
+    }
+  }
 }
