@@ -47,6 +47,8 @@ block, so it's much slower when few blocks help.
 - **A suggestion may take slots away, and shows what it takes.** It gives the number of slots if that
   changes, and each reason for being turned away unless it's zero both before and after. It's judged
   by the summary's figures, so flipping the switch withdraws it.
+- **A suggestion is drawn only once it has been on show for half a second.** An earlier press does
+  nothing, whether by mouse, touch or key, and a held key counts as one press.
 - **A block may replace a break, and breaks may join,** since that's the supervisor's own edit and
   she can undo it. Undo doesn't outlast a reload.
 
@@ -189,6 +191,7 @@ answers correctly. These are only tested too:
 - That bookings are spread evenly over spare slots.
 - Which blocks are tried for a suggestion, in what order, and that the page's search gets through them
   all. Those with other work start on a half hour, and last 30, 60 or 120 minutes.
+- That a suggestion isn't drawn before it has been on show for half a second, on random runs of presses.
 - What a slid block leaves behind when there's no work beside it, which is compared with a model.
 - Which block a pointer takes hold of, how far a drag moves it, and that a run of arrow keys counts
   as one slide.
@@ -216,6 +219,8 @@ answers correctly. These are only tested too:
   on, the door keeps its time until then, unless the picked day needs an earlier one.
 - Like a drag, a run of arrow keys puts back whatever the block has passed over. The run ends at any
   other key, a press on a lane, or another change to the plan.
+- A press of **Draw it** counts from when it began, and not from when it's let go. The half second starts
+  again when a suggestion comes back, as after Undo, or when a hidden tab is back in view.
 - The arrow keys and Delete do nothing to a block while a drag is changing the plan.
 - A typed number counts, and is saved, at Enter or when the focus leaves its field.
 - The sample day that's picked and the switch for all twenty are saved, but aren't steps to undo.

@@ -1,5 +1,6 @@
 // The panel that searches for a better plan, one block at a time.
 import icons { Icon }
+import tab
 import ./advice { Candidate, Suggestion }
 import ./clock { span_text }
 import ./demand { SampleDay }
@@ -54,8 +55,42 @@ task search {
   @is_searching = false
 }
 
-fn take_next_step() {
-  if @suggestion is some(it) { planner.make(:draw(it.block)) }
+// How long a suggestion has to be on show before a press draws it. Like the times of frames and
+// events, it's in milliseconds.
+const time_to_read = 500.0
+
+var shown_at: F64? = none
+
+task note_when_shown {
+  restart on @suggestion, tab.visible
+
+  @shown_at = none
+  if @suggestion is none or not tab.visible { return }
+
+  // The first frame paints it, and on a busy page that frame's time may be long past.
+  _ = await Window.next_frame()
+  @shown_at = await Window.next_frame()
+}
+
+// A press counts from when it began, however late it's let go or the page hears of it.
+var pressed_at: F64? = none
+
+fn note_key(event: KeyEvent) {
+  if event.key is not "Enter" | " " { return }
+
+  // The browser would otherwise click again each time that a held key repeats.
+  if event.repeat { event.prevent_default() } else { @pressed_at = event.time_stamp }
+}
+
+fn take_next_step(click: PointerEvent) {
+  // A screen reader may click with neither a pointer nor a key.
+  began = @pressed_at.take() else click.time_stamp
+  if @suggestion is some(it) {
+    shown = @shown_at else return
+    if began - shown < time_to_read { return }
+    planner.make(:draw(it.block))
+  }
+
   @is_searching = true
 }
 
@@ -67,7 +102,9 @@ pub view Adviser() {
       <button
         class.primary={@suggestion is not none}
         aria-busy={@is_searching}
-        on.click={take_next_step()}
+        on.pointerdown={@pressed_at = event.time_stamp}
+        on.keydown={note_key(event)}
+        on.click={take_next_step(event)}
       >
         if @suggestion is none {
           <Icon name={icons.lightbulb}/>"Suggest"

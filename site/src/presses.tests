@@ -1,4 +1,5 @@
 // When a press of the button under "A better plan" draws a suggestion, and when it doesn't.
+import random
 import test_tabs { BrowserTab, css, open_tab, wait }
 import ./demand { Demand }
 import ./forecast { Setup }
@@ -74,6 +75,56 @@ test "two quick clicks on Draw it draw only the suggestion that was on show" {
   expect tab.is_disabled("Undo")
 }
 
+test "the half second counts from when the suggestion appears" {
+  tab = open_with_spare_slots()
+  tab.click("Suggest")
+  while tab.count(css(".proposal")) == 0 { wait(1ms) }
+
+  wait(498ms)
+  tab.click("Draw it")
+  expect tab.is_disabled("Undo")
+
+  // The press that did nothing didn't start the time again.
+  wait(50ms)
+  tab.click("Draw it")
+  expect tab.is_enabled("Undo")
+}
+
+test "a press that's held is one press, and counts from when it began" {
+  way = Way.all[each(0..4)]
+  tab = open_with_spare_slots()
+  tab.click("Suggest")
+  wait(150ms)
+  var watcher = Watcher { tab, plan: tab.stored(:local, "setup") }
+  for edits in [0, 1] {
+    push(tab, way)
+    watcher.pass(1500ms, held: way)
+    let_go(tab, way)
+    watcher.look()
+    expect watcher.edits == edits
+  }
+}
+
+test "a suggestion that's found while the tab is hidden, or that Undo brings back, has to be read too" {
+  tab = open_with_spare_slots()
+  tab.click("Suggest")
+  if each(false, true) {
+    tab.hide()
+    wait(2s)
+    tab.show()
+  } else {
+    wait(1s)
+    tab.press_in(css("#lane-1 .block"), "shift+left")
+    tab.click("Undo")
+  }
+
+  tab.click("Draw it")
+  expect tab.is_disabled("Undo")
+  wait(1s)
+  tab.click("Draw it")
+  expect tab.is_enabled("Undo")
+}
+
 // Looks at the page every 50 ms, and keeps track of what she could have seen.
 data Watcher {
   tab: BrowserTab,
@@ -101,12 +152,14 @@ fn Watcher.pass(edit self, time: Duration, held: Way? = none) {
 }
 
 type Act = press(Way) | hold(Way) | withdraw_and_restore | leave_the_tab | undo
-type Pause = Int where 0 <= it <= 3
-type Acts = List<(Act, Pause)> where 3 <= it.size <= 8
 
-test "whatever she does, a press draws once if it began after half a second on show, or else never" (
-  acts: Acts,
-) {
+fn acts() -> List<Act> {
+  Way.all.flat_map(way => [Act.press(way), :hold(way)])
+    + [:withdraw_and_restore, :leave_the_tab, :undo]
+}
+
+// Each run takes seconds in Chromium, so there are a few long ones.
+test "whatever she does, a press draws once if it began after half a second on show, or else never" {
   set_time_limit(120s)
 
   // Each of the idle counters makes for another suggestion.
@@ -114,8 +167,10 @@ test "whatever she does, a press draws once if it began after half a second on s
   tab = open_with(Setup { plan, demand: steady(walk_ins: 30) })
   var watcher = Watcher { tab, plan: tab.stored(:local, "setup") }
   tab.click("Suggest")
-  for (act, pause) in acts {
-    watcher.pass(250ms * pause)
+  var rng = random.new(each(0..8)), shuffled = acts() + acts()
+  rng.shuffle(edit shuffled)
+  for act in shuffled {
+    watcher.pass(250ms * rng.below(4))
     (on_show, edits) = (watcher.on_show, watcher.edits)
     match act {
       :press(way) | :hold(way) => {
