@@ -1,8 +1,10 @@
 import test_tabs { BrowserTab, css, open_tab, wait }
+import ./clock { Hours }
 import ./demand { Demand }
 import ./forecast { Setup }
 import ./helpers { block, morning, steady }
-import ./pages { add_block, drag, flip_switch, open_with, small_morning }
+import ./pages { add_block, drag, figures, flip_switch, open_with, small_morning }
+import ./plan { Block, Plan }
 
 with test_tabs
 
@@ -179,6 +181,32 @@ test "the door isn't shut early for a booking that a walk-in crowds out, but the
   tab = open_with(Setup { plan, demand })
   expect tab.texts(css(".stamp, .sheet li")) == ["Walk-ins are admitted until 10:45", "11:45"]
   expect warning_in(tab) == "11:45 on 20 of 20 days."
+}
+
+// A walk-in has counter 1 from 09:10 to 09:40, so whoever booked 09:45 waits for its next block.
+fn open_with_next_block(next: Block, wanted: Int) -> BrowserTab {
+  var demand = Demand { ..steady(appointments: wanted), appointment_minutes: 10 }
+  demand.walk_ins.arrivals[9] = 1
+  demand.walk_ins.minutes = 30
+  first = block(0, :appointments, 900, 1000, helps: :walk_ins)
+  open_with(Setup { plan: Plan(Hours { opens: 9, closes: 17 }, [first, next]), demand })
+}
+
+test "a booking that's called hours late brings a warning, and still counts as served" {
+  tab = open_with_next_block(block(0, :appointments, 1400, 1700), 16)
+  expect figures(tab) is [_, "255 min", "17", "0"]
+  expect tab.texts(css(".missed")) == [
+    "Times at which someone who booked waits over an hour or is never called: 09:45 on 20 of 20 days.",
+  ]
+}
+
+test "a time is kept if whoever booked it waits just an hour" {
+  (from, to, longest, warned) = each<(Int, Int, Text, Text?)>(
+    (1045, 1100, "60 min", none),
+    (1050, 1105, "65 min", "09:45 on 20 of 20 days."),
+  )
+  tab = open_with_next_block(block(0, :appointments, from, to), 5)
+  expect figures(tab)[1] == longest and warning_in(tab) == warned
 }
 
 test "only the notice is printed" {
