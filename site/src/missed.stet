@@ -3,8 +3,14 @@ import ./appointments
 import ./day { play }
 import ./demand { SampleDay, sample_days }
 import ./forecast { Setup, visitors_of }
+import ./visit { Visit }
 
-// On this many sample days, someone who booked this time is never called.
+// A booking is kept if it's called, and no more than an hour after its time.
+spec fn is_kept(visit: Visit) -> Bool {
+  visit.outcome is :served(service) and service.from <= visit.visitor.arrives + 60
+}
+
+// On this many sample days, a booking for this time isn't kept.
 pub data MissedTime { time: Int, days: Int }
 
 // A day counts once, however many miss the time on it.
@@ -46,15 +52,13 @@ pub fn missed_times(setup: Setup, door_shuts: Int) -> List<MissedTime> {
   found
 }
 
-// Returns just the times at which someone who booked is never called on this day.
+// Returns just the times at which a booking isn't kept on this day.
 fn missed_on(setup: Setup, sample: SampleDay, door_shuts: Int) -> List<Int> {
   spec offered = appointments.slots(setup.plan, setup.demand.slot_length)
   spec played = play(setup.plan, visitors_of(setup, offered, sample), door_shuts)
   claim every time: Int {
     result.has(time) == any visit in played.visits {
-      visit.visitor.line == :appointments
-        and visit.visitor.arrives == time
-        and visit.outcome is not :served(_)
+      visit.visitor.line == :appointments and visit.visitor.arrives == time and not is_kept(visit)
     }
   }
 

@@ -24,7 +24,8 @@ test "the times are those found by going through each day's visits" (seed: u32, 
   for other in 1..=20 {
     visitors = forecast(setup, other).visits.map(visit => visit.visitor)
     for visit in play(setup.plan, visitors, door_shuts).visits {
-      if visit.visitor.line == :appointments and visit.outcome == :sent_home {
+      is_late = visit.outcome is :served(service) and service.from - visit.visitor.arrives > 60
+      if visit.visitor.line == :appointments and (is_late or visit.outcome == :sent_home) {
         days_by_time.get_or_insert(visit.visitor.arrives, Set<Int>()).add(other)
       }
     }
