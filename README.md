@@ -40,9 +40,10 @@ block, so it's much slower when few blocks help.
   [Her own time](#her-own-time).
 - **Work after closing shows only in the list of visitors.**
 - **Collections that are sent home on other sample days bring no warning.**
-- **Every slot is published, and a warning names those that can't be kept.** All 20 days are played
-  with the notice's last admission. The warning gives each time at which someone who booked is never
-  called, earliest first, and on how many days. After five times it says how many more there are.
+- **Every slot is published, and a warning names those that can't be kept.** A time isn't kept if
+  whoever booked it is never called, or waits more than 60 minutes. Someone who's called late still
+  counts as served. All 20 days are played with the notice's last admission. The warning gives each
+  such time, earliest first, and on how many days. After five times it says how many more there are.
   It's neither printed nor copied.
 - **A suggestion may take slots away, and shows what it takes.** It gives the number of slots if that
   changes, and each reason for being turned away unless it's zero both before and after. It's judged
@@ -137,9 +138,9 @@ These are proved too.
 
 - It lists each slot's time once, in order, with the right number of places.
 - Neither the last admission nor a second line ever changes the slots.
-- The warning's list has exactly the times at which someone who booked is never called on a sample day.
-  It has each once, earliest first, with the right number of days. It doesn't cover a booking that's
-  called late, or a spare slot that nobody books on the sample days.
+- The warning's list has exactly the times at which someone who booked waits over an hour, or is never
+  called, on a sample day. It has each once, earliest first, with the right number of days. It doesn't
+  cover a spare slot that nobody books on the sample days.
 
 **The waits and the queue**
 

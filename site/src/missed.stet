@@ -5,6 +5,9 @@ import ./demand { SampleDay, sample_days }
 import ./forecast { Setup, visitors_of }
 import ./visit { Visit }
 
+// Someone who booked may be kept waiting for this many minutes.
+const longest_fair_wait = 60
+
 // A booking is kept if it's called, and no more than an hour after its time.
 spec fn is_kept(visit: Visit) -> Bool {
   visit.outcome is :served(service) and service.from <= visit.visitor.arrives + 60
@@ -66,6 +69,11 @@ fn missed_on(setup: Setup, sample: SampleDay, door_shuts: Int) -> List<Int> {
 
   slots = appointments.slots(setup.plan, setup.demand.slot_length)
   visits = play(setup.plan, visitors_of(setup, slots, sample), door_shuts).visits
-  missed = visits.filter(visit => visit.visitor.line == :appointments and not visit.is_served())
-  missed.map(visit => visit.visitor.arrives)
+  visits.filter(is_broken_booking).map(visit => visit.visitor.arrives)
+}
+
+fn is_broken_booking(visit: Visit) -> Bool {
+  if visit.visitor.line != :appointments { return false }
+  :served(service) = visit.outcome else return true
+  service.from - visit.visitor.arrives > longest_fair_wait
 }

@@ -102,7 +102,7 @@ fn warning(times: [MissedTime]) -> Text {
   named = times[..min(times.size, most_named)]
   var parts = named.map(it => "{time_text(it.time)} on {it.days} of {sample_days} days")
   if times.size > named.size { parts.push("and {times.size - named.size} more") }
-  "Times at which someone who booked is never called: {parts.join(", ")}."
+  "Times at which someone who booked waits over an hour or is never called: {parts.join(", ")}."
 }
 
 action copy_notice() {

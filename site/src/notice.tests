@@ -87,7 +87,7 @@ test "the time that suits every sample day follows the plan" {
 // What the warning says after its opening words, if there is one.
 fn warning_in(tab: BrowserTab) -> Text? {
   text = try tab.texts(css(".missed")).first()
-  text.replace("Times at which someone who booked is never called: ", "")
+  text.replace("Times at which someone who booked waits over an hour or is never called: ", "")
 }
 
 test "there's a warning when someone with a published time would never be called" {
@@ -96,17 +96,20 @@ test "there's a warning when someone with a published time would never be called
 
   // Counter 2 calls at 09:00, 09:20 and 09:40, and has closed by the time that it's free again.
   setup.demand.appointment_minutes = 20
-  expect open_with(setup).texts(css(".missed"))
-    == ["Times at which someone who booked is never called: 09:45 on 20 of 20 days."]
+  expect open_with(setup).texts(css(".missed")) == [
+    "Times at which someone who booked waits over an hour or is never called: 09:45 on 20 of 20 days.",
+  ]
 }
+
+const erratic_times = "11:15 on 1 of 20 days, 12:15 on 1 of 20 days, 12:30 on 1 of 20 days, 12:45 on 2 of 20 days, 16:30 on 2 of 20 days."
 
 test "a time that fails on other days is warned of, and still published" {
   tab = open_tab("/")
   tab.type("Visitors are", "Erratic")
-  expect warning_in(tab) == "16:30 on 2 of 20 days."
+  expect warning_in(tab) == erratic_times
   wait(1s)
   tab.click(css(".days button:nth-child(10)"))
-  expect warning_in(tab) == "16:30 on 2 of 20 days."
+  expect warning_in(tab) == erratic_times
   expect tab.is_visible(css(".sheet li", text: "16:30"))
 
   tab.click("Copy")
@@ -152,7 +155,9 @@ test "drawing a suggestion that strands someone brings a warning" {
 test "a block that strands someone on just one of the example's days brings a warning" {
   tab = open_tab("/")
   pages.add_block(tab, 1, "Walk-ins", "14:00", "16:00")
-  expect warning_in(tab) == "16:45 on 1 of 20 days."
+
+  // On one day the lunch break runs past 14:00, so whoever booked 13:45 waits until 16:00.
+  expect warning_in(tab) == "13:45 on 1 of 20 days, 16:45 on 1 of 20 days."
 }
 
 test "every day is played with the notice's last admission, with the switch on or off" {

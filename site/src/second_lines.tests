@@ -27,7 +27,8 @@ fn listed(tab: BrowserTab, column: Column) -> List<Text> {
   tab.texts(css("tbody td:nth-child({Int(column) + 1})"))
 }
 
-const missed_0945 = "Times at which someone who booked is never called: 09:45 on 20 of 20 days."
+const missed_0945 =
+  "Times at which someone who booked waits over an hour or is never called: 09:45 on 20 of 20 days."
 
 test "on the example, counter 5 helps 17 walk-ins, and a reload changes nothing" {
   set_time_limit(120s)
