@@ -1,0 +1,43 @@
+// The second warning under To publish, for times that only fail once every slot is booked.
+import test_tabs { BrowserTab, css, open_tab }
+import ./demand { Demand }
+import ./forecast { Setup }
+import ./helpers { block, morning, steady }
+import ./pages { figures, open_with }
+
+with test_tabs
+
+const as_booked = "Times at which someone who booked waits over an hour or is never called: "
+const if_full = "At risk if every slot is booked: "
+
+fn warnings_in(tab: BrowserTab) -> List<Text> { tab.texts(css(".missed")) }
+
+test "the example's spare slot is at risk with erratic visitors, which is neither printed nor copied" {
+  tab = open_tab("/")
+  expect warnings_in(tab).is_empty()
+  tab.type("Visitors are", "Erratic")
+  expect warnings_in(tab) is [first, second]
+    and first.starts_with(as_booked)
+    and second == "{if_full}16:45 on 6 of 20 days."
+  expect figures(tab) == ["16:15", "91 min", "195", "14"]
+
+  tab.click("Copy")
+  copied = tab.copied() else ""
+  expect copied.contains("16:45") and not copied.contains("of 20 days")
+  tab.set_printing(true)
+  expect tab.is_visible(css(".sheet li", text: "16:45")) and warnings_in(tab).is_empty()
+}
+
+// The counter calls at 09:00 and 09:30, and has closed by the time that it's free again.
+test "a time moves to the first warning once a sample day books it" {
+  (early, late) = ("09:30 on 20 of 20 days", "09:45 on 20 of 20 days")
+  (wanted, expected) = each<(Int, List<Text>)>(
+    (0, ["{if_full}{early}, {late}."]),
+    (2, ["{if_full}{early}, {late}."]),
+    (3, ["{as_booked}{early}.", "{if_full}{late}."]),
+    (4, ["{as_booked}{early}, {late}."]),
+  )
+  demand = Demand { ..steady(appointments: wanted), appointment_minutes: 30 }
+  tab = open_with(Setup { plan: morning([block(0, :appointments, 900, 1000)]), demand })
+  expect warnings_in(tab) == expected and figures(tab)[2] == "{min(wanted, 2)}"
+}
