@@ -1,9 +1,10 @@
 // The second warning under To publish, for times that only fail once every slot is booked.
 import test_tabs { BrowserTab, css, open_tab }
+import ./clock { time_text }
 import ./demand { Demand }
-import ./forecast { Setup }
-import ./helpers { block, morning, steady }
-import ./pages { figures, open_with }
+import ./forecast { Setup, forecast }
+import ./helpers { block, busy_morning, morning, steady, unkept_times }
+import ./pages { choose_time, figures, flip_switch, open_with }
 
 with test_tabs
 
@@ -40,4 +41,33 @@ test "a time moves to the first warning once a sample day books it" {
   demand = Demand { ..steady(appointments: wanted), appointment_minutes: 30 }
   tab = open_with(Setup { plan: morning([block(0, :appointments, 900, 1000)]), demand })
   expect warnings_in(tab) == expected and figures(tab)[2] == "{min(wanted, 2)}"
+}
+
+fn sentence(opening: Str, times: [(Int, Int)]) -> List<Text> {
+  if times.is_empty() { return [] }
+  named =
+    times[..min(times.size, 5)].map(((time, days)) => "{time_text(time)} on {days} of 20 days")
+  more = if times.size > 5 { ", and {times.size - 5} more" } else { "" }
+  ["{opening}{named.join(", ")}{more}."]
+}
+
+test "on any morning, the warnings have just the times that aren't kept, as booked or when full" {
+  set_time_limit(120s)
+  seed = u32(each(0..18))
+  var setup = Setup {
+    plan: busy_morning(seed).0,
+    demand: Demand { ..steady(walk_ins: 9, collections: 4, appointments: seed), variety: :erratic },
+  }
+
+  setup.plan.draw(block(0, :appointments, 930, 1130, helps: :walk_ins))
+  setup.demand.appointment_minutes = 12 + 6 * (seed % 4)
+  tab = open_with(setup)
+  if seed % 3 == 1 { flip_switch(tab) }
+  if seed % 3 == 2 { choose_time(tab, "09:45") }
+  door_shuts = helpers.at(figures(tab)[0].replace(":", "").to_int() else panic("it's a time"))
+
+  first = unkept_times(setup, door_shuts)
+  setup.demand.appointments_wanted = forecast(setup, 1).slots.size
+  second = unkept_times(setup, door_shuts).filter(((time, _)) => not first.any(it => it.0 == time))
+  expect warnings_in(tab) == sentence(as_booked, first) + sentence(if_full, second)
 }

@@ -1,6 +1,6 @@
 import ./demand { Demand }
 import ./forecast { forecast }
-import ./helpers { at, block, busy_morning, morning, steady }
+import ./helpers { at, block, busy_morning, morning, steady, unkept_times }
 
 test "a day counts once for a time that two people miss" {
   // Both counters call at 09:00 and 09:30, and have closed when they're free again.
@@ -20,17 +20,6 @@ test "the times are those found by going through each day's visits" (seed: u32, 
   demand = Demand { ..steady(walk_ins: 9, collections: 4, appointments: 20), variety: :erratic }
   setup = Setup { plan: busy_morning(seed).0, demand }
   door_shuts = forecast(setup, sample).last_admission
-  var days_by_time = Map<Int, Set<Int>>()
-  for other in 1..=20 {
-    visitors = forecast(setup, other).visits.map(visit => visit.visitor)
-    for visit in play(setup.plan, visitors, door_shuts).visits {
-      is_late = visit.outcome is :served(service) and service.from - visit.visitor.arrives > 60
-      if visit.visitor.line == :appointments and (is_late or visit.outcome == :sent_home) {
-        days_by_time.get_or_insert(visit.visitor.arrives, Set<Int>()).add(other)
-      }
-    }
-  }
-
   expect missed_times(setup, door_shuts).map(it => (it.time, it.days))
-    == days_by_time.map((time, days) => (time, days.size)).sorted()
+    == unkept_times(setup, door_shuts)
 }
