@@ -45,6 +45,10 @@ block, so it's much slower when few blocks help.
   counts as served. All 20 days are played with the notice's last admission. The warning gives each
   such time, earliest first, and on how many days. After five times it says how many more there are.
   It's neither printed nor copied.
+- **A second warning names the times that are at risk if every slot is booked.** When there are slots
+  to spare, the 20 days are also played as if exactly as many were wanted as there are slots, even past
+  500, with the same last admission. It gives the times that this finds and that the first warning
+  neither names nor counts, in the same form. It can appear alone, and is neither printed nor copied.
 - **A suggestion may take slots away, and shows what it takes.** It gives the number of slots if that
   changes, and each reason for being turned away unless it's zero both before and after. It's judged
   by the summary's figures, so flipping the switch withdraws it.
@@ -59,7 +63,7 @@ block, so it's much slower when few blocks help.
   Automatic, also for anything that was saved before. The choice itself is neither printed nor copied.
 - **The notice gives her time, and the day is played with it.** A walk-in who comes at that minute or
   later is turned away at the door, and the summary says "Your own time". The charts, the hall, the
-  list, the warning, **Suggest** and the earlier plan all follow it.
+  list, the warnings, **Suggest** and the earlier plan all follow it.
 - **A time that's too late gives way to the picked day's own.** It's too late if it would let in a
   walk-in who's never served, or is after the last counter stops taking them. The summary and a line
   under the choice say so. It stays chosen, and is used once the plan, the numbers or the day allow it.
@@ -84,7 +88,7 @@ block, so it's much slower when few blocks help.
 - A counter doesn't hold back for someone who's yet to come, even with a booking. Help is a service
   like any other: it's never cut off, and can make a break late.
 - **A counter that helps walk-ins counts as taking them,** so the last admission may be as late as the
-  end of its block. The twenty days, the switch and the warning all play the second lines.
+  end of its block. The twenty days, the switch and the warnings all play the second lines.
 - **Second lines never change the appointment times or their places.** Helping appointments adds no
   slots, and slots run on across touching appointments blocks as though they were one.
 - **Touching blocks join only if their work and their second line are the same.** A block keeps its
@@ -138,9 +142,10 @@ These are proved too.
 
 - It lists each slot's time once, in order, with the right number of places.
 - Neither the last admission nor a second line ever changes the slots.
-- The warning's list has exactly the times at which someone who booked waits over an hour, or is never
-  called, on a sample day. It has each once, earliest first, with the right number of days. It doesn't
-  cover a spare slot that nobody books on the sample days.
+- The first warning's list has exactly the times at which someone who booked waits over an hour, or is
+  never called, on a sample day. When there are slots to spare, the second's has exactly the other times
+  at which that happens with as many wanted as there are slots. Otherwise it's empty. No time is in
+  both, and each list has its times once, earliest first, with the right number of days.
 
 **The waits and the queue**
 
@@ -216,7 +221,7 @@ answers correctly. These are only tested too:
   as it was.
 - Time that a block gives up goes to the work next to it. Next to a break, the counter closes instead.
 - A block replaces whatever it lands on, even a break.
-- During a drag, the other nineteen days wait for the drop, and so does the warning. With the switch
+- During a drag, the other nineteen days wait for the drop, and so do the warnings. With the switch
   on, the door keeps its time until then, unless the picked day needs an earlier one.
 - Like a drag, a run of arrow keys puts back whatever the block has passed over. The run ends at any
   other key, a press on a lane, or another change to the plan.

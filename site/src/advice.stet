@@ -76,9 +76,9 @@ pub fn strain(setup: Setup, sample: SampleDay, door: Door) -> Int {
   hours = setup.plan.hours
   door_shuts = if door is :chosen(time) { time } else { hours.end() }
   slots = appointments.slots(setup.plan, setup.demand.slot_length)
-  visits = play(setup.plan, visitors_of(setup, slots, sample), door_shuts).visits
-  unserved =
-    max(setup.demand.appointments_wanted - slots.size, 0) + visits.count(it => not it.is_served())
+  wanted = setup.demand.appointments_wanted
+  visits = play(setup.plan, visitors_of(setup, slots, sample, wanted), door_shuts).visits
+  unserved = max(wanted - slots.size, 0) + visits.count(it => not it.is_served())
   visits.sum(visit => (waiting.wait_of(visit, hours) else 0).pow(2))
     + unserved * unserved_as_wait.pow(2)
 }

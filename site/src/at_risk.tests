@@ -43,6 +43,21 @@ test "a time moves to the first warning once a sample day books it" {
   expect warnings_in(tab) == expected and figures(tab)[2] == "{min(wanted, 2)}"
 }
 
+// The counter calls at 09:00, 10:00 and 11:00, so every slot from 09:30 fails once they're all
+// booked.
+test "the second warning names five times, and leaves out those that the first only counts" {
+  demand = Demand { ..steady(appointments: each(1, 11)), appointment_minutes: 60 }
+  tab = open_with(Setup { plan: morning([block(0, :appointments, 900, 1200)]), demand })
+  named =
+    ["09:30", "09:45", "10:00", "10:15", "10:30"].map(it => "{it} on 20 of 20 days").join(", ")
+  expect warnings_in(tab)
+    == if demand.appointments_wanted == 1 {
+      ["{if_full}{named}, and 5 more."]
+    } else {
+      ["{as_booked}{named}, and 4 more.", "{if_full}11:45 on 20 of 20 days."]
+    }
+}
+
 fn sentence(opening: Str, times: [(Int, Int)]) -> List<Text> {
   if times.is_empty() { return [] }
   named =

@@ -115,12 +115,12 @@ fn Demand.visitors_in(self, hour: Int, line: Line, flow: Flow, day: SampleDay) -
   })
 }
 
-// Returns how long each person who wants an appointment would need.
-pub fn Demand.appointment_needs(self, day: SampleDay) -> List<Needs> {
-  claim result.size == @appointments_wanted
+// Returns how long each person would need, if this many wanted an appointment.
+pub fn Demand.appointment_needs(self, day: SampleDay, wanted: Size) -> List<Needs> {
+  claim result.size == wanted
 
   var rng = random.stream(day, Int(Line.appointments))
-  List.filled_by(@appointments_wanted, _ => vary(@appointment_minutes, @variety, edit rng))
+  List.filled_by(wanted, _ => vary(@appointment_minutes, @variety, edit rng))
 }
 
 // Most business is a little quicker than is typical, and some is much slower. The mean stays put,

@@ -45,7 +45,9 @@ test "sample days differ, and each is the same whenever it's made" {
 test "service times vary about the typical one" {
   demand = Demand { ..steady(appointments: 500), variety: each(Variety.ordinary, Variety.erratic) }
   var needs = List<Needs>()
-  for day in 1..=sample_days { needs.append(demand.appointment_needs(day)) }
+  for day in 1..=sample_days {
+    needs.append(demand.appointment_needs(day, demand.appointments_wanted))
+  }
 
   expect 11.8 < F64(needs.sum()) / F64(needs.size) < 12.2
   expect needs.any(minutes => minutes < 8) and needs.any(minutes => minutes > 20)

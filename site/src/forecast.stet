@@ -44,7 +44,7 @@ pub fn forecast(setup: Setup, sample: SampleDay, door_limit: Mark = minutes_a_da
   // The slots are the plan's, and the visitors are the sample day's.
   spec came = result.visitors()
   claim appointments.suit(setup.plan, result.slots, setup.demand.slot_length)
-  claim are_the_days_own(came, setup, result.slots, sample)
+  claim are_the_days_own(came, setup, result.slots, sample, setup.demand.appointments_wanted)
   claim rules.is_in_arrival_order(came)
   claim came.count(it => it.line == :appointments) + result.tally.no_slot
     == setup.demand.appointments_wanted
@@ -84,7 +84,7 @@ pub fn forecast(setup: Setup, sample: SampleDay, door_limit: Mark = minutes_a_da
   claim rules.are_kept(setup.plan, result.visits, result.rests)
 
   slots = appointments.slots(setup.plan, setup.demand.slot_length)
-  visitors = visitors_of(setup, slots, sample)
+  visitors = visitors_of(setup, slots, sample, setup.demand.appointments_wanted)
   last_admission = min(admission.last_admission(setup.plan, visitors), door_limit)
   day = play(setup.plan, visitors, last_admission)
   prove day.visits.map(visit => visit.visitor) == visitors
@@ -108,9 +108,10 @@ pub spec fn are_the_days_own(
   setup: Setup,
   slots: [Spell],
   sample: SampleDay,
+  wanted: Size,
 ) -> Bool {
   unbooked = setup.demand.unbooked_visitors(setup.plan.hours, sample)
-  booked = appointments.book(slots, setup.demand.appointment_needs(sample))
+  booked = appointments.book(slots, setup.demand.appointment_needs(sample, wanted))
   is_permutation(visitors, unbooked + booked)
 }
 
@@ -118,12 +119,11 @@ spec fn bookings_at(visitors: [Visitor], time: Int) -> Int {
   visitors.count(it => it.line == :appointments and it.arrives == time)
 }
 
-// Returns all who come to the office, whether or not they have booked.
-pub fn visitors_of(setup: Setup, slots: [Spell], sample: SampleDay) -> List<Visitor> {
+// Returns all who come to the office, whether or not they have booked, if `wanted` ask for a slot.
+pub fn visitors_of(setup: Setup, slots: [Spell], sample: SampleDay, wanted: Size) -> List<Visitor> {
   proved require every slot in slots { setup.plan.hours.has(slot.from) }
-  claim are_the_days_own(result, setup, slots, sample)
-  claim result.count(it => it.line == :appointments)
-    == min(slots.size, setup.demand.appointments_wanted)
+  claim are_the_days_own(result, setup, slots, sample, wanted)
+  claim result.count(it => it.line == :appointments) == min(slots.size, wanted)
   claim every time: Int {
     bookings_at(result, time) <= appointments.places_at(slots, time)
   }
@@ -132,7 +132,7 @@ pub fn visitors_of(setup: Setup, slots: [Spell], sample: SampleDay) -> List<Visi
   claim every visitor in result { setup.plan.hours.has(visitor.arrives) }
 
   var visitors = setup.demand.unbooked_visitors(setup.plan.hours, sample)
-  visitors.append(appointments.book(slots, setup.demand.appointment_needs(sample)))
+  visitors.append(appointments.book(slots, setup.demand.appointment_needs(sample, wanted)))
   visitors.sorted_by(visitor => visitor.arrives)
 }
 

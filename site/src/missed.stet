@@ -17,22 +17,68 @@ spec fn is_kept(visit: Visit) -> Bool {
 pub data MissedTime { time: Int, days: Int }
 
 // A day counts once, however many miss the time on it.
-spec fn days_missed(setup: Setup, door_shuts: Int, time: Int) -> Int {
+spec fn days_missed(setup: Setup, wanted: Size, door_shuts: Int, time: Int) -> Int {
   opaque
 
-  range_list(1, sample_days + 1).count(sample => missed_on(setup, sample, door_shuts).has(time))
+  range_list(1, sample_days + 1)
+    .count(sample => missed_on(setup, wanted, sample, door_shuts).has(time))
+}
+
+// The times that aren't kept as the sample days book them, and the others that wouldn't be if every
+// slot were booked.
+pub data Warnings { as_booked: List<MissedTime>, if_full: List<MissedTime> }
+
+spec fn names(times: [MissedTime], time: Int) -> Bool {
+  any it in times { it.time == time }
+}
+
+spec fn is_earliest_first(times: [MissedTime]) -> Bool {
+  every later in 0..times.size {
+    every earlier in 0..later { times[earlier].time < times[later].time }
+  }
 }
 
 // The door shuts at the same time on every day, even on one whose own last admission is earlier.
-pub fn missed_times(setup: Setup, door_shuts: Int) -> List<MissedTime> {
-  claim every it in result { it.days == days_missed(setup, door_shuts, it.time) > 0 }
+pub fn warnings(setup: Setup, door_shuts: Int) -> Warnings {
+  spec asked = setup.demand.appointments_wanted
+  spec places = appointments.slots(setup.plan, setup.demand.slot_length).size
   claim every time: Int {
-    if days_missed(setup, door_shuts, time) > 0 {
-      any it in result { it.time == time }
-    }
+    names(result.as_booked, time) == (days_missed(setup, asked, door_shuts, time) > 0)
   }
 
-  claim every i in 1..result.size { result[i - 1].time < result[i].time }
+  // With no slot to spare, the sample days book them all already.
+  claim every time: Int {
+    names(result.if_full, time)
+      == (places > asked
+        and days_missed(setup, places, door_shuts, time) > 0
+        and not names(result.as_booked, time))
+  }
+
+  claim every it in result.as_booked { it.days == days_missed(setup, asked, door_shuts, it.time) }
+  claim every it in result.if_full { it.days == days_missed(setup, places, door_shuts, it.time) }
+  claim is_earliest_first(result.as_booked) and is_earliest_first(result.if_full)
+
+  wanted = setup.demand.appointments_wanted
+  slot_count = appointments.slots(setup.plan, setup.demand.slot_length).size
+  as_booked = missed_times(setup, wanted, door_shuts)
+  if slot_count <= wanted { return Warnings { as_booked, if_full: [] } }
+  if_full = missed_times(setup, slot_count, door_shuts)
+    .filter(it => not as_booked.any(known => known.time == it.time))
+
+  Warnings { as_booked, if_full }
+}
+
+// Plays every sample day as if this many wanted an appointment.
+fn missed_times(setup: Setup, wanted: Size, door_shuts: Int) -> List<MissedTime> {
+  claim every it in result {
+    it.days == days_missed(setup, wanted, door_shuts, it.time) > 0
+  }
+
+  claim every time: Int {
+    if days_missed(setup, wanted, door_shuts, time) > 0 { names(result, time) }
+  }
+
+  claim is_earliest_first(result)
 
   var days = List<List<Int>>()
   for sample in 1..sample_days + 1 {
@@ -40,15 +86,17 @@ pub fn missed_times(setup: Setup, door_shuts: Int) -> List<MissedTime> {
       every time in missed { setup.plan.hours.has(time) }
     }
 
-    days.push(missed_on(setup, sample, door_shuts))
+    days.push(missed_on(setup, wanted, sample, door_shuts))
   }
 
   var found = List<MissedTime>()
   for time in setup.plan.hours.start()..setup.plan.hours.end() {
-    invariant every it in found { it.days == days_missed(setup, door_shuts, it.time) > 0 }
+    invariant every it in found {
+      it.days == days_missed(setup, wanted, door_shuts, it.time) > 0
+    }
 
     count = days.count(missed => missed.has(time))
-    prove count == days_missed(setup, door_shuts, time)
+    prove count == days_missed(setup, wanted, door_shuts, time)
     if count > 0 { found.push(MissedTime { time, days: count }) }
   }
 
@@ -56,9 +104,9 @@ pub fn missed_times(setup: Setup, door_shuts: Int) -> List<MissedTime> {
 }
 
 // Returns just the times at which a booking isn't kept on this day.
-fn missed_on(setup: Setup, sample: SampleDay, door_shuts: Int) -> List<Int> {
+fn missed_on(setup: Setup, wanted: Size, sample: SampleDay, door_shuts: Int) -> List<Int> {
   spec offered = appointments.slots(setup.plan, setup.demand.slot_length)
-  spec played = play(setup.plan, visitors_of(setup, offered, sample), door_shuts)
+  spec played = play(setup.plan, visitors_of(setup, offered, sample, wanted), door_shuts)
   claim every time: Int {
     result.has(time) == any visit in played.visits {
       visit.visitor.line == :appointments and visit.visitor.arrives == time and not is_kept(visit)
@@ -68,7 +116,7 @@ fn missed_on(setup: Setup, sample: SampleDay, door_shuts: Int) -> List<Int> {
   claim every time in result { setup.plan.hours.has(time) }
 
   slots = appointments.slots(setup.plan, setup.demand.slot_length)
-  visits = play(setup.plan, visitors_of(setup, slots, sample), door_shuts).visits
+  visits = play(setup.plan, visitors_of(setup, slots, sample, wanted), door_shuts).visits
   visits.filter(is_broken_booking).map(visit => visit.visitor.arrives)
 }
 

@@ -4,10 +4,10 @@ import widgets/toasts
 import ./appointments { Opening }
 import ./clock { span_text, step, time_text }
 import ./demand { sample_days }
-import ./missed { MissedTime, missed_times }
+import ./missed { MissedTime }
 import ./planner
 
-// The warning names this many times, and only counts the rest.
+// A warning names this many times, and only counts the rest.
 const most_named = 5
 
 live openings = appointments.openings(planner.today.slots)
@@ -21,7 +21,7 @@ live door_line = if @door_shuts == planner.hours.start() {
   "Walk-ins are admitted until {time_text(@door_shuts)}"
 }
 
-live missed = missed_times(planner.saved, planner.saved_last_admission)
+live warnings = missed.warnings(planner.saved, planner.saved_last_admission)
 
 pub view Notice() {
   <section class="panel publish" aria-labelledby="publish-title">
@@ -57,9 +57,17 @@ pub view Notice() {
     <p class="supply">
       {supply(planner.today.slots.size, planner.setup.demand.appointments_wanted)}
     </p>
-    if not @missed.is_empty() { <p class="missed danger">{warning(@missed)}</p> }
+    <Warning
+      lead="Times at which someone who booked waits over an hour or is never called"
+      times={@warnings.as_booked}
+    />
+    <Warning lead="At risk if every slot is booked" times={@warnings.if_full}/>
     <DoorChoices/>
   </section>
+}
+
+view Warning(lead: Str, times: [MissedTime]) {
+  if not times.is_empty() { <p class="missed danger">"{lead}: {listed(times)}."</p> }
 }
 
 view DoorChoices() {
@@ -98,11 +106,11 @@ fn supply(slots: Int, wanted: Int) -> Text {
   if slots > wanted { "{counts}, with {slots - wanted} to spare." } else { "{counts}." }
 }
 
-fn warning(times: [MissedTime]) -> Text {
+fn listed(times: [MissedTime]) -> Text {
   named = times[..min(times.size, most_named)]
   var parts = named.map(it => "{time_text(it.time)} on {it.days} of {sample_days} days")
   if times.size > named.size { parts.push("and {times.size - named.size} more") }
-  "Times at which someone who booked waits over an hour or is never called: {parts.join(", ")}."
+  parts.join(", ")
 }
 
 action copy_notice() {

@@ -84,7 +84,7 @@ test "the time that suits every sample day follows the plan" {
   expect tab.texts(css(".stamp")) == ["Walk-ins are admitted until 12:00"]
 }
 
-// What the warning says after its opening words, if there is one.
+// What the first warning says after its opening words, if there is one.
 fn warning_in(tab: BrowserTab) -> Text? {
   text = try tab.texts(css(".missed")).first()
   text.replace("Times at which someone who booked waits over an hour or is never called: ", "")
@@ -147,7 +147,10 @@ test "drawing a suggestion that strands someone brings a warning" {
   tab = open_with(pages.crowded_morning())
   tab.click("Suggest")
   wait(1s)
-  expect warning_in(tab) is none
+
+  // The counter has time for nine bookings, so only a fuller day would strand anyone.
+  at_risk = ["11:15", "11:30", "11:45"].map(time => "{time} on 20 of 20 days")
+  expect tab.texts(css(".missed")) == ["At risk if every slot is booked: {at_risk.join(", ")}."]
   tab.click("Draw it")
   expect warning_in(tab) == "11:45 on 20 of 20 days."
 }
