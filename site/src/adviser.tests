@@ -1,6 +1,6 @@
 import test_tabs { BrowserTab, css, open_tab, wait }
 import ./demand { Demand }
-import ./helpers { block, morning, steady }
+import ./helpers { at, block, morning, steady }
 import ./pages { blocks, choose_time, drag, figures, flip_switch, open_with }
 import ./plan { Line }
 
@@ -135,6 +135,37 @@ test "a suggestion's figures are the summary's, before and after, on the day tha
   tab.click("Draw it")
   after = summary(tab)
   expect promised == List.filled_by(4, i => "{before[i].replace(" min", "")} → {after[i]}")
+}
+
+test "a suggestion says that it would take her last admission away" {
+  plan = morning([block(0, :walk_ins, 900, 1200)])
+  tab = open_with(Setup { plan, demand: steady(walk_ins: 6, collections: 6) })
+  choose_time(tab, "11:30")
+  tab.click("Suggest")
+  wait(1s)
+  expect tab.is_visible("Give counter 1 to collections, 10:30–11:30")
+  expect effects(tab).last() == "Last admission 11:30 → 11:00"
+  expect tab.texts(css(".answer .danger")).last() == "11:00"
+
+  tab.click("Draw it")
+  expect tab.texts(css(".stamp")) == ["Walk-ins are admitted until 11:00"]
+    and figures(tab)[2] == "27"
+}
+
+test "a later last admission is marked as better, and one that stays has no row" {
+  tab = open_tab("/")
+  door = each(Door.automatic, :cautious, :chosen(at(1530)))
+  if door == :cautious { flip_switch(tab) }
+  if door is :chosen(_) { choose_time(tab, "15:30") }
+  tab.click("Suggest")
+  wait(1s)
+  expect tab.is_visible("Let counter 5 help walk-ins, 13:15–17:00")
+  (row, better) = (effects(tab).last(), tab.texts(css(".answer .success")).last())
+  match door {
+    :automatic => expect row == "Last admission 16:15 → 16:45" and better == "16:45"
+    :cautious => expect row == "Last admission 15:55 → 16:25" and better == "16:25"
+    :chosen(_) => expect row == "At the door 22 → 22"
+  }
 }
 
 test "a suggestion is withdrawn when the plan changes under it" {

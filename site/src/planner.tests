@@ -142,6 +142,17 @@ test "a control that's used on an outdated page changes at most the one field th
   expect stored == expected
 }
 
+test "a suggestion isn't drawn on numbers that this tab hasn't heard of" {
+  tab = open_tab("/")
+  tab.click("Suggest")
+  wait(1s)
+  var newer = example.setup()
+  newer.demand.walk_ins.minutes = 14
+  save_unheard(tab, newer)
+  tab.click("Draw it")
+  expect json.decode<Setup>(tab.stored(:local, "setup") else "") == newer
+}
+
 test "a time is refused if another tab's hours leave no room for it" {
   tab = open_with(small_morning())
   var newer = small_morning()
