@@ -168,6 +168,33 @@ test "a later last admission is marked as better, and one that stays has no row"
   }
 }
 
+// A morning's last admission, as its notice gives it.
+fn published(tab: BrowserTab) -> Text {
+  stamp = tab.texts(css(".stamp"))[0]
+  stamp.strip_prefix("Walk-ins are admitted until ") else "09:00"
+}
+
+test "on any morning, drawing a suggestion gives the last admission that it showed, or leaves it alone" {
+  set_time_limit(120s)
+  seed = u32(each(0..12))
+  demand = Demand { ..steady(walk_ins: 14, collections: 6, appointments: 6), variety: :erratic }
+  var plan = helpers.busy_morning(seed).0
+  plan.draw(block(0, :walk_ins, 900, 1100))
+  tab = open_with(Setup { plan, demand })
+  if seed % 3 == 1 { flip_switch(tab) }
+  if seed % 3 == 2 { choose_time(tab, "10:45") }
+  tab.click("Suggest")
+  for _ in 0..3 {
+    wait(1s)
+    if not tab.is_visible("Draw it") { break }
+    (rows, before) = (effects(tab), published(tab))
+    tab.click("Draw it")
+    after = published(tab)
+    expect rows.filter(it => it.starts_with("Last admission"))
+      == if after == before { [] } else { ["Last admission {before} → {after}"] }
+  }
+}
+
 test "a suggestion is withdrawn when the plan changes under it" {
   tab = open_lopsided()
   tab.click("Suggest")

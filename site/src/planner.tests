@@ -27,12 +27,10 @@ test "a tab that slept through another's save shows it once it's back in view" {
 type Save = block | number | hours | day | switch | own_time
 
 // It copies every key that's stored, so that one that's added later is covered too.
-test "whatever was saved while a tab slept, it wakes to show what a reload would" {
-  set_time_limit(120s)
-  tab = open_tab("/")
+fn save_elsewhere(tab: BrowserTab, save: Save) {
   other = open_tab("/", browser: "other")
   wait(1s)
-  match Save.all[each(0..6)] {
+  match save {
     :block => add_block(other, 1, "Walk-ins", "14:00", "16:00")
     :number => other.type("One every", "20 min")
     :hours => other.type("Closes", "16:00")
@@ -41,17 +39,34 @@ test "whatever was saved while a tab slept, it wakes to show what a reload would
     :own_time => choose_time(other, "15:30")
   }
 
-  tab.hide()
   for key in other.stored_keys(:local) {
     tab.store(:local, key, other.stored(:local, key), is_heard: false)
   }
+}
 
+test "whatever was saved while a tab slept, it wakes to show what a reload would" {
+  set_time_limit(120s)
+  tab = open_tab("/")
+  wait(1s)
+  tab.hide()
+  save_elsewhere(tab, Save.all[each(0..6)])
   tab.show()
   wait(1s)
   awake = tab.screen()
   tab.reload()
   wait(1s)
   expect awake == tab.screen()
+}
+
+test "whatever was saved unheard, a suggestion that's outdated by it isn't drawn" {
+  set_time_limit(120s)
+  tab = open_tab("/")
+  tab.click("Suggest")
+  save_elsewhere(tab, Save.all[each(0..6)])
+  expect tab.is_visible("Let counter 5 help walk-ins, 13:15–17:00")
+  newest = tab.stored(:local, "setup")
+  tab.click("Draw it")
+  expect tab.stored(:local, "setup") == newest
 }
 
 test "a tab that wakes keeps its steps to undo, unless they'd undo another tab's work" {
