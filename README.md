@@ -52,6 +52,9 @@ block, so it's much slower when few blocks help.
 - **A suggestion may take slots away, and shows what it takes.** It gives the number of slots if that
   changes, and each reason for being turned away unless it's zero both before and after. It's judged
   by the summary's figures, so flipping the switch withdraws it.
+- **A suggestion shows any change to the notice's last admission,** in a last row such as "Last admission
+  11:30 → 11:00". That goes for Automatic, the switch and her own time. Later is marked as better and
+  earlier as worse, but the time has no part in which block is suggested.
 - **A suggestion is drawn only once it has been on show for half a second.** An earlier press does
   nothing, whether by mouse, touch or key, and a held key counts as one press.
 - **A block may replace a break, and breaks may join,** since that's the supervisor's own edit and
@@ -156,8 +159,8 @@ These are proved too.
 
 **A suggestion**
 
-- Its waits, slots and reasons are the true ones before and after its block is drawn. Each plan is
-  played with the last admission that its own notice would give, which may be earlier than her time.
+- Its waits, slots, reasons and last admission are the true ones before and after its block is drawn.
+  Each plan is played with the time that its own notice would give, which may be earlier than hers.
 - It only changes time when its counter is already working, and never a break or a closed counter.
 - It does better on the picked day. Either it turns fewer away, even if waits grow. Or it turns as many
   away, and shortens the longest or the average wait without lengthening the other. That's checked on
@@ -232,7 +235,7 @@ answers correctly. These are only tested too:
 - The sample day that's picked and the switch for all twenty are saved, but aren't steps to undo.
 - Tabs share what's saved, with the picked day, the switch and her own time, and one that was hidden
   catches up when it's back in view. An edit to a block is dropped if another tab has changed the plan
-  meanwhile.
+  meanwhile, and a suggestion isn't drawn if it has changed the numbers, the day or the door either.
 - A tab that couldn't save says so, and keeps its own work in place of another tab's.
 - If the saved day can't be read, the page says so and shows the example.
 - No service takes less than a minute, so a typical time of 1 averages up to 1.2 when visitors vary.

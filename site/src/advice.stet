@@ -1,6 +1,7 @@
 // Looks for one block to draw that would make the day go better. A rough measure ranks the
 // candidates, and a full forecast decides.
 import ./appointments
+import ./clock { Mark }
 import ./day { play }
 import ./demand { SampleDay }
 import ./forecast { Setup, Tally, forecast, visitors_of }
@@ -83,7 +84,13 @@ pub fn strain(setup: Setup, sample: SampleDay, door: Door) -> Int {
     + unserved * unserved_as_wait.pow(2)
 }
 
-pub data Score { slots: Int, tally: Tally, longest_wait: Int, average_wait: Int }
+pub data Score {
+  slots: Int,
+  tally: Tally,
+  longest_wait: Int,
+  average_wait: Int,
+  last_admission: Mark,
+}
 
 pub fn Score.turned_away(self) -> Int { @tally.turned_away() }
 
@@ -94,6 +101,7 @@ spec fn Score.is_of(self, setup: Setup, sample: SampleDay, door: Door) -> Bool {
     and @tally == day.tally
     and @longest_wait == (waiting.longest_wait(day.visits, setup.plan.hours) else 0)
     and @average_wait == (waiting.average_wait(day.visits, setup.plan.hours) else 0)
+    and @last_admission == day.last_admission
 }
 
 fn score(setup: Setup, sample: SampleDay, door: Door) -> Score {
@@ -105,6 +113,7 @@ fn score(setup: Setup, sample: SampleDay, door: Door) -> Score {
     tally: day.tally,
     longest_wait: waiting.longest_wait(day.visits, setup.plan.hours) else 0,
     average_wait: waiting.average_wait(day.visits, setup.plan.hours) else 0,
+    last_admission: day.last_admission,
   }
 }
 

@@ -44,6 +44,7 @@ fn figures(setup: Setup, sample: SampleDay, door: Door) -> Score {
     },
     longest_wait: waits.max() else 0,
     average_wait: (F64(waits.sum()) / F64(waits.size)).round().to_int() else 0,
+    last_admission: door_shuts,
   }
 }
 

@@ -2,7 +2,7 @@
 import icons { Icon }
 import tab
 import ./advice { Candidate, Suggestion }
-import ./clock { span_text }
+import ./clock { span_text, time_text }
 import ./demand { SampleDay }
 import ./forecast { Setup }
 import ./luck { Door }
@@ -85,12 +85,12 @@ fn note_key(event: KeyEvent) {
 fn take_next_step(click: PointerEvent) {
   // A screen reader may click with neither a pointer nor a key.
   began = @pressed_at.take() else click.time_stamp
-  if @suggestion is some(it) {
-    shown = @shown_at else return
-    if began - shown < time_to_read { return }
-    planner.make(:draw(it.block))
-  }
+  has_been_read = @shown_at is some(shown) and began - shown >= time_to_read
+  if @suggestion is not none and not has_been_read { return }
 
+  // Anything that another tab has saved withdraws the suggestion, whose figures would be wrong.
+  planner.read_again()
+  if has_been_read and @suggestion is some(it) { planner.make(:draw(it.block)) }
   @is_searching = true
 }
 
@@ -173,6 +173,14 @@ view Proposal(suggestion: Suggestion) {
     if after.slots != before.slots {
       <Effect label="Slots" before={before.slots} after={after.slots} is_more_better/>
     }
+    if after.last_admission != before.last_admission {
+      <Row
+        label="Last admission"
+        before={time_text(before.last_admission)}
+        after={time_text(after.last_admission)}
+        gain={after.last_admission - before.last_admission}
+      />
+    }
   </dl>
 }
 
@@ -183,11 +191,15 @@ view Reason(label: Str, before: Int, after: Int) {
 view Effect(label: Str, before: Int, after: Int, unit: Str = "", is_more_better: Bool = false) {
   gain = if is_more_better { after - before } else { before - after }
 
+  <Row label={label} before="{before}" after="{after}{unit}" gain={gain}/>
+}
+
+view Row(label: Str, before: Str, after: Str, gain: Int) {
   <div>
     <dt>{label}</dt>
     <dd>
       "{before} → "
-      <b class.success={gain > 0} class.danger={gain < 0}>"{after}{unit}"</b>
+      <b class.success={gain > 0} class.danger={gain < 0}>{after}</b>
     </dd>
   </div>
 }

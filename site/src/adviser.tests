@@ -22,7 +22,8 @@ test "the example's first suggestion is a second line" {
   tab.click("Suggest")
   wait(1s)
   expect tab.is_visible("Let counter 5 help walk-ins, 13:15–17:00")
-  expect effects(tab)[2..] == ["Turned away 14 → 3", "At the door 14 → 3"]
+  expect effects(tab)[2..]
+    == ["Turned away 14 → 3", "At the door 14 → 3", "Last admission 16:15 → 16:45"]
 }
 
 test "a suggestion shows the slots that it takes, and each reason for being turned away" {
@@ -36,6 +37,7 @@ test "a suggestion shows the slots that it takes, and each reason for being turn
     "With no slot 0 → 4",
     "At closing 0 → 1",
     "Slots 12 → 4",
+    "Last admission 10:30 → 11:30",
   ]
   expect tab.texts(css(".answer .danger")) == ["4", "1", "4"]
 }
@@ -45,7 +47,12 @@ test "a reason is shown even if it doesn't change, but the slots aren't" {
   tab = open_with(Setup { plan, demand: steady(walk_ins: 10, appointments: 2) })
   tab.click("Suggest")
   wait(1s)
-  expect effects(tab)[2..] == ["Turned away 14 → 2", "At the door 12 → 0", "With no slot 2 → 2"]
+  expect effects(tab)[2..] == [
+    "Turned away 14 → 2",
+    "At the door 12 → 0",
+    "With no slot 2 → 2",
+    "Last admission 10:45 → 12:00",
+  ]
 }
 
 test "a suggestion does what it says once it's drawn, and then there's no other" {
@@ -61,6 +68,7 @@ test "a suggestion does what it says once it's drawn, and then there's no other"
     "Average wait 34 → 10 min",
     "Turned away 12 → 0",
     "At the door 12 → 0",
+    "Last admission 10:45 → 12:00",
   ]
 
   tab.click("Draw it")
@@ -73,7 +81,10 @@ test "a suggestion does what it says once it's drawn, and then there's no other"
 test "a second line is suggested where no other work would help" {
   var demand = Demand { ..steady(appointments: 12), appointment_minutes: 10 }
   demand.collections.arrivals[9] = 1
-  (helps, words) = each<(Line?, Text)>((none, ""), (some(:walk_ins), " instead of walk-ins"))
+  (helps, words, door_rows) = each<(Line?, Text, List<Text>)>(
+    (none, "", []),
+    (some(:walk_ins), " instead of walk-ins", ["Last admission 12:00 → 09:00"]),
+  )
   tab = open_with(Setup {
     plan: morning([block(0, :appointments, 900, 1200, helps: helps)]),
     demand,
@@ -82,12 +93,13 @@ test "a second line is suggested where no other work would help" {
   tab.click("Suggest")
   wait(1s)
   expect tab.is_visible("Let counter 1 help collections{words}, 09:00–12:00")
-  expect effects(tab) == [
-    "Longest wait 180 → 10 min",
-    "Average wait 14 → 1 min",
-    "Turned away 1 → 0",
-    "At closing 1 → 0",
-  ]
+  expect effects(tab)
+    == [
+      "Longest wait 180 → 10 min",
+      "Average wait 14 → 1 min",
+      "Turned away 1 → 0",
+      "At closing 1 → 0",
+    ] + door_rows
 
   tab.click("Draw it")
   expect blocks(tab, 1) == ["Appointments, helps collections, 09:00–12:00"]
@@ -108,19 +120,31 @@ test "taking a second line away is suggested when the help does harm" {
   tab.click("Suggest")
   wait(1s)
   expect tab.is_visible("Stop counter 1 helping walk-ins, 09:00–10:00")
-  expect effects(tab)[2..] == ["Turned away 3 → 1", "At the door 0 → 1", "At closing 3 → 0"]
+  expect effects(tab)[2..] == [
+    "Turned away 3 → 1",
+    "At the door 0 → 1",
+    "At closing 3 → 0",
+    "Last admission 10:00 → 09:00",
+  ]
 
   tab.click("Draw it")
   expect blocks(tab, 1) == ["Appointments, 09:00–10:00"]
 }
 
 // The longest wait, the average wait and the number turned away, as the summary has them. Then come
-// those stopped at the door, which is the only reason when everyone is a walk-in.
+// those stopped at the door, which is the only reason when everyone is a walk-in, and the last
+// admission.
 fn summary(tab: BrowserTab) -> List<Text> {
   average = tab.texts(css("#longest-wait dd:last-child"))[0]
   reasons = tab.texts(css("#turned-away dd:last-child"))[0]
   at_the_door = reasons.replace(" at the door", "").replace("Everyone is served", "0")
-  [figures(tab)[1], average.replace(" on average", ""), figures(tab)[3], at_the_door]
+  [
+    figures(tab)[1],
+    average.replace(" on average", ""),
+    figures(tab)[3],
+    at_the_door,
+    figures(tab)[0],
+  ]
 }
 
 test "a suggestion's figures are the summary's, before and after, on the day that's picked" {
@@ -134,7 +158,7 @@ test "a suggestion's figures are the summary's, before and after, on the day tha
   (promised, before) = (tab.texts(css(".answer dd")), summary(tab))
   tab.click("Draw it")
   after = summary(tab)
-  expect promised == List.filled_by(4, i => "{before[i].replace(" min", "")} → {after[i]}")
+  expect promised == List.filled_by(5, i => "{before[i].replace(" min", "")} → {after[i]}")
 }
 
 test "a suggestion says that it would take her last admission away" {
@@ -240,7 +264,7 @@ test "a suggestion is withdrawn when she chooses a time, and the next one is pla
     "At the door 22 → 22",
   ]
   tab.click("Draw it")
-  expect figures(tab)[0] == "15:30" and summary(tab) == ["81 min", "22 min", "22", "22"]
+  expect summary(tab) == ["81 min", "22 min", "22", "22", "15:30"]
 }
 
 test "a suggestion is withdrawn when her time changes, or goes back to Automatic" {

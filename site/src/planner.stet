@@ -34,9 +34,13 @@ pub live own_time: Mark? = if @door is :chosen(time) { time } else { none }
 task catch_up {
   loop {
     await Window.wait_for(["visibilitychange", "pageshow"])
-    @store.read_again()
-    @choices.read_again()
+    read_again()
   }
+}
+
+pub fn read_again() {
+  @store.read_again()
+  @choices.read_again()
 }
 
 // An edit that's shown but not yet made, as in the middle of a drag.
