@@ -1,4 +1,4 @@
-import test_tabs { css, wait }
+import test_tabs { css, open_tab, wait }
 import ./helpers { block }
 import ./pages { open_with, small_morning }
 
@@ -27,4 +27,18 @@ test "the register marks those who were helped, and keeps them in their own line
   wait(1s)
   expect tab.texts(css("tbody td"))
     == ["11:00", "Collections", "0", "4", "11:00", "11:04", "Served by a helping counter"]
+}
+
+test "Escape closes a pop-up, and leaves the list open and as she set it" {
+  tab = open_tab("/")
+  tab.click("Show the list")
+  tab.click(css("#register [popovertarget]", text: each("Line", "Outcome", "Columns")))
+  unset = tab.texts(css("#register tr"))
+  tab.click(css("#register :popover-open label:first-of-type input"))
+  rows = tab.texts(css("#register tr"))
+  expect rows != unset and tab.count(css("#register :popover-open")) == 1
+
+  tab.press("escape")
+  expect tab.count(css("#register :popover-open")) == 0
+  expect tab.texts(css("#register tr")) == rows
 }
