@@ -28,6 +28,33 @@ test "the help opens from the menu and from its key" {
   expect tab.is_visible(css("dialog"))
 }
 
+// It finds them by their buttons, so that one that's added later is tried too.
+test "Escape closes every pop-up, from its button or from inside, and changes nothing else" {
+  set_time_limit(120s)
+  tab = open_with(small_morning())
+  tab.click("Show the list")
+  wait(1s)
+  (closed, openers) = (tab.screen(), css("[popovertarget]:focus, [aria-haspopup]:focus"))
+  var tried = 0
+  for _ in 0..tab.count(css("button:enabled, input, select, [tabindex='0']")) {
+    tab.press("tab")
+    if tab.count(openers) == 0 { continue }
+    tried += 1
+    for goes_inside in [false, true] {
+      tab.press("enter")
+      if goes_inside {
+        tab.press(if tab.count(css("[role=menu]")) > 0 { "down" } else { "tab" })
+      }
+
+      expect tab.screen() != closed
+      tab.press("escape")
+      expect tab.screen() == closed and tab.count(openers) == 1
+    }
+  }
+
+  expect tried >= tab.count(css("[popovertarget], [aria-haspopup]")) > 0
+}
+
 test "the page fits a phone and a tablet, even with the longest hours" {
   tab = open_tab("/")
   tab.resize(each(360, 800), 800)
