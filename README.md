@@ -57,6 +57,7 @@ block, so it's much slower when few blocks help.
   earlier as worse, but the time has no part in which block is suggested.
 - **A suggestion is drawn only once it has been on show for half a second.** An earlier press does
   nothing, whether by mouse, touch or key, and a held key counts as one press.
+- **Escape closes a pop-up in the list of visitors,** or cancels a drag if one is under way.
 - **A block may replace a break, and breaks may join,** since that's the supervisor's own edit and
   she can undo it. Undo doesn't outlast a reload.
 

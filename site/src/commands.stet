@@ -1,4 +1,5 @@
 // The keyboard's shortcuts.
+import page
 import widgets/shortcuts { Command }
 import ./drawing { Tool }
 import ./planner
@@ -27,7 +28,12 @@ pub var shows_help = false
 
 pub fn close_help() { @shows_help = false }
 
+// The toasts are in a manual popover, which is always open.
+const open_pop_up = ":popover-open:not([popover=manual])"
+
 pub fn press(event: KeyEvent) {
+  // A shortcut keeps its key from the browser, which needs Escape to close a pop-up.
+  if event.key == "Escape" and not drawing.is_dragging and page.exists(open_pop_up) { return }
   if @listener.press(event, all) is some(chosen) { run(chosen) }
 }
 

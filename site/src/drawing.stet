@@ -13,6 +13,8 @@ data Drag { pointer: Int, plan: Plan, grip: Grip, from: Int, from_x: F64 }
 
 var drag: Drag? = none
 
+pub live is_dragging = @drag is not none
+
 // Like a drag, a run of arrow keys counts from the plan that it began on. So whatever the block
 // passes over comes back.
 data KeyRun { plan: Plan, first: Block, latest: Block }

@@ -1,6 +1,6 @@
-import test_tabs { css, open_tab, wait }
+import test_tabs { css, open_tab, role, wait }
 import ./helpers { block }
-import ./pages { open_with, small_morning }
+import ./pages { blocks, hold_and_drag, open_with, small_morning }
 
 with test_tabs
 
@@ -34,11 +34,30 @@ test "Escape closes a pop-up, and leaves the list open and as she set it" {
   tab.click("Show the list")
   tab.click(css("#register [popovertarget]", text: each("Line", "Outcome", "Columns")))
   unset = tab.texts(css("#register tr"))
-  tab.click(css("#register :popover-open label:first-of-type input"))
+  tab.click(css("#register :popover-open label:last-of-type input"))
   rows = tab.texts(css("#register tr"))
   expect rows != unset and tab.count(css("#register :popover-open")) == 1
 
   tab.press("escape")
   expect tab.count(css("#register :popover-open")) == 0
   expect tab.texts(css("#register tr")) == rows
+}
+
+test "Escape cancels a drag first, even with a pop-up open" {
+  tab = open_with(small_morning())
+  tab.click("Show the list")
+  tab.click("Filter by Line")
+  hold_and_drag(tab, 4, 930, 1100)
+  expect blocks(tab, 4).size == 1 and tab.count(css("#register :popover-open")) == 1
+  tab.press("escape")
+  tab.pointer_up()
+  expect blocks(tab, 4).is_empty() and tab.is_disabled("Undo")
+}
+
+test "Escape leaves the search as she typed it" {
+  tab = open_with(small_morning())
+  tab.click("Show the list")
+  tab.type(role(:field, "Search"), "door")
+  tab.press("escape")
+  expect tab.value(role(:field, "Search")) == "door"
 }
