@@ -205,7 +205,7 @@ answers correctly. These are only tested too:
 - What a slid block leaves behind when there's no work beside it, which is compared with a model.
 - Which block a pointer takes hold of, how far a drag moves it, and that a run of arrow keys counts
   as one slide.
-- Erasing, undo, saving, opening an older plan, and what happens when two tabs are open.
+- Erasing, undo, Escape, saving, opening an older plan, and what happens when two tabs are open.
 
 ## Where the brief is silent
 

@@ -1,6 +1,5 @@
 // The panel that searches for a better plan, one block at a time.
 import icons { Icon }
-import tab
 import ./advice { Candidate, Suggestion }
 import ./clock { span_text, time_text }
 import ./demand { SampleDay }
@@ -62,14 +61,19 @@ const time_to_read = 500.0
 var shown_at: F64? = none
 
 task note_when_shown {
-  restart on @suggestion, tab.visible
+  restart on @suggestion
 
-  @shown_at = none
-  if @suggestion is none or not tab.visible { return }
+  loop {
+    @shown_at = none
+    if @suggestion is none { return }
 
-  // The first frame paints it, and on a busy page that frame's time may be long past.
-  _ = await Window.next_frame()
-  @shown_at = await Window.next_frame()
+    // The first frame paints it, and on a busy page that frame's time may be long past.
+    _ = await Window.next_frame()
+    @shown_at = await Window.next_frame()
+
+    // A hidden tab has no frames, so the time starts again once it's back in view.
+    await Window.wait_for(["visibilitychange"])
+  }
 }
 
 // A press counts from when it began, however late it's let go or the page hears of it.
