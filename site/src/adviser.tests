@@ -1,7 +1,7 @@
 import test_tabs { BrowserTab, css, open_tab, wait }
 import ./demand { Demand }
-import ./helpers { at, block, morning, steady }
-import ./pages { blocks, choose_time, drag, figures, flip_switch, open_with }
+import ./helpers { at, block, morning, one_walk_in, steady }
+import ./pages { blocks, choose_time, door_time, drag, figures, flip_switch, open_with }
 import ./plan { Line }
 
 with test_tabs
@@ -109,14 +109,7 @@ test "a second line is suggested where no other work would help" {
 
 // The walk-in is called at 09:10 and needs an hour, so the other three bookings are never called.
 test "taking a second line away is suggested when the help does harm" {
-  var demand = Demand { ..steady(appointments: 4), appointment_minutes: 10 }
-  demand.walk_ins.arrivals[9] = 1
-  demand.walk_ins.minutes = 60
-  tab = open_with(Setup {
-    plan: morning([block(0, :appointments, 900, 1000, helps: :walk_ins)]),
-    demand,
-  })
-
+  tab = open_with(one_walk_in(60))
   tab.click("Suggest")
   wait(1s)
   expect tab.is_visible("Stop counter 1 helping walk-ins, 09:00–10:00")
@@ -192,12 +185,6 @@ test "a later last admission is marked as better, and one that stays has no row"
   }
 }
 
-// A morning's last admission, as its notice gives it.
-fn published(tab: BrowserTab) -> Text {
-  stamp = tab.texts(css(".stamp"))[0]
-  stamp.strip_prefix("Walk-ins are admitted until ") else "09:00"
-}
-
 test "on any morning, drawing a suggestion gives the last admission that it showed, or leaves it alone" {
   set_time_limit(120s)
   seed = u32(each(0..12))
@@ -211,9 +198,9 @@ test "on any morning, drawing a suggestion gives the last admission that it show
   for _ in 0..3 {
     wait(1s)
     if not tab.is_visible("Draw it") { break }
-    (rows, before) = (effects(tab), published(tab))
+    (rows, before) = (effects(tab), door_time(tab))
     tab.click("Draw it")
-    after = published(tab)
+    after = door_time(tab)
     expect rows.filter(it => it.starts_with("Last admission"))
       == if after == before { [] } else { ["Last admission {before} → {after}"] }
   }

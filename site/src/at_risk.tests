@@ -1,17 +1,12 @@
 // The second warning under To publish, for times that only fail once every slot is booked.
-import test_tabs { BrowserTab, css, open_tab }
+import test_tabs { css, open_tab }
 import ./clock { time_text }
 import ./demand { Demand }
 import ./forecast { Setup, forecast }
 import ./helpers { block, busy_morning, morning, steady, unkept_times }
-import ./pages { choose_time, figures, flip_switch, open_with }
+import ./pages { as_booked, choose_time, figures, flip_switch, if_full, open_with, warnings_in }
 
 with test_tabs
-
-const as_booked = "Times at which someone who booked waits over an hour or is never called: "
-const if_full = "At risk if every slot is booked: "
-
-fn warnings_in(tab: BrowserTab) -> List<Text> { tab.texts(css(".missed")) }
 
 test "the example's spare slot is at risk with erratic visitors, which is neither printed nor copied" {
   tab = open_tab("/")

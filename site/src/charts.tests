@@ -1,7 +1,7 @@
 import test_tabs { BrowserTab, css, open_tab, role, wait }
 import ./forecast { Setup }
 import ./helpers { morning, steady }
-import ./pages { drag, figures, open_with, small_morning }
+import ./pages { drag, enter, figures, open_with, small_morning }
 
 with test_tabs
 
@@ -87,8 +87,7 @@ test "the door's label is between the lanes and the queue, where the peak's can'
   tab = open_tab("/")
   tab.resize(each(700, 1400), 1000)
   for minutes in [16, 10, 30, 60] {
-    tab.type("A walk-in", "{minutes}")
-    tab.press("tab")
+    enter(tab, "A walk-in", "{minutes}")
     if minutes == 16 {
       expect tab.texts(css(".peak, .door span")) == ["42 waiting at 13:25", "Door shuts 13:25"]
     }

@@ -60,6 +60,18 @@ pub fn steady(walk_ins: Int = 0, collections: Int = 0, appointments: Int = 0) ->
   }
 }
 
+// Counter 1 has appointments until 10:00 and helps walk-ins, of whom one comes at 09:00. Each
+// booking needs 10 minutes, so that walk-in is called at 09:10.
+pub fn one_walk_in(needs: Int, next: Block? = none, wanted: Int = 4, closes: Int = 12) -> Setup {
+  var demand = Demand { ..steady(appointments: wanted), appointment_minutes: 10 }
+  demand.walk_ins.arrivals[9] = 1
+  demand.walk_ins.minutes = needs
+  var plan =
+    Plan(Hours { opens: 9, closes }, [block(0, :appointments, 900, 1000, helps: :walk_ins)])
+  if next is some(it) { plan.draw(it) }
+  Setup { plan, demand }
+}
+
 // Two hours on one counter, with eight erratic walk-ins in each. If it opens at 17:00 and they need
 // 15 minutes, then sample day 1 alone has the earliest last admission. At 15:00 with 10, day 20
 // does.

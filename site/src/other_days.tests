@@ -4,7 +4,7 @@ import ./day
 import ./example
 import ./forecast { forecast }
 import ./helpers { erratic_shift }
-import ./pages { drag, figures, open_with, small_morning }
+import ./pages { drag, enter, figures, flip_switch, open_with, small_morning }
 
 with test_tabs
 
@@ -49,7 +49,7 @@ test "the verdict and the notice heed the first sample day, and the last" {
   wait(1s)
   expect tab.has_text(css(".verdict"), "{safest} would on all of them.")
   expect tab.count(css(".days button:nth-child({unlucky}).overrun")) == 1
-  tab.click("Shut the door in time for all 20 sample days")
+  flip_switch(tab)
   expect tab.texts(css(".stamp")) == ["Walk-ins are admitted until {safest}"]
 }
 
@@ -64,8 +64,7 @@ test "picking a day plays it through the plan" {
 
 test "a change is compared with the same sample day" {
   tab = open_tab("/")
-  tab.type("Wanted each day", "40")
-  tab.press("tab")
+  enter(tab, "Wanted each day", "40")
 
   // There are 37 slots, so one more is served and three go without.
   expect tab.texts(css("#served .badge")) == ["+1"]

@@ -1,10 +1,12 @@
 // The supervisor chooses the last admission, and the page plays the day with it.
 import test_tabs { BrowserTab, css, open_tab, role, wait }
 import ./clock { time_text }
-import ./demand { Demand }
 import ./forecast { Setup }
-import ./helpers { at, block, morning, steady }
-import ./pages { blocks, choose_time, figures, flip_switch, hold_and_drag, open_with, set_second }
+import ./helpers { at, block, morning, one_walk_in, steady }
+import ./pages {
+  as_booked, blocks, choose_time, door_time, figures, flip_switch, hold_and_drag, open_with,
+  search_list, set_second, warnings_in,
+}
 
 with test_tabs
 
@@ -26,14 +28,6 @@ fn choice(tab: BrowserTab) -> Text {
 }
 
 fn caption(tab: BrowserTab) -> Text { tab.texts(css("#last-admission dd:last-child"))[0] }
-
-// The summary, the chart, the notice and its copy all give this time.
-fn expect_door(tab: BrowserTab, time: Str) {
-  expect tab.texts(css("#last-admission .figure, .door, .stamp"))
-    == ["{time}", "Door shuts {time}", "Walk-ins are admitted until {time}"]
-  tab.click("Copy")
-  expect (tab.copied() else "").lines()[2] == "Walk-ins are admitted until {time}"
-}
 
 test "the choice starts on Automatic, and offers every five minutes from opening to closing" {
   tab = open_tab("/")
@@ -60,7 +54,7 @@ test "the example is played with 15:30, even after a reload, until it's back on 
   times = tab.texts(css(".sheet li"))
   choose_time(tab, "15:30")
   if each(false, true) { tab.reload() }
-  expect_door(tab, "15:30")
+  expect door_time(tab) == "15:30"
   expect choice(tab) == "15:30" and caption(tab) == "Your own time"
   expect figures(tab) == ["15:30", "87 min", "187", "22"]
   expect tab.is_visible("24 min on average") and tab.is_visible("22 at the door")
@@ -68,7 +62,7 @@ test "the example is played with 15:30, even after a reload, until it's back on 
   expect tab.is_disabled("Undo") and tab.count(css(".summary .badge")) == 0
 
   choose_time(tab, "Automatic")
-  expect_door(tab, "16:15")
+  expect door_time(tab) == "16:15"
   expect figures(tab) == ["16:15", "87 min", "195", "14"]
   expect caption(tab) == "Clears their line on sample day 3"
 }
@@ -85,9 +79,7 @@ test "her time is printed and copied, but the choice isn't" {
 test "the board, the charts, the hall and the list all follow her time" {
   tab = open_example_at("15:30")
   tab.type("Time of day", "{at(1645)}")
-  tab.click("Show the list")
-  tab.type(css("#register input[type=search]"), "at the door")
-  wait(1s)
+  search_list(tab, "at the door")
   expect tab.count(css("tbody tr")) == 22
   expect tab.count(css(".played i:not([data-duty=rest])")) == 187
   expect not tab.name_of(css("#waits-16")).contains("Walk-ins")
@@ -141,9 +133,7 @@ test "a walk-in who comes at her time is the first to be turned away" {
   tab = open_steady_morning()
   choose_time(tab, "11:00")
   expect figures(tab) == ["11:00", "0 min", "12", "6"]
-  tab.click("Show the list")
-  tab.type(css("#register input[type=search]"), "at the door")
-  wait(1s)
+  search_list(tab, "at the door")
   expect tab.texts(css("tbody td:first-child"))
     == ["11:00", "11:10", "11:20", "11:30", "11:40", "11:50"]
 
@@ -166,16 +156,11 @@ test "a time that's outside the hours is ignored, until they include it again" {
 }
 
 test "shutting the door at opening time can save a booking, and the warning follows" {
-  var demand = Demand { ..steady(appointments: 4), appointment_minutes: 10 }
-  demand.walk_ins.arrivals[9] = 1
-  demand.walk_ins.minutes = 30
-  plan =
-    morning([block(0, :appointments, 900, 1000, helps: :walk_ins), block(0, :rest, 1000, 1030)])
-  tab = open_with(Setup { plan, demand })
-  expect tab.has_text(css(".missed"), "09:45 on 20 of 20 days.")
+  tab = open_with(one_walk_in(30, next: block(0, :rest, 1000, 1030)))
+  expect warnings_in(tab) == ["{as_booked}09:45 on 20 of 20 days."]
 
   choose_time(tab, "09:00")
-  expect tab.texts(css(".stamp")) == ["No walk-ins are admitted"] and tab.count(css(".missed")) == 0
+  expect tab.texts(css(".stamp")) == ["No walk-ins are admitted"] and warnings_in(tab).is_empty()
   expect figures(tab) == ["09:00", "0 min", "4", "1"] and tab.is_visible("1 at the door")
   expect caption(tab) == "Your own time"
 }
@@ -203,7 +188,7 @@ test "a time that would leave walk-ins unserved gives way to the day's own, and 
   expect caption(tab) == "Your own time" and tab.count(css(".too-late")) == 0
 
   choose_time(tab, "16:30")
-  expect_door(tab, "16:15")
+  expect door_time(tab) == "16:15"
   expect figures(tab) == ["16:15", "87 min", "195", "14"] and tab.is_visible("14 at the door")
   expect choice(tab) == "16:30" and caption(tab) == "Your 16:30 is too late on day 3"
   expect tab.texts(css(".too-late")) == [
@@ -227,7 +212,7 @@ test "a time that was too late is used once the plan or the day allows it" {
     expect tab.texts(css("#last-admission .badge")) == ["+15 min"]
   }
 
-  expect_door(tab, "16:30")
+  expect door_time(tab) == "16:30"
   expect caption(tab) == "Your own time" and tab.count(css(".too-late")) == 0
 }
 
@@ -244,7 +229,7 @@ test "a drag that makes her time too late lets in nobody who wouldn't be served"
 test "her time doesn't keep the door open once no counter takes walk-ins, even if none comes" {
   tab = open_with(Setup { plan: morning([block(0, :walk_ins, 900, 1000)]), demand: steady() })
   choose_time(tab, "11:00")
-  expect_door(tab, "10:00")
+  expect door_time(tab) == "10:00"
   expect caption(tab) == "Your 11:00 is too late on day 3"
   wait(1s)
   expect tab.is_visible("Shutting the door at 10:00 clears the line on all 20 sample days.")

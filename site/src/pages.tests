@@ -1,6 +1,7 @@
 // Steps that the page tests share.
 import json
-import test_tabs { BrowserTab, css, open_tab }
+import test_tabs { BrowserTab, css, open_tab, wait }
+import ./clock { Hours, time_text }
 import ./forecast { Setup }
 import ./helpers { at, block, morning, steady }
 
@@ -41,9 +42,21 @@ pub fn open_with(setup: Setup) -> BrowserTab {
   tab
 }
 
+// A typed number counts once the focus leaves its field.
+pub fn enter(tab: BrowserTab, field: Str, text: Str) {
+  tab.type(field, text)
+  tab.press("tab")
+}
+
 pub fn flip_switch(tab: BrowserTab) { tab.click("Shut the door in time for all 20 sample days") }
 
 pub fn choose_time(tab: BrowserTab, time: Str) { tab.type("Last admission", time) }
+
+pub fn search_list(tab: BrowserTab, words: Str) {
+  if tab.is_visible("Show the list") { tab.click("Show the list") }
+  tab.type(css("#register input[type=search]"), words)
+  wait(1s)
+}
 
 // Draws a block with the form, on a counter that's numbered as it is on the page.
 pub fn add_block(tab: BrowserTab, counter: Int, duty: Str, from: Str, to: Str, helps: Str? = none) {
@@ -63,11 +76,18 @@ pub fn set_second(tab: BrowserTab, name: Str, line: Str) {
   tab.click("Save")
 }
 
-// Puts the pointer on a morning's lane, which is numbered as it is on the page.
+fn hours_in(tab: BrowserTab) -> Hours {
+  Hours {
+    opens: tab.value("Opens").to_int() else panic("it's an hour"),
+    closes: tab.value("Closes").to_int() else panic("it's an hour"),
+  }
+}
+
+// Puts the pointer on a lane, which is numbered as it is on the page.
 pub fn point_at_time(tab: BrowserTab, lane: Int, time: Int) {
-  target = css("#lane-{lane}")
-  width = tab.bounding_box(target).width
-  tab.point_at(target, width * (F64(at(time) - at(900)) + 0.5) / 180.0, 15.0)
+  (target, hours) = (css("#lane-{lane}"), hours_in(tab))
+  minute_width = tab.bounding_box(target).width / F64(hours.length())
+  tab.point_at(target, (F64(at(time) - hours.start()) + 0.5) * minute_width, 15.0)
 }
 
 pub fn hold_and_drag(tab: BrowserTab, lane: Int, from: Int, to: Int) {
@@ -90,6 +110,30 @@ pub fn blocks(tab: BrowserTab, lane: Int) -> List<Text> {
 
 // The last admission, the longest wait, and the numbers served and turned away.
 pub fn figures(tab: BrowserTab) -> List<Text> { tab.texts(css(".summary .figure")) }
+
+// Returns the last admission, once it has checked that the summary, the chart, the notice, its copy
+// and the verdict on the twenty days all give the same one. It waits a second for that verdict.
+pub fn door_time(tab: BrowserTab) -> Text {
+  time = figures(tab)[0]
+  stamp = if time == time_text(hours_in(tab).start()) {
+    "No walk-ins are admitted"
+  } else {
+    "Walk-ins are admitted until {time}"
+  }
+
+  expect tab.texts(css(".door, .stamp")) == ["Door shuts {time}", stamp]
+  tab.click("Copy")
+  expect (tab.copied() else "").lines()[2] == stamp
+  wait(1s)
+  expect tab.has_text(css(".verdict"), "Shutting the door at {time} clears")
+  time
+}
+
+// The opening words of the first warning under To publish, and of the second.
+pub const as_booked = "Times at which someone who booked waits over an hour or is never called: "
+pub const if_full = "At risk if every slot is booked: "
+
+pub fn warnings_in(tab: BrowserTab) -> List<Text> { tab.texts(css(".missed")) }
 
 // Reads where an element starts and ends on a morning's axis, in minutes from 09:00.
 pub fn span_of(tab: BrowserTab, selector: Str) -> (F64, F64) {

@@ -2,7 +2,9 @@ import json
 import test_tabs { BrowserTab, css, open_tab, wait }
 import ./clock { Hours }
 import ./helpers { block, morning }
-import ./pages { add_block, blocks, choose_time, drag, flip_switch, open_with, small_morning }
+import ./pages {
+  add_block, blocks, choose_time, drag, enter, flip_switch, open_with, small_morning,
+}
 
 with test_tabs
 
@@ -146,8 +148,7 @@ test "a control that's used on an outdated page changes at most the one field th
       expected.plan.hours.closes = 11
     }
     :number => {
-      tab.type("A walk-in", "7")
-      tab.press("tab")
+      enter(tab, "A walk-in", "7")
       expected.demand.walk_ins.minutes = 7
     }
   }

@@ -1,6 +1,6 @@
-import test_tabs { css, open_tab, role, wait }
+import test_tabs { css, open_tab, role }
 import ./helpers { block }
-import ./pages { blocks, hold_and_drag, open_with, small_morning }
+import ./pages { blocks, hold_and_drag, open_with, search_list, small_morning }
 
 with test_tabs
 
@@ -11,8 +11,7 @@ test "the register says what became of each visitor, and who never came" {
     == ["09:10", "Walk-ins", "2", "1", "09:12", "09:24", "Served"]
   expect tab.has_text(css("#register"), "1 who found no appointment slot")
 
-  tab.type(css("#register input[type=search]"), "turned away")
-  wait(1s)
+  search_list(tab, "turned away")
   expect tab.texts(css("tbody td:first-child"))
     == ["11:00", "11:10", "11:20", "11:30", "11:30", "11:40", "11:50"]
   expect tab.count(css("tbody tr"), showing: "Turned away at closing") == 2
@@ -22,9 +21,7 @@ test "the register marks those who were helped, and keeps them in their own line
   var setup = small_morning()
   setup.plan.draw(block(3, :appointments, 1100, 1110, helps: :collections))
   tab = open_with(setup)
-  tab.click("Show the list")
-  tab.type(css("#register input[type=search]"), "helping")
-  wait(1s)
+  search_list(tab, "helping")
   expect tab.texts(css("tbody td"))
     == ["11:00", "Collections", "0", "4", "11:00", "11:04", "Served by a helping counter"]
 }

@@ -1,10 +1,13 @@
 // Whole days with second lines, from choosing them to what's published.
 import json
-import test_tabs { BrowserTab, css, open_tab, role, wait }
+import test_tabs { BrowserTab, css, open_tab, role }
 import ./demand { Demand }
 import ./forecast { Setup }
-import ./helpers { at, block, morning, steady }
-import ./pages { add_block, blocks, figures, flip_switch, open_with, set_second, small_morning }
+import ./helpers { at, block, morning, one_walk_in, steady }
+import ./pages {
+  add_block, as_booked, blocks, drag, enter, figures, flip_switch, open_with, search_list,
+  set_second, small_morning, warnings_in,
+}
 
 with test_tabs
 
@@ -15,20 +18,13 @@ fn open_with_counter_5_helping() -> BrowserTab {
   tab
 }
 
-fn search_list(tab: BrowserTab, words: Str) {
-  if tab.is_visible("Show the list") { tab.click("Show the list") }
-  tab.type(css("#register input[type=search]"), words)
-  wait(1s)
-}
-
 type Column = arrived | line | waited | counter | called
 
 fn listed(tab: BrowserTab, column: Column) -> List<Text> {
   tab.texts(css("tbody td:nth-child({Int(column) + 1})"))
 }
 
-const missed_0945 =
-  "Times at which someone who booked waits over an hour or is never called: 09:45 on 20 of 20 days."
+const missed_0945 = "{as_booked}09:45 on 20 of 20 days."
 
 test "on the example, counter 5 helps 17 walk-ins, and a reload changes nothing" {
   set_time_limit(120s)
@@ -63,7 +59,7 @@ test "with every block of the example helping, all are served, and the slots are
   expect figures(tab) == ["17:00", "73 min", "209", "0"] and tab.is_visible("18 min on average")
   expect tab.texts(waits).filter_map(it => it.to_int()).max() == 16
   expect tab.texts(css(".sheet li")) == times and tab.has_text(css(".supply"), "37 slots")
-  expect tab.count(css(".missed")) == 0
+  expect warnings_in(tab).is_empty()
 
   flip_switch(tab)
   expect figures(tab) is ["16:55", _, "208", "1"]
@@ -76,8 +72,7 @@ test "a counter only helps when the one that's given over to the line is busy" {
   tab.click("Show the list")
   expect listed(tab, :counter) == List.filled(18, "2")
 
-  tab.type("A walk-in", "15")
-  tab.press("tab")
+  enter(tab, "A walk-in", "15")
   expect listed(tab, :waited) == List.filled(18, "0")
   search_list(tab, "helping")
   expect listed(tab, :counter) == List.filled(9, "1")
@@ -85,18 +80,8 @@ test "a counter only helps when the one that's given over to the line is busy" {
     == ["09:10", "09:30", "09:50", "10:10", "10:30", "10:50", "11:10", "11:30", "11:50"]
 }
 
-// Four bookings of 10 minutes before a break, and one walk-in who comes at 09:00.
-fn open_with_one_walk_in(needs: Int) -> BrowserTab {
-  var demand = Demand { ..steady(appointments: 4), appointment_minutes: 10 }
-  demand.walk_ins.arrivals[9] = 1
-  demand.walk_ins.minutes = needs
-  plan =
-    morning([block(0, :appointments, 900, 1000, helps: :walk_ins), block(0, :rest, 1000, 1030)])
-  open_with(Setup { plan, demand })
-}
-
 test "a counter doesn't hold back for a booking, and its help makes the break late" {
-  tab = open_with_one_walk_in(25)
+  tab = open_with(one_walk_in(25, next: block(0, :rest, 1000, 1030)))
   expect figures(tab)[0] == "10:00"
   search_list(tab, "Appointments")
   expect listed(tab, :called) == ["09:00", "09:35", "09:45", "09:55"]
@@ -116,8 +101,8 @@ test "a counter doesn't hold back for a booking, and its help makes the break la
 }
 
 test "help that crowds out a booking brings a warning, and doesn't shut the door early" {
-  tab = open_with_one_walk_in(30)
-  expect figures(tab)[0] == "10:00" and tab.texts(css(".missed")) == [missed_0945]
+  tab = open_with(one_walk_in(30, next: block(0, :rest, 1000, 1030)))
+  expect figures(tab)[0] == "10:00" and warnings_in(tab) == [missed_0945]
   tab.press_in("Counter 1, Break, 10:00–10:30", "enter")
   expect tab.is_visible("On the sample day, this break runs 10:00–10:30.")
 }
@@ -126,16 +111,16 @@ test "helping appointments keeps the bookings and adds no slots, until it's undo
   plan = morning([block(0, :appointments, 900, 1000), block(1, :collections, 900, 1200)])
   demand = Demand { ..steady(appointments: 4), appointment_minutes: 25 }
   tab = open_with(Setup { plan, demand })
-  expect tab.texts(css(".missed")) == [missed_0945]
+  expect warnings_in(tab) == [missed_0945]
 
   set_second(tab, "Counter 2, Collections, 09:00–12:00", "Appointments")
   search_list(tab, "helping")
   expect listed(tab, :counter) == ["2", "2"] and listed(tab, :waited) == ["0", "0"]
   expect listed(tab, :called) == ["09:15", "09:45"]
-  expect tab.count(css(".missed")) == 0 and tab.is_visible("4 slots for 4 wanted.")
+  expect warnings_in(tab).is_empty() and tab.is_visible("4 slots for 4 wanted.")
 
   tab.click("Undo")
-  expect tab.texts(css(".missed")) == [missed_0945]
+  expect warnings_in(tab) == [missed_0945]
 }
 
 test "a second line splits an appointments block and leaves the notice alone" {
@@ -154,21 +139,11 @@ test "a second line splits an appointments block and leaves the notice alone" {
   expect blocks(tab, 1) == before and before[0] == "Appointments, 09:00–13:00"
 }
 
-// Drags along the example's fifth lane, which is eight hours long.
-fn drag_on_counter_5(tab: BrowserTab, from: Int, to: Int) {
-  lane = css("#lane-5")
-  minute_width = tab.bounding_box(lane).width / 480.0
-  tab.point_at(lane, F64(at(from) - at(900)) * minute_width, 15.0)
-  tab.pointer_down()
-  tab.point_at(lane, F64(at(to) - at(900)) * minute_width, 15.0)
-  tab.pointer_up()
-}
-
 test "second lines close up behind a break that slides, and a brush draws a block with none" {
   set_time_limit(120s)
   tab = open_with_counter_5_helping()
   tab.click("Move")
-  drag_on_counter_5(tab, 1250, 1420)
+  drag(tab, 5, 1250, 1420)
   expect blocks(tab, 5) == [
     "Collections, helps walk-ins, 09:00–14:00",
     "Break, 14:00–14:45",
@@ -177,7 +152,7 @@ test "second lines close up behind a break that slides, and a brush draws a bloc
   expect figures(tab)[1] == "75 min" and tab.is_visible("18 min on average")
 
   tab.click("Collections")
-  drag_on_counter_5(tab, 1000, 1100)
+  drag(tab, 5, 1000, 1100)
   expect blocks(tab, 5)[..3] == [
     "Collections, helps walk-ins, 09:00–10:00",
     "Collections, 10:00–11:00",

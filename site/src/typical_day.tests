@@ -1,12 +1,7 @@
-import test_tabs { BrowserTab, css }
-import ./pages { blocks, figures, open_with, small_morning }
+import test_tabs { css }
+import ./pages { blocks, enter, figures, open_with, small_morning }
 
 with test_tabs
-
-fn enter(tab: BrowserTab, field: Str, text: Str) {
-  tab.type(field, text)
-  tab.press("tab")
-}
 
 test "arrivals go to their own hour and line" {
   tab = open_with(small_morning())
