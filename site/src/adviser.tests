@@ -332,3 +332,20 @@ test "whatever happens during a search, it ends with the answer for the day as i
   first_words = tab.texts(css(".answer dd")).map(it => it.words().list()[0])
   expect first_words == summary(tab).map(it => it.words().list()[0])
 }
+
+test "a suggestion can make room for her time when that's too late" {
+  tab = open_tab("/")
+  choose_time(tab, "16:30")
+  tab.click("Suggest")
+  wait(1s)
+  expect tab.is_visible("Let counter 5 help walk-ins, 13:15–17:00")
+  expect effects(tab).has("Turned away 14 → 8")
+    and effects(tab).last() == "Last admission 16:15 → 16:30"
+
+  tab.click("Draw it")
+  expect figures(tab) == ["16:30", "81 min", "201", "8"] and tab.is_visible("Your own time")
+  wait(1s)
+  expect tab.texts(css(".verdict")) == [
+    "Shutting the door at 16:30 clears the line on 19 of 20 sample days. 16:25 would on all of them.",
+  ]
+}

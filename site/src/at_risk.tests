@@ -4,7 +4,9 @@ import ./clock { time_text }
 import ./demand { Demand }
 import ./forecast { Setup, forecast }
 import ./helpers { block, busy_morning, morning, steady, unkept_times }
-import ./pages { as_booked, choose_time, figures, flip_switch, if_full, open_with, warnings_in }
+import ./pages {
+  as_booked, choose_time, figures, flip_switch, hold_and_drag, if_full, open_with, warnings_in,
+}
 
 with test_tabs
 
@@ -80,4 +82,20 @@ test "on any morning, the warnings have just the times that aren't kept, as book
   setup.demand.appointments_wanted = forecast(setup, 1).slots.size
   second = unkept_times(setup, door_shuts).filter(((time, _)) => not first.any(it => it.0 == time))
   expect warnings_in(tab) == sentence(as_booked, first) + sentence(if_full, second)
+}
+
+test "the warnings wait for a drag's drop, though the notice doesn't" {
+  demand = Demand { ..steady(appointments: 4), appointment_minutes: 30 }
+  tab = open_with(Setup { plan: morning([block(0, :appointments, 900, 1000)]), demand })
+  at_first = warnings_in(tab)
+  expect at_first == ["{as_booked}09:30 on 20 of 20 days, 09:45 on 20 of 20 days."]
+
+  tab.click("Appointments")
+  hold_and_drag(tab, 1, 1000, 1159)
+  expect tab.count(css(".sheet li")) == 12 and figures(tab)[2] == "4"
+  expect warnings_in(tab) == at_first
+
+  tab.pointer_up()
+  named = ["10:15", "10:30", "10:45", "11:00", "11:15"].map(time => "{time} on 20 of 20 days")
+  expect warnings_in(tab) == ["{if_full}{named.join(", ")}, and 2 more."]
 }

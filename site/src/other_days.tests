@@ -4,7 +4,7 @@ import ./day
 import ./example
 import ./forecast { forecast }
 import ./helpers { erratic_shift }
-import ./pages { drag, enter, figures, flip_switch, open_with, small_morning }
+import ./pages { choose_time, drag, enter, figures, flip_switch, open_with, small_morning }
 
 with test_tabs
 
@@ -69,4 +69,31 @@ test "a change is compared with the same sample day" {
   // There are 37 slots, so one more is served and three go without.
   expect tab.texts(css("#served .badge")) == ["+1"]
   expect tab.texts(css("#turned-away .badge")) == ["+3"]
+}
+
+test "the days are judged by the notice's time, whether or not hers is too late for the picked day" {
+  tab = open_tab("/")
+  wait(1s)
+  tab.click("Day 5: last admission 15:55, longest wait 90 min")
+  choose_time(tab, "16:00")
+  expect figures(tab) == ["15:55", "90 min", "188", "21"]
+  expect tab.is_visible("Your 16:00 is too late on day 5")
+  expect tab.is_visible("Shutting the door at 15:55 clears the line on all 20 sample days.")
+
+  tab.click("Day 3: last admission 16:15, longest wait 87 min")
+  expect figures(tab) == ["16:00", "87 min", "193", "16"] and tab.is_visible("Your own time")
+  expect tab.has_text(css(".verdict"), "Shutting the door at 16:00 clears the line on 19 of 20")
+}
+
+test "until the days have been played again, they're judged by their own plan's time" {
+  tab = open_tab("/")
+  wait(1s)
+  tab.type("Closes", "16:00")
+  expect figures(tab)[0] == "14:50"
+  expect tab.has_text(css(".verdict"), "Shutting the door at 16:15 clears the line on 10 of 20")
+  flip_switch(tab)
+  expect tab.is_visible("Shutting the door at 15:55 clears the line on all 20 sample days.")
+  flip_switch(tab)
+  wait(1s)
+  expect tab.has_text(css(".verdict"), "Shutting the door at 14:50")
 }

@@ -234,3 +234,13 @@ test "her time doesn't keep the door open once no counter takes walk-ins, even i
   wait(1s)
   expect tab.is_visible("Shutting the door at 10:00 clears the line on all 20 sample days.")
 }
+
+test "a time that's outside the hours doesn't come back once the switch has been on" {
+  tab = open_example_at("15:30")
+  tab.type("Closes", "15:00")
+  expect choice(tab) == "Automatic" and figures(tab) == ["13:30", "87 min", "143", "28"]
+  flip_switch(tab)
+  flip_switch(tab)
+  tab.type("Closes", "17:00")
+  expect choice(tab) == "Automatic" and figures(tab) == ["16:15", "87 min", "195", "14"]
+}

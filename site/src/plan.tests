@@ -60,3 +60,23 @@ test "a saved plan can't be read if a second line doesn't go with its duty" {
   saved = json.encode(morning([block(0, :collections, 900, 1000, helps: :walk_ins)]))
   expect json.try_decode<Plan>(saved.replace("collections", each("walk_ins", "rest"))) is none
 }
+
+// A grid of five counters' cells, which are all alike but for the first counter's from 09:00 to
+// 10:00.
+fn saved_grid(drawn: Str, elsewhere: Str) -> Text {
+  rows = List.filled_by(5, counter => {
+    List
+      .filled_by(288, cell => if counter == 0 and 108 <= cell < 120 { drawn } else { elsewhere })
+      .join(",")
+  })
+
+  "[[{rows.join("],[")}]]"
+}
+
+// A tab that's still running an earlier build has to be able to read this too.
+test "a plan is saved as it always was" {
+  plan = morning([block(0, :collections, 900, 1000, helps: :walk_ins)])
+  (cells, seconds) = (saved_grid(`"collections"`, `"closed"`), saved_grid(`"walk_ins"`, "null"))
+  saved = `{"hours":{"opens":9,"closes":12},"cells":` + cells + `,"seconds":` + seconds + "}"
+  expect json.encode(plan) == saved and json.decode_saved<Plan>(saved) == plan
+}

@@ -1,6 +1,9 @@
 import test_tabs { css, open_tab, role }
-import ./helpers { block }
-import ./pages { blocks, hold_and_drag, open_with, search_list, small_morning }
+import ./forecast { Setup }
+import ./helpers { block, morning, steady }
+import ./pages {
+  blocks, figures, hold_and_drag, open_with, search_list, small_morning, warnings_in,
+}
 
 with test_tabs
 
@@ -57,4 +60,14 @@ test "Escape leaves the search as she typed it" {
   tab.type(role(:field, "Search"), "door")
   tab.press("escape")
   expect tab.value(role(:field, "Search")) == "door"
+}
+
+test "work after closing shows in the list, and brings no warning" {
+  var demand = steady(walk_ins: 2)
+  demand.walk_ins.minutes = 35
+  tab = open_with(Setup { plan: morning([block(0, :walk_ins, 900, 1200)]), demand })
+  expect figures(tab) == ["12:00", "25 min", "6", "0"] and warnings_in(tab).is_empty()
+  tab.click("Show the list")
+  expect tab.texts(css("tbody tr:last-child td"))
+    == ["11:30", "Walk-ins", "25", "1", "11:55", "12:30", "Served"]
 }

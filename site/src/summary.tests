@@ -1,5 +1,5 @@
 import test_tabs { css, open_tab }
-import ./pages { add_block, choose_time }
+import ./pages { add_block, blocks, choose_time, figures, set_second }
 
 with test_tabs
 
@@ -32,4 +32,32 @@ test "the lanes don't move when her time turns out to be too late" {
     choose_time(tab, "16:30")
     expect tab.bounding_box(css(".summary")).height == height
   }
+}
+
+test "a change is only compared with a day that has the same hours" {
+  tab = open_tab("/")
+  tab.type("Closes", "16:00")
+  expect figures(tab) == ["14:50", "87 min", "169", "19"]
+    and tab.count(css(".badge, .earlier")) == 0
+
+  set_second(tab, "Counter 5, Collections, 13:15–16:00", "Walk-ins")
+  expect tab.texts(css(".summary .badge")) == ["+25 min", "−6 min", "+7", "−7"]
+  expect tab.count(css(".earlier")) == 1
+
+  tab.type("Closes", "17:00")
+  expect blocks(tab, 5)[2..]
+    == ["Collections, helps walk-ins, 13:15–16:00", "Collections, 16:00–17:00"]
+  expect figures(tab) == ["16:35", "81 min", "201", "8"] and tab.count(css(".badge, .earlier")) == 0
+}
+
+test "with the counters cleared, everyone is turned away for their own line's reason" {
+  tab = open_tab("/")
+  tab.click("More")
+  tab.click("Clear the counters")
+  expect figures(tab)[3] == "209"
+  expect tab.is_visible("122 at the door, 36 with no slot, 51 at closing")
+  expect tab.is_visible("0 slots for 36 wanted, so 36 people get none.")
+  tab.click("Copy")
+  expect (tab.copied() else "").lines()
+    == ["Passport desk", "Open 09:00–17:00", "No walk-ins are admitted", "Appointment times: none"]
 }
