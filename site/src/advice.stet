@@ -6,13 +6,13 @@ import ./day { play }
 import ./demand { SampleDay }
 import ./forecast { Setup, Tally, forecast, visitors_of }
 import ./luck { Door, door_limit }
-import ./plan { Block, Counter, Duty, Line, Plan }
+import ./plan { Block, Counter, Duty, Line, Plan, Role }
 import ./waiting
 
 // Who works when is the supervisor's business, so advice only changes what a counter works on.
 pub fn keeps_the_rota(plan: Plan, block: Block) -> Bool {
   claim result
-    == (block.duty.line is not none and every minute in block.from..block.to {
+    == (block.role.duty.line is not none and every minute in block.from..block.to {
       plan.duty_at(block.counter, minute).line is not none
     })
 
@@ -20,7 +20,7 @@ pub fn keeps_the_rota(plan: Plan, block: Block) -> Bool {
     if plan.duty_at(block.counter, minute).line is none { return false }
   }
 
-  block.duty.line is not none
+  block.role.duty.line is not none
 }
 
 // Returns the blocks that are worth trying on a counter.
@@ -34,7 +34,7 @@ fn other_work(plan: Plan, counter: Counter) -> List<Block> {
   for from in plan.hours.start()..plan.hours.end() by 30 {
     for length in [30, 60, 120] {
       for duty in [Duty.appointments, :walk_ins, :collections] {
-        block = Block { counter, duty, from, to: from + length }
+        block = Block { counter, role: Role { duty }, from, to: from + length }
         is_new = plan.duty_at(counter, from) != duty and plan.duty_at(counter, block.to - 1) != duty
         if is_new and keeps_the_rota(plan, block) { found.push(block) }
       }
@@ -51,8 +51,8 @@ fn other_second_lines(plan: Plan, counter: Counter) -> List<Block> {
   var found = List<Block>()
   for block in plan.blocks_of(counter) {
     for second in second_choices {
-      if second != block.second and block.duty.allows(second) {
-        found.push(Block { ..block, second })
+      if second != block.role.second and block.role.duty.allows(second) {
+        found.push(Block { ..block, role: Role { ..block.role, second } })
       }
     }
   }

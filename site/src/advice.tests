@@ -95,12 +95,13 @@ test "each working block is tried whole with every other second line, and other 
     block(0, :appointments, 1030, 1155),
   ])
   tried = candidates(plan, 0)
-  expect tried.filter(it => it.duty == plan.duty_at(0, it.from) or it.second is not none) == [
-    block(0, :collections, 905, 1010),
-    block(0, :collections, 905, 1010, helps: :appointments),
-    block(0, :appointments, 1030, 1155, helps: :walk_ins),
-    block(0, :appointments, 1030, 1155, helps: :collections),
-  ]
+  expect tried.filter(it => it.role.duty == plan.duty_at(0, it.from) or it.role.second is not none)
+    == [
+      block(0, :collections, 905, 1010),
+      block(0, :collections, 905, 1010, helps: :appointments),
+      block(0, :appointments, 1030, 1155, helps: :walk_ins),
+      block(0, :appointments, 1030, 1155, helps: :collections),
+    ]
   expect tried.has(block(0, :walk_ins, 930, 1000))
 }
 

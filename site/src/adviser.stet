@@ -139,18 +139,18 @@ pub view Adviser() {
 // Says what drawing the block would change.
 fn instruction(plan: Plan, block: Block) -> Text {
   (counter, now) = ("counter {block.counter + 1}", plan.role_at(block.counter, block.from))
-  match (now.second, block.second) {
+  match (now.second, block.role.second) {
     (none, some(line)) => "Let {counter} help {line.plural()}"
     (some(was), some(line)) => "Let {counter} help {line.plural()} instead of {was.plural()}"
-    (some(was), none) if now.duty == block.duty => "Stop {counter} helping {was.plural()}"
-    else => "Give {counter} to {block.duty.label.lower_ascii()}"
+    (some(was), none) if now.duty == block.role.duty => "Stop {counter} helping {was.plural()}"
+    else => "Give {counter} to {block.role.duty.label.lower_ascii()}"
   }
 }
 
 view Proposal(suggestion: Suggestion) {
   (block, before, after) = (suggestion.block, suggestion.before, suggestion.after)
 
-  <p class="proposal" data-duty={block.duty.name}>
+  <p class="proposal" data-duty={block.role.duty.name}>
     "{instruction(planner.saved.plan, block)}, {span_text(block.from, block.to)}"
   </p>
   <dl>

@@ -2,7 +2,7 @@
 import widgets/dialog
 import ./clock { Mark, span_text, step, time_text }
 import ./edits { Edit }
-import ./plan { Block, Counter, Duty, Line, counter_count }
+import ./plan { Block, Counter, Duty, Line, Role, counter_count }
 import ./planner
 
 type Subject = new(Block) | existing(Block)
@@ -13,7 +13,7 @@ pub fn open(block: Block) { @subject = :existing(block) }
 
 pub fn open_new() {
   from = planner.hours.start()
-  @subject = :new(Block { counter: 0, duty: :walk_ins, from, to: from + 60 })
+  @subject = :new(Block { counter: 0, role: Role { duty: :walk_ins }, from, to: from + 60 })
 }
 
 pub fn close() { @subject = none }
@@ -35,8 +35,8 @@ task close_when_outdated {
 
 view BlockForm(block: Block, is_new: Bool = false) {
   var counter: Counter = block.counter
-  var duty = block.duty
-  var second = block.second
+  var duty = block.role.duty
+  var second = block.role.second
   var from: Mark = block.from
   var to: Mark = block.to
 
@@ -54,7 +54,8 @@ view BlockForm(block: Block, is_new: Bool = false) {
 
   fn save() {
     if @from >= @to { return }
-    entered = Block { counter: @counter, duty: @duty, second: @second, from: @from, to: @to }
+    role = Role { duty: @duty, second: @second }
+    entered = Block { counter: @counter, role, from: @from, to: @to }
     finish(if is_new { :draw(entered) } else { :reshape(block, entered) })
   }
 
@@ -97,7 +98,7 @@ view HowItWent(block: Block) {
     })
     <p class="muted">
       "On the sample day, this block serves {called.size.with_noun("visitor", "visitors")}"
-      if block.second is not none {
+      if block.role.second is not none {
         ", with {called.count(visit => visit.is_helped(planner.plan))} from its second line"
       }
       "."

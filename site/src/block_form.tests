@@ -96,7 +96,12 @@ test "any run of arrow keys leaves the plan as one change of the block's times w
   var rng = random.new(each(1..7)), plan = morning([block(0, :walk_ins, 900, 1200)])
   for _ in 0..12 {
     from = at(900) + 5 * rng.below(36)
-    plan.draw(Block { counter: 0, duty: Duty.all[rng.below(4)], from, to: from + 15 })
+    plan.draw(Block {
+      counter: 0,
+      role: Role { duty: Duty.all[rng.below(4)] },
+      from,
+      to: from + 15,
+    })
   }
 
   held = plan.block_at(0, at(1030)) else panic("counter 1 is open all morning")

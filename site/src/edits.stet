@@ -1,6 +1,6 @@
 // The changes that can be made to a plan, and the one that a drag along a lane stands for.
 import ./clock { Hours, minutes_a_day, step }
-import ./plan { Block, Counter, Duty, Plan, Role }
+import ./plan { Block, Counter, Duty, Plan, Role, closed }
 
 // A reshaped block stays on its counter, and may get other times and another role.
 pub type Edit = draw(Block) | reshape(before: Block, after: Block)
@@ -11,7 +11,7 @@ pub fn Edit.block(self) -> Block {
   }
 }
 
-pub fn erase(block: Block) -> Edit { :draw(block.given_to(Role { duty: :closed })) }
+pub fn erase(block: Block) -> Edit { :draw(Block { ..block, role: closed }) }
 
 spec fn covers(block: Block, counter: Counter, minute: Int) -> Bool {
   counter == block.counter and block.has(minute)
@@ -37,7 +37,7 @@ pub fn Edit.apply(self, edit plan: Plan) {
     every counter: Counter {
       every minute in 0..minutes_a_day {
         if covers(@block(), counter, minute) {
-          plan.drawn_at(counter, minute) == @block().role()
+          plan.drawn_at(counter, minute) == @block().role
         } else {
           @gives_up(counter, minute)
             or plan.drawn_at(counter, minute) == was.drawn_at(counter, minute)
@@ -56,7 +56,7 @@ pub fn Edit.apply(self, edit plan: Plan) {
       neighbor =
         was.role_at(before.counter, if minute < after.from { before.from - 1 } else { before.to })
       after.has(minute)
-        or (role != before.role()
+        or (role != before.role
           and role.duty != :rest
           and (neighbor.duty.line is none or role == neighbor))
     }
@@ -77,20 +77,20 @@ fn close_up(edit plan: Plan, before: Block, after: Block) {
   earlier = heir(plan, before, before.from - 1, before.to)
   later = heir(plan, before, before.to, before.from - 1)
   if after.from > before.from {
-    plan.draw(Block { ..before.given_to(earlier), to: min(after.from, before.to) })
+    plan.draw(Block { ..before, role: earlier, to: min(after.from, before.to) })
   }
 
   if after.to < before.to {
-    plan.draw(Block { ..before.given_to(later), from: max(after.to, before.from) })
+    plan.draw(Block { ..before, role: later, from: max(after.to, before.from) })
   }
 }
 
 // Returns the role that takes over on one side of a block. A break never grows that way. One that
 // opens or ends the day has no neighbor on that side, so the work on its other side takes over.
 fn heir(plan: Plan, block: Block, beside: Int, opposite: Int) -> Role {
-  is_break_at_edge = block.duty == :rest and not plan.hours.has(beside)
+  is_break_at_edge = block.role.duty == :rest and not plan.hours.has(beside)
   neighbor = plan.role_at(block.counter, if is_break_at_edge { opposite } else { beside })
-  if neighbor.duty == :rest { Role { duty: :closed } } else { neighbor }
+  if neighbor.duty == :rest { closed } else { neighbor }
 }
 
 spec fn is_within(block: Block, hours: Hours) -> Bool {
@@ -143,7 +143,7 @@ fn snapped(minutes: Int) -> Int { (minutes + snap / 2).floor_div(snap) * snap }
 pub fn Grip.dragged(self, hours: Hours, from: Int, to: Int) -> Edit {
   spec made = result.block()
   claim match self {
-    :brush(counter, duty) => result == :draw(Block { ..made, counter, duty, second: none })
+    :brush(counter, duty) => result == :draw(Block { ..made, counter, role: Role { duty } })
     :whole(block) => result == :reshape(block, Block { ..block, from: made.from, to: made.to })
       and made.length() == block.length()
     :start(block) => result == :reshape(block, Block { ..block, from: made.from })
@@ -154,7 +154,7 @@ pub fn Grip.dragged(self, hours: Hours, from: Int, to: Int) -> Edit {
     :brush(counter, duty) => {
       first = snapped(min(from, to)).clamp(hours.start(), hours.end() - snap)
       last = snapped(max(from, to)).clamp(first + snap, hours.end())
-      :draw(Block { counter, duty, from: first, to: last })
+      :draw(Block { counter, role: Role { duty }, from: first, to: last })
     }
     :whole(block) => slide(block, hours, snapped(to - from))
     :start(block) => start_at(block, hours, snapped(to))

@@ -101,16 +101,16 @@ test "an erased block leaves no second line behind" {
 // A model of a slide, on a list of the role in each minute of the morning.
 fn slide_slowly(take roles: List<Role>, moved: Block, by: Int) -> List<Role> {
   var from = moved.from - at(900), to = moved.to - at(900)
-  (left, right, closed) = (roles.get(from - 1), roles.get(to), Role { duty: :closed })
+  (left, right) = (roles.get(from - 1), roles.get(to))
   (behind, ahead) = if by > 0 { (left, right) } else { (right, left) }
-  next = behind else (if moved.duty == :rest { ahead else closed } else { closed })
+  next = behind else (if moved.role.duty == :rest { ahead else closed } else { closed })
   roles[from..to].fill(if next.duty == :rest { closed } else { next })
   for _ in 0..by.abs() {
     if by > 0 and to < 180 { (from, to) = (from + 1, to + 1) }
     if by < 0 and from > 0 { (from, to) = (from - 1, to - 1) }
   }
 
-  roles[from..to].fill(Role { duty: moved.duty, second: moved.second })
+  roles[from..to].fill(moved.role)
   roles
 }
 
@@ -132,7 +132,7 @@ test "a break that slides past another leaves it as it was" {
   tea = block(0, :rest, 1045, 1100)
   var plan = morning([block(0, :walk_ins, 900, 1200), coffee, tea])
   slide(coffee, hours, 75).apply(edit plan)
-  expect plan.blocks().filter(it => it.duty == :rest) == [tea, block(0, :rest, 1115, 1145)]
+  expect plan.blocks().filter(it => it.role.duty == :rest) == [tea, block(0, :rest, 1115, 1145)]
 }
 
 test "any drag stays within the hours and on its own counter" (

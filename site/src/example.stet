@@ -3,14 +3,14 @@
 import ./clock { Hours }
 import ./demand { Arrivals, Demand, Flow }
 import ./forecast { Setup }
-import ./plan { Block, Counter, Duty, Plan }
+import ./plan { Block, Counter, Duty, Plan, Role }
 
 pub fn setup() -> Setup {
   Setup {
     plan: Plan(Hours { opens: 9, closes: 17 }, [
       shift(0, :appointments),
       shift(1, :walk_ins),
-      Block { counter: 1, duty: :appointments, from: 9 * 60, to: 11 * 60 },
+      Block { counter: 1, role: Role { duty: :appointments }, from: 9 * 60, to: 11 * 60 },
       shift(2, :walk_ins),
       shift(3, :walk_ins),
       shift(4, :collections),
@@ -32,11 +32,11 @@ pub fn setup() -> Setup {
 }
 
 fn shift(counter: Counter, duty: Duty) -> Block {
-  Block { counter, duty, from: 9 * 60, to: 17 * 60 }
+  Block { counter, role: Role { duty }, from: 9 * 60, to: 17 * 60 }
 }
 
 fn lunch(counter: Counter, from: Int) -> Block {
-  Block { counter, duty: :rest, from, to: from + 45 }
+  Block { counter, role: Role { duty: :rest }, from, to: from + 45 }
 }
 
 fn from_nine(counts: [Arrivals]) -> [Arrivals; 24] {

@@ -4,14 +4,14 @@ import ./clock { Hours }
 import ./day { play }
 import ./demand { Demand, Flow }
 import ./forecast { Setup, forecast }
-import ./plan { Block, Counter, Duty, Line, Plan }
+import ./plan { Block, Counter, Duty, Line, Plan, Role }
 import ./visit { Visitor }
 
 // Reads a time that's written as 945 for 09:45.
 pub fn at(time: Int) -> Int { time / 100 * 60 + time % 100 }
 
 pub fn block(counter: Counter, duty: Duty, from: Int, to: Int, helps: Line? = none) -> Block {
-  Block { counter, duty, second: helps, from: at(from), to: at(to) }
+  Block { counter, role: Role { duty, second: helps }, from: at(from), to: at(to) }
 }
 
 pub fn comes(line: Line, time: Int, needs: Int) -> Visitor {
@@ -32,8 +32,7 @@ pub fn busy_morning(seed: u32, has_help: Bool = true) -> (Plan, List<Visitor>) {
     second = if has_help and duty.allows(line) { some(line) } else { none }
     plan.draw(Block {
       counter: rng.below(5),
-      duty,
-      second,
+      role: Role { duty, second },
       from,
       to: from + 5 * rng.between(1, 20),
     })

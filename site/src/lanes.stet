@@ -35,7 +35,7 @@ view Lane(counter: Counter) {
     if adviser.suggestion?.block is some(block) and block.counter == counter {
       <div
         class="suggested"
-        data-duty={block.duty.name}
+        data-duty={block.role.duty.name}
         style.left="{place(planner.hours, block.from)}%"
         style.width="{width(planner.hours, block.from, block.to)}%"
       ></div>
@@ -49,17 +49,17 @@ view DrawnBlock(block: Block) {
   <button
     class="block plain"
     id={id_of(block)}
-    data-duty={block.duty.name}
+    data-duty={block.role.duty.name}
     aria-label={describe(block)}
     style.left="{place(planner.hours, block.from)}%"
     style.width="{width(planner.hours, block.from, block.to)}%"
     on.click={if event.click_count == 0 { block_form.open(block) }}
     on.keydown={press_key(block, event)}
   >
-    <b>{block.duty.label}</b>
+    <b>{block.role.duty.label}</b>
     if @delay > 0 {
       <span class="delay">"{@delay} min late"</span>
-    } else if block.second is some(line) {
+    } else if block.role.second is some(line) {
       <span class="with-second">
         <span class="times">"{span_text(block.from, block.to)} · "</span>
         <span class="second">"helps {line.plural()}"</span>
@@ -96,8 +96,8 @@ fn keep_focus_on(block: Block) {
 }
 
 fn describe(block: Block) -> Text {
-  helps = block.second.map(line => ", helps {line.plural()}") else ""
-  "Counter {block.counter + 1}, {block.duty.label}{helps}, {span_text(block.from, block.to)}"
+  helps = block.role.second.map(line => ", helps {line.plural()}") else ""
+  "Counter {block.counter + 1}, {block.role.duty.label}{helps}, {span_text(block.from, block.to)}"
 }
 
 // Each service and break where it really fell, which shows the overruns and the idle time.

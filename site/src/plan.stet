@@ -34,14 +34,9 @@ pub fn Duty.allows(self, second: Line?) -> Bool {
 // What a counter is given over to, and the line that it helps when nobody is waiting in its own.
 pub data Role { duty: Duty, second: Line? = none } where duty.allows(second)
 
-pub data Block { counter: Counter, duty: Duty, second: Line? = none, from: Mark, to: Mark }
-  where from < to and duty.allows(second)
+pub const closed = Role { duty: :closed }
 
-pub fn Block.role(self) -> Role { Role { duty: @duty, second: @second } }
-
-pub fn Block.given_to(self, role: Role) -> Block {
-  Block { ..self, duty: role.duty, second: role.second }
-}
+pub data Block { counter: Counter, role: Role, from: Mark, to: Mark } where from < to
 
 pub fn Block.has(self, minute: Int) -> Bool { @from <= minute < @to }
 pub fn Block.length(self) -> Int { @to - @from }
@@ -119,14 +114,14 @@ pub spec fn Plan.is_drawn_on(self, before: Plan, block: Block) -> Bool {
     every minute in 0..minutes_a_day {
       is_inside = counter == block.counter and block.has(minute)
       @drawn_at(counter, minute)
-        == if is_inside { block.role() } else { before.drawn_at(counter, minute) }
+        == if is_inside { block.role } else { before.drawn_at(counter, minute) }
     }
   }
 }
 
 // What's drawn at a minute, whether or not the office is open then.
 pub spec fn Plan.drawn_at(self, counter: Counter, minute: Int) -> Role {
-  if minute < 0 or minute >= minutes_a_day { return Role { duty: :closed } }
+  if minute < 0 or minute >= minutes_a_day { return closed }
   Role { duty: @cells[counter][minute / step], second: @seconds[counter][minute / step] }
 }
 
@@ -137,7 +132,7 @@ pub fn Plan.draw(edit self, block: Block) {
     every minute in @hours.start()..@hours.end() {
       is_inside = counter == block.counter and block.has(minute)
       @role_at(counter, minute)
-        == if is_inside { block.role() } else { (old self).role_at(counter, minute) }
+        == if is_inside { block.role } else { (old self).role_at(counter, minute) }
     }
   }
 
@@ -146,14 +141,15 @@ pub fn Plan.draw(edit self, block: Block) {
     invariant every counter: Counter {
       every other in 0..cells_a_day {
         is_drawn = counter == block.counter and first <= other < cell
-        @cells[counter][other] == if is_drawn { block.duty } else { (old @cells)[counter][other] }
+        @cells[counter][other]
+            == if is_drawn { block.role.duty } else { (old @cells)[counter][other] }
           and @seconds[counter][other]
-            == if is_drawn { block.second } else { (old @seconds)[counter][other] }
+            == if is_drawn { block.role.second } else { (old @seconds)[counter][other] }
       }
     }
 
-    @cells[block.counter][cell] = block.duty
-    @seconds[block.counter][cell] = block.second
+    @cells[block.counter][cell] = block.role.duty
+    @seconds[block.counter][cell] = block.role.second
   }
 }
 
@@ -161,8 +157,8 @@ pub fn Plan.draw(edit self, block: Block) {
 pub fn Plan.block_from(self, counter: Counter, from: Mark) -> Block {
   require @hours.has(from)
   claim result.counter == counter and result.from == from and result.to <= @hours.end()
-  claim every minute in from..result.to { @role_at(counter, minute) == result.role() }
-  claim result.to == @hours.end() or @role_at(counter, result.to) != result.role()
+  claim every minute in from..result.to { @role_at(counter, minute) == result.role }
+  claim result.to == @hours.end() or @role_at(counter, result.to) != result.role
 
   role = @role_at(counter, from)
   var to = from + step
@@ -172,7 +168,7 @@ pub fn Plan.block_from(self, counter: Counter, from: Mark) -> Block {
     to += step
   }
 
-  Block { counter, duty: role.duty, second: role.second, from, to }
+  Block { counter, role, from, to }
 }
 
 // Returns when the counter's duty next changes, whatever its second lines are until then.
@@ -191,10 +187,10 @@ pub fn Plan.duty_ends(self, counter: Counter, from: Mark) -> Mark {
 
 // The counter has this role for the whole of the block, and for no longer on either side.
 pub spec fn Plan.is_one_block(self, block: Block) -> Bool {
-  block.duty != :closed
-    and (every minute in block.from..block.to { @role_at(block.counter, minute) == block.role() })
-    and @role_at(block.counter, block.from - 1) != block.role()
-    and @role_at(block.counter, block.to) != block.role()
+  block.role.duty != :closed
+    and (every minute in block.from..block.to { @role_at(block.counter, minute) == block.role })
+    and @role_at(block.counter, block.from - 1) != block.role
+    and @role_at(block.counter, block.to) != block.role
 }
 
 // Returns a counter's blocks in order, without the times when it's closed.
@@ -217,7 +213,7 @@ pub fn Plan.blocks_of(self, counter: Counter) -> List<Block> {
 
     block = @block_from(counter, from)
     from = block.to
-    if block.duty != :closed { blocks.push(block) }
+    if block.role.duty != :closed { blocks.push(block) }
   }
 
   blocks
