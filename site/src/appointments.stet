@@ -1,4 +1,5 @@
 // Cuts the plan's appointment blocks into the times to publish, and books people into them.
+import ./clock { Mark, step }
 import ./demand { SlotLength }
 import ./plan { Counter, Plan, counter_count }
 import ./rules
@@ -82,16 +83,25 @@ fn slots_of(plan: Plan, counter: Counter, length: SlotLength) -> List<Spell> {
 
   var found = List<Spell>(), from = plan.hours.start()
   while from < plan.hours.end() {
-    ends = plan.duty_ends(counter, from)
-    if plan.duty_at(counter, from) == :appointments and ends - from >= length {
+    if has_room(plan, counter, from, length) {
       found.push(Spell { counter, from, to: from + length })
       from += length
     } else {
-      from = ends
+      from += step
     }
   }
 
   found
+}
+
+fn has_room(plan: Plan, counter: Counter, from: Mark, length: SlotLength) -> Bool {
+  claim result == fits(plan, Spell { counter, from, to: from + length }, length)
+
+  for minute in from..from + length by step {
+    if plan.duty_at(counter, minute) != :appointments { return false }
+  }
+
+  true
 }
 
 // Gives each person a slot for as long as there are any. They come on time. If there are slots to

@@ -171,20 +171,6 @@ pub fn Plan.block_from(self, counter: Counter, from: Mark) -> Block {
   Block { counter, role, from, to }
 }
 
-// Returns when the counter's duty next changes, whatever its second lines are until then.
-pub fn Plan.duty_ends(self, counter: Counter, from: Mark) -> Mark {
-  require @hours.has(from)
-  claim from < result <= @hours.end()
-  claim every minute in from..result { @duty_at(counter, minute) == @duty_at(counter, from) }
-  claim result == @hours.end() or @duty_at(counter, result) != @duty_at(counter, from)
-
-  duty = @duty_at(counter, from)
-  var to = from + step
-  while to < @hours.end() and @duty_at(counter, to) == duty { to += step }
-
-  to
-}
-
 // The counter has this role for the whole of the block, and for no longer on either side.
 pub spec fn Plan.is_one_block(self, block: Block) -> Bool {
   block.role.duty != :closed
