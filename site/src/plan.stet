@@ -1,4 +1,5 @@
 // The supervisor's plan, which says what each counter does at each time of the day.
+import arrays
 import json { Json }
 import ./clock { Hours, Mark, minutes_a_day, step }
 
@@ -45,21 +46,11 @@ const cells_a_day = minutes_a_day / step
 
 // A counter has one role for each five minutes, so blocks can't overlap, and two that touch and
 // have the same role are one block. What's drawn outside the hours is kept, in case they widen.
-pub type Plan {
-  pub hours: Hours,
-  cells: [[Duty; cells_a_day]; counter_count],
-  // Each cell's second line. Plans that were saved before there were any lack this field.
-  seconds: [[Line?; cells_a_day]; counter_count] = [[none; cells_a_day]; counter_count],
-}
-  claim every counter in 0..counter_count {
-    every cell in 0..cells_a_day { @cells[counter][cell].allows(@seconds[counter][cell]) }
-  }
-
-pub Plan is Json
+pub type Plan { pub hours: Hours, cells: [[Role; cells_a_day]; counter_count] }
 
 // Later blocks are drawn over earlier ones.
 pub fn Plan.new(hours: Hours, blocks: [Block]) -> Plan {
-  var plan = Plan { hours, cells: [[Duty.closed; cells_a_day]; counter_count] }
+  var plan = Plan { hours, cells: [[closed; cells_a_day]; counter_count] }
   for block in blocks { plan.draw(block) }
 
   plan
@@ -73,18 +64,18 @@ pub fn Plan.duty_at(self, counter: Counter, minute: Int) -> Duty {
       :closed
     }
 
-  if @hours.has(minute) { @cells[counter][minute / step] } else { :closed }
+  if @hours.has(minute) { @cells[counter][minute / step].duty } else { :closed }
 }
 
 pub fn Plan.second_at(self, counter: Counter, minute: Int) -> Line? {
   claim result == if @hours.has(minute) { @drawn_at(counter, minute).second } else { none }
   claim @duty_at(counter, minute).allows(result)
 
-  if @hours.has(minute) { @seconds[counter][minute / step] } else { none }
+  if @hours.has(minute) { @cells[counter][minute / step].second } else { none }
 }
 
 pub fn Plan.role_at(self, counter: Counter, minute: Int) -> Role {
-  Role { duty: @duty_at(counter, minute), second: @second_at(counter, minute) }
+  if @hours.has(minute) { @cells[counter][minute / step] } else { closed }
 }
 
 // Whether the counter is given over to this line, or helps it.
@@ -122,7 +113,7 @@ pub spec fn Plan.is_drawn_on(self, before: Plan, block: Block) -> Bool {
 // What's drawn at a minute, whether or not the office is open then.
 pub spec fn Plan.drawn_at(self, counter: Counter, minute: Int) -> Role {
   if minute < 0 or minute >= minutes_a_day { return closed }
-  Role { duty: @cells[counter][minute / step], second: @seconds[counter][minute / step] }
+  @cells[counter][minute / step]
 }
 
 // Gives the block's time to its role, and changes nothing else.
@@ -136,21 +127,7 @@ pub fn Plan.draw(edit self, block: Block) {
     }
   }
 
-  first = block.from / step
-  for cell in first..block.to / step {
-    invariant every counter: Counter {
-      every other in 0..cells_a_day {
-        is_drawn = counter == block.counter and first <= other < cell
-        @cells[counter][other]
-            == if is_drawn { block.role.duty } else { (old @cells)[counter][other] }
-          and @seconds[counter][other]
-            == if is_drawn { block.role.second } else { (old @seconds)[counter][other] }
-      }
-    }
-
-    @cells[block.counter][cell] = block.role.duty
-    @seconds[block.counter][cell] = block.role.second
-  }
+  @cells[block.counter][block.from / step..block.to / step].fill(block.role)
 }
 
 // Returns the stretch that starts at `from`, and lasts until the counter's role changes.
@@ -225,4 +202,54 @@ pub fn Plan.has_block(self, block: Block) -> Bool {
   claim result == @is_one_block(block)
 
   @block_at(block.counter, block.from) == block
+}
+
+// A plan as it's saved. Its second lines are in a grid of their own, which plans from before there
+// were any lack.
+pub data SavedPlan {
+  hours: Hours,
+  cells: [[Duty; cells_a_day]; counter_count],
+  seconds: [[Line?; cells_a_day]; counter_count] = [[none; cells_a_day]; counter_count],
+}
+
+pub SavedPlan is Json
+
+pub Plan is StandIn {
+  fn stand_in(self) -> SavedPlan {
+    claim @is_saved_as(result)
+
+    SavedPlan {
+      hours: @hours,
+      cells: arrays.map(@cells, row => arrays.map(row, role => role.duty)),
+      seconds: arrays.map(@cells, row => arrays.map(row, role => role.second)),
+    }
+  }
+
+  fn from_stand_in(take saved: SavedPlan) -> Plan? {
+    claim if result is some(plan) { plan.is_saved_as(old saved) }
+    claim (result is none) == any counter: Counter {
+      any cell in 0..cells_a_day {
+        not (old saved).cells[counter][cell].allows((old saved).seconds[counter][cell])
+      }
+    }
+
+    var cells = [[closed; cells_a_day]; counter_count]
+    for counter in 0..counter_count {
+      for cell in 0..cells_a_day {
+        (duty, second) = (saved.cells[counter][cell], saved.seconds[counter][cell])
+        if not duty.allows(second) { return none }
+        cells[counter][cell] = Role { duty, second }
+      }
+    }
+
+    Plan { hours: saved.hours, cells }
+  }
+}
+
+spec fn Plan.is_saved_as(self, saved: SavedPlan) -> Bool {
+  @hours == saved.hours and every counter: Counter {
+    every cell, role in @cells[counter] {
+      role.duty == saved.cells[counter][cell] and role.second == saved.seconds[counter][cell]
+    }
+  }
 }
