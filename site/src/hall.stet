@@ -1,10 +1,10 @@
 // A picture of the office at one minute, with its counters and the people in its lines.
 import icons { Icon }
 import ./clock { time_text }
-import ./plan { Counter, Duty, Line, counter_count }
+import ./plan { Counter, Line, counter_count }
 import ./planner
 import ./playback
-import ./scene { Person }
+import ./scene { Activity, Person }
 
 // The floor's measurements, in the picture's own units.
 const floor_width = 330
@@ -61,8 +61,7 @@ view Floor() {
     for counter in 0..counter_count {
       <Booth
         counter={counter}
-        duty={scene.duty_of(planner.plan, planner.today, counter, playback.minute)}
-        helping={scene.line_helped(planner.plan, planner.today, counter, playback.minute)}
+        activity={scene.activity_of(planner.plan, planner.today, counter, playback.minute)}
       />
     }
     for line in [Line.walk_ins, :collections, :appointments] {
@@ -93,7 +92,9 @@ fn position(person: Person) -> (Int, Int)? {
   }
 }
 
-view Booth(counter: Counter, duty: Duty, helping: Line?) {
+view Booth(counter: Counter, activity: Activity) {
+  duty = activity.duty
+
   <g
     class="booth"
     data-duty={duty.name}
@@ -101,7 +102,7 @@ view Booth(counter: Counter, duty: Duty, helping: Line?) {
   >
     <rect class="window" x="-31" y="6" width="62" height="56" rx="5"/>
     <text class="numeral" y="20">{counter + 1}</text>
-    if helping is some(line) {
+    if activity.helping is some(line) {
       <rect class="helping" data-duty={line.name} x="-30" y="21.5" width="60" height="19"/>
       <text y="29.5">"Helping " <tspan x="0" y="38">{line.plural()}</tspan></text>
     } else {

@@ -3,25 +3,22 @@ import ./forecast { Forecast }
 import ./plan { Counter, Duty, Line, Plan }
 import ./waiting
 
-// What a counter is really doing, which may be the last block's work.
-pub fn duty_of(plan: Plan, day: Forecast, counter: Counter, minute: Int) -> Duty {
+// What a counter is really doing, which may be the last block's work. It's `helping` a line just
+// while it serves someone whom it called from its second.
+pub data Activity { duty: Duty, helping: Line? = none }
+
+pub fn activity_of(plan: Plan, day: Forecast, counter: Counter, minute: Int) -> Activity {
   for visit in day.visits {
     if visit.outcome is :served(service) and service.counter == counter and service.has(minute) {
-      return plan.duty_at(counter, service.from)
+      return Activity {
+        duty: plan.duty_at(counter, service.from),
+        helping: if visit.is_helped(plan) { visit.visitor.line } else { none },
+      }
     }
   }
 
   is_resting = day.rests.any(rest => rest.taken.counter == counter and rest.taken.has(minute))
-  if is_resting { :rest } else { plan.duty_at(counter, minute) }
-}
-
-// The line that a counter is helping, if its visitor was called from its second line.
-pub fn line_helped(plan: Plan, day: Forecast, counter: Counter, minute: Int) -> Line? {
-  visit = try day.visits.first_where(it => {
-    it.outcome is :served(service) and service.counter == counter and service.has(minute)
-  })
-
-  if visit.is_helped(plan) { visit.visitor.line } else { none }
+  Activity { duty: if is_resting { :rest } else { plan.duty_at(counter, minute) } }
 }
 
 // A place in a line counts from 0, at its front.
