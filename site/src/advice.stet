@@ -1,10 +1,8 @@
 // Looks for one block to draw that would make the day go better. A rough measure ranks the
 // candidates, and a full forecast decides.
-import ./appointments
 import ./clock { Mark }
-import ./day { play }
 import ./demand { SampleDay }
-import ./forecast { Setup, Tally, forecast, visitors_of }
+import ./forecast { Setup, Tally, forecast, turnout }
 import ./luck { Door, door_limit }
 import ./plan { Block, Counter, Duty, Line, Plan, Role }
 import ./waiting
@@ -76,12 +74,9 @@ const unserved_as_wait = 90
 pub fn strain(setup: Setup, sample: SampleDay, door: Door) -> Int {
   hours = setup.plan.hours
   door_shuts = if door is :chosen(time) { time } else { hours.end() }
-  slots = appointments.slots(setup.plan, setup.demand.slot_length)
-  wanted = setup.demand.appointments_wanted
-  visits = play(setup.plan, visitors_of(setup, slots, sample, wanted), door_shuts).visits
-  unserved = max(wanted - slots.size, 0) + visits.count(it => not it.is_served())
-  visits.sum(visit => (waiting.wait_of(visit, hours) else 0).pow(2))
-    + unserved * unserved_as_wait.pow(2)
+  day = turnout(setup, sample).play(setup.plan, door_shuts)
+  day.visits.sum(visit => (waiting.wait_of(visit, hours) else 0).pow(2))
+    + day.tally.turned_away() * unserved_as_wait.pow(2)
 }
 
 pub data Score {

@@ -1,3 +1,4 @@
+import ./day { play }
 import ./demand { Demand }
 import ./edits
 import ./example

@@ -115,12 +115,13 @@ fn Demand.visitors_in(self, hour: Int, line: Line, flow: Flow, day: SampleDay) -
   })
 }
 
-// Returns how long each person would need, if this many wanted an appointment.
-pub fn Demand.appointment_needs(self, day: SampleDay, wanted: Size) -> List<Needs> {
-  claim result.size == wanted
+// Returns how long each of this many people would need at an appointment. They're more than
+// `appointments_wanted` on a day that's played with every slot booked.
+pub fn Demand.appointment_needs(self, day: SampleDay, people: Size) -> List<Needs> {
+  claim result.size == people
 
   var rng = random.stream(day, Int(Line.appointments))
-  List.filled_by(wanted, _ => vary(@appointment_minutes, @variety, edit rng))
+  List.filled_by(people, _ => vary(@appointment_minutes, @variety, edit rng))
 }
 
 // Most business is a little quicker than is typical, and some is much slower. The mean stays put,

@@ -83,13 +83,9 @@ pub fn forecast(setup: Setup, sample: SampleDay, door_limit: Mark = minutes_a_da
   claim waiting.fit_the_hours(result.visits, setup.plan.hours)
   claim rules.are_kept(setup.plan, result.visits, result.rests)
 
-  slots = appointments.slots(setup.plan, setup.demand.slot_length)
-  visitors = visitors_of(setup, slots, sample, setup.demand.appointments_wanted)
-  last_admission = min(admission.last_admission(setup.plan, visitors), door_limit)
-  day = play(setup.plan, visitors, last_admission)
-  prove day.visits.map(visit => visit.visitor) == visitors
-  tally = count_up(day.visits, no_slot: max(setup.demand.appointments_wanted - slots.size, 0))
-  Forecast { slots, last_admission, visits: day.visits, rests: day.rests, tally }
+  coming = turnout(setup, sample)
+  own = admission.last_admission(setup.plan, coming.visitors)
+  coming.play(setup.plan, min(own, door_limit))
 }
 
 // Whatever limit is set, the slots are the same, and the door doesn't outlast the walk-ins'
@@ -119,8 +115,37 @@ spec fn bookings_at(visitors: [Visitor], time: Int) -> Int {
   visitors.count(it => it.line == :appointments and it.arrives == time)
 }
 
+// Who asks for an appointment: as many as were entered, or someone for every slot. A changed Demand
+// can't say the second, since a plan may have more slots than the 500 that can be wanted.
+pub type Uptake = as_entered | every_slot
+
+// The slots that a setup offers, and all who come to the office on one day, booked or not.
+pub type Turnout { slots: List<Spell>, pub readonly visitors: List<Visitor>, no_slot: Int }
+  claim rules.is_in_arrival_order(@visitors)
+
+pub fn turnout(setup: Setup, sample: SampleDay, uptake: Uptake = :as_entered) -> Turnout {
+  spec asked = if uptake == :every_slot {
+    result.slots.size
+  } else {
+    setup.demand.appointments_wanted
+  }
+
+  claim result.slots == appointments.slots(setup.plan, setup.demand.slot_length)
+  claim are_the_days_own(result.visitors, setup, result.slots, sample, asked)
+  claim every visitor in result.visitors { setup.plan.hours.has(visitor.arrives) }
+
+  slots = appointments.slots(setup.plan, setup.demand.slot_length)
+  wanted: Size = match uptake {
+    :as_entered => setup.demand.appointments_wanted
+    :every_slot => slots.size
+  }
+
+  visitors = visitors_of(setup, slots, sample, wanted)
+  Turnout { slots, visitors, no_slot: max(wanted - slots.size, 0) }
+}
+
 // Returns all who come to the office, whether or not they have booked, if `wanted` ask for a slot.
-pub fn visitors_of(setup: Setup, slots: [Spell], sample: SampleDay, wanted: Size) -> List<Visitor> {
+fn visitors_of(setup: Setup, slots: [Spell], sample: SampleDay, wanted: Size) -> List<Visitor> {
   proved require every slot in slots { setup.plan.hours.has(slot.from) }
   claim are_the_days_own(result, setup, slots, sample, wanted)
   claim result.count(it => it.line == :appointments) == min(slots.size, wanted)
@@ -134,6 +159,20 @@ pub fn visitors_of(setup: Setup, slots: [Spell], sample: SampleDay, wanted: Size
   var visitors = setup.demand.unbooked_visitors(setup.plan.hours, sample)
   visitors.append(appointments.book(slots, setup.demand.appointment_needs(sample, wanted)))
   visitors.sorted_by(visitor => visitor.arrives)
+}
+
+// The door shuts at just this time, even if that leaves a walk-in unserved.
+pub fn Turnout.play(self, plan: Plan, door_shuts: Mark) -> Forecast {
+  day = play(plan, @visitors, door_shuts)
+  prove day.visits.map(visit => visit.visitor) == @visitors
+  tally = count_up(day.visits, no_slot: @no_slot)
+  Forecast {
+    slots: @slots,
+    last_admission: door_shuts,
+    visits: day.visits,
+    rests: day.rests,
+    tally,
+  }
 }
 
 fn count_up(visits: [Visit], no_slot: Int = 0) -> Tally {

@@ -1,8 +1,9 @@
 // Finds the published times that can't be kept, by playing every sample day with one door.
 import ./appointments
+import ./clock { Mark }
 import ./day { play }
 import ./demand { SampleDay, sample_days }
-import ./forecast { Setup, visitors_of }
+import ./forecast { Setup, Uptake, turnout }
 import ./visit { Visit }
 
 // Someone who booked may be kept waiting for this many minutes.
@@ -17,11 +18,11 @@ spec fn is_kept(visit: Visit) -> Bool {
 pub data MissedTime { time: Int, days: Int }
 
 // A day counts once, however many miss the time on it.
-spec fn days_missed(setup: Setup, wanted: Size, door_shuts: Int, time: Int) -> Int {
+spec fn days_missed(setup: Setup, uptake: Uptake, door_shuts: Mark, time: Int) -> Int {
   opaque
 
   range_list(1, sample_days + 1)
-    .count(sample => missed_on(setup, wanted, sample, door_shuts).has(time))
+    .count(sample => missed_on(setup, uptake, sample, door_shuts).has(time))
 }
 
 // The times that aren't kept as the sample days book them, and the others that wouldn't be if every
@@ -39,43 +40,47 @@ spec fn is_earliest_first(times: [MissedTime]) -> Bool {
 }
 
 // The door shuts at the same time on every day, even on one whose own last admission is earlier.
-pub fn warnings(setup: Setup, door_shuts: Int) -> Warnings {
+pub fn warnings(setup: Setup, door_shuts: Mark) -> Warnings {
   spec asked = setup.demand.appointments_wanted
   spec places = appointments.slots(setup.plan, setup.demand.slot_length).size
   claim every time: Int {
-    names(result.as_booked, time) == (days_missed(setup, asked, door_shuts, time) > 0)
+    names(result.as_booked, time) == (days_missed(setup, :as_entered, door_shuts, time) > 0)
   }
 
   // With no slot to spare, the sample days book them all already.
   claim every time: Int {
     names(result.if_full, time)
       == (places > asked
-        and days_missed(setup, places, door_shuts, time) > 0
+        and days_missed(setup, :every_slot, door_shuts, time) > 0
         and not names(result.as_booked, time))
   }
 
-  claim every it in result.as_booked { it.days == days_missed(setup, asked, door_shuts, it.time) }
-  claim every it in result.if_full { it.days == days_missed(setup, places, door_shuts, it.time) }
+  claim every it in result.as_booked {
+    it.days == days_missed(setup, :as_entered, door_shuts, it.time)
+  }
+
+  claim every it in result.if_full {
+    it.days == days_missed(setup, :every_slot, door_shuts, it.time)
+  }
+
   claim is_earliest_first(result.as_booked) and is_earliest_first(result.if_full)
 
-  wanted = setup.demand.appointments_wanted
   slot_count = appointments.slots(setup.plan, setup.demand.slot_length).size
-  as_booked = missed_times(setup, wanted, door_shuts)
-  if slot_count <= wanted { return Warnings { as_booked, if_full: [] } }
-  if_full = missed_times(setup, slot_count, door_shuts)
+  as_booked = missed_times(setup, :as_entered, door_shuts)
+  if slot_count <= setup.demand.appointments_wanted { return Warnings { as_booked, if_full: [] } }
+  if_full = missed_times(setup, :every_slot, door_shuts)
     .filter(it => not as_booked.any(known => known.time == it.time))
 
   Warnings { as_booked, if_full }
 }
 
-// Plays every sample day as if this many wanted an appointment.
-fn missed_times(setup: Setup, wanted: Size, door_shuts: Int) -> List<MissedTime> {
+fn missed_times(setup: Setup, uptake: Uptake, door_shuts: Mark) -> List<MissedTime> {
   claim every it in result {
-    it.days == days_missed(setup, wanted, door_shuts, it.time) > 0
+    it.days == days_missed(setup, uptake, door_shuts, it.time) > 0
   }
 
   claim every time: Int {
-    if days_missed(setup, wanted, door_shuts, time) > 0 { names(result, time) }
+    if days_missed(setup, uptake, door_shuts, time) > 0 { names(result, time) }
   }
 
   claim is_earliest_first(result)
@@ -86,17 +91,17 @@ fn missed_times(setup: Setup, wanted: Size, door_shuts: Int) -> List<MissedTime>
       every time in missed { setup.plan.hours.has(time) }
     }
 
-    days.push(missed_on(setup, wanted, sample, door_shuts))
+    days.push(missed_on(setup, uptake, sample, door_shuts))
   }
 
   var found = List<MissedTime>()
   for time in setup.plan.hours.start()..setup.plan.hours.end() {
     invariant every it in found {
-      it.days == days_missed(setup, wanted, door_shuts, it.time) > 0
+      it.days == days_missed(setup, uptake, door_shuts, it.time) > 0
     }
 
     count = days.count(missed => missed.has(time))
-    prove count == days_missed(setup, wanted, door_shuts, time)
+    prove count == days_missed(setup, uptake, door_shuts, time)
     if count > 0 { found.push(MissedTime { time, days: count }) }
   }
 
@@ -104,9 +109,8 @@ fn missed_times(setup: Setup, wanted: Size, door_shuts: Int) -> List<MissedTime>
 }
 
 // Returns just the times at which a booking isn't kept on this day.
-fn missed_on(setup: Setup, wanted: Size, sample: SampleDay, door_shuts: Int) -> List<Int> {
-  spec offered = appointments.slots(setup.plan, setup.demand.slot_length)
-  spec played = play(setup.plan, visitors_of(setup, offered, sample, wanted), door_shuts)
+fn missed_on(setup: Setup, uptake: Uptake, sample: SampleDay, door_shuts: Mark) -> List<Int> {
+  spec played = play(setup.plan, turnout(setup, sample, uptake).visitors, door_shuts)
   claim every time: Int {
     result.has(time) == any visit in played.visits {
       visit.visitor.line == :appointments and visit.visitor.arrives == time and not is_kept(visit)
@@ -115,8 +119,7 @@ fn missed_on(setup: Setup, wanted: Size, sample: SampleDay, door_shuts: Int) -> 
 
   claim every time in result { setup.plan.hours.has(time) }
 
-  slots = appointments.slots(setup.plan, setup.demand.slot_length)
-  visits = play(setup.plan, visitors_of(setup, slots, sample, wanted), door_shuts).visits
+  visits = turnout(setup, sample, uptake).play(setup.plan, door_shuts).visits
   visits.filter(is_broken_booking).map(visit => visit.visitor.arrives)
 }
 
