@@ -247,7 +247,7 @@ answers correctly. These are only tested too:
 
 It's all in site/src. The files that have no vars or views hold the rules: start with rules.stet, which
 states them, and office.stet, which keeps them. forecast.stet goes from a setup to a day, luck.stet
-tries it on all twenty and says how the door is set, and missed.stet finds the bookings that can't be
+tries it on all twenty and says how the door is set, and unkept.stet finds the bookings that can't be
 kept. planner.stet has the state, and app.stet lays out the views. site/src/proofs has the arguments
 that an earlier door always works and that second lines change no slots, and the proofs/found at the
 top has the searches that `stet prove` saved.

@@ -3,7 +3,7 @@ import test_tabs { css, open_tab }
 import ./clock { time_text }
 import ./demand { Demand }
 import ./forecast { Setup, forecast }
-import ./helpers { block, busy_morning, morning, steady, unkept_times }
+import ./helpers { block, busy_morning, morning, steady, warn_slowly }
 import ./pages {
   as_booked, choose_time, figures, flip_switch, hold_and_drag, if_full, open_with, warnings_in,
 }
@@ -78,9 +78,9 @@ test "on any morning, the warnings have just the times that aren't kept, as book
   if seed % 3 == 2 { choose_time(tab, "09:45") }
   door_shuts = helpers.at(figures(tab)[0].replace(":", "").to_int() else panic("it's a time"))
 
-  first = unkept_times(setup, door_shuts)
+  first = warn_slowly(setup, door_shuts)
   setup.demand.appointments_wanted = forecast(setup, 1).slots.size
-  second = unkept_times(setup, door_shuts).filter(((time, _)) => not first.any(it => it.0 == time))
+  second = warn_slowly(setup, door_shuts).filter(((time, _)) => not first.any(it => it.0 == time))
   expect warnings_in(tab) == sentence(as_booked, first) + sentence(if_full, second)
 }
 

@@ -82,7 +82,7 @@ pub fn erratic_shift(opens: Int, minutes: Int) -> Setup {
 }
 
 // A plain model of a warning. It gives each time that isn't kept, and on how many days.
-pub fn unkept_times(setup: Setup, door_shuts: Int) -> List<(Int, Int)> {
+pub fn warn_slowly(setup: Setup, door_shuts: Int) -> List<(Int, Int)> {
   var days_by_time = Map<Int, Set<Int>>()
   for sample in 1..=20 {
     visitors = forecast(setup, sample).visits.map(visit => visit.visitor)

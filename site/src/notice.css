@@ -31,14 +31,14 @@ li { margin: 0; text-align: left; white-space: nowrap }
 li small { color: var(--primary-text); font-size: .75em }
 .supply { margin: .6rem 0 0; color: var(--muted-foreground); font-size: .9rem }
 
-.missed, .too-late { margin: .4rem 0 0; font-size: .9rem }
+.unkept, .too-late { margin: .4rem 0 0; font-size: .9rem }
 label { margin-top: .6rem; font-size: .9rem; font-weight: 400 }
 .own-time { display: flex; flex-direction: row; align-items: center; gap: .6rem }
 .own-time select { width: auto }
 
 /* Only the notice is printed, at a size to read from the street. */
 @media print {
-  header, .supply, .missed, .own-time, .too-late, label { display: none }
+  header, .supply, .unkept, .own-time, .too-late, label { display: none }
   .publish { padding: 0; border: 0; background: none }
   .sheet { background: none; color: black; font-size: 18pt }
   .sheet .stamp, li small { color: #7a1f3d }

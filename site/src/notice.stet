@@ -4,8 +4,8 @@ import widgets/toasts
 import ./appointments { Opening }
 import ./clock { span_text, step, time_text }
 import ./demand { sample_days }
-import ./missed { MissedTime }
 import ./planner
+import ./unkept { UnkeptTime }
 
 // A warning names this many times, and only counts the rest.
 const most_named = 5
@@ -21,7 +21,7 @@ live door_line = if @door_shuts == planner.hours.start() {
   "Walk-ins are admitted until {time_text(@door_shuts)}"
 }
 
-live warnings = missed.warnings(planner.saved, planner.saved_last_admission)
+live warnings = unkept.warnings(planner.saved, planner.saved_last_admission)
 
 pub view Notice() {
   <section class="panel publish" aria-labelledby="publish-title">
@@ -66,8 +66,8 @@ pub view Notice() {
   </section>
 }
 
-view Warning(lead: Str, times: [MissedTime]) {
-  if not times.is_empty() { <p class="missed danger">"{lead}: {listed(times)}."</p> }
+view Warning(lead: Str, times: [UnkeptTime]) {
+  if not times.is_empty() { <p class="unkept danger">"{lead}: {listed(times)}."</p> }
 }
 
 view DoorChoices() {
@@ -106,7 +106,7 @@ fn supply(slots: Int, wanted: Int) -> Text {
   if slots > wanted { "{counts}, with {slots - wanted} to spare." } else { "{counts}." }
 }
 
-fn listed(times: [MissedTime]) -> Text {
+fn listed(times: [UnkeptTime]) -> Text {
   named = times[..min(times.size, most_named)]
   var parts = named.map(it => "{time_text(it.time)} on {it.days} of {sample_days} days")
   if times.size > named.size { parts.push("and {times.size - named.size} more") }

@@ -124,7 +124,7 @@ test "the warning counts days, and not people" {
 }
 
 test "the warning names five times, earliest first, and counts the rest" {
-  // The counter calls at 09:00 and 10:00, so every booking from 09:30 is missed.
+  // The counter calls at 09:00 and 10:00, so no booking from 09:30 is kept.
   (until, ending) = each((1045, "."), (1100, ", and 1 more."))
   plan = morning([block(0, :appointments, 900, until)])
   tab = open_with(Setup {

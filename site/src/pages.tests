@@ -133,7 +133,7 @@ pub fn door_time(tab: BrowserTab) -> Text {
 pub const as_booked = "Times at which someone who booked waits over an hour or is never called: "
 pub const if_full = "At risk if every slot is booked: "
 
-pub fn warnings_in(tab: BrowserTab) -> List<Text> { tab.texts(css(".missed")) }
+pub fn warnings_in(tab: BrowserTab) -> List<Text> { tab.texts(css(".unkept")) }
 
 // Reads where an element starts and ends on a morning's axis, in minutes from 09:00.
 pub fn span_of(tab: BrowserTab, selector: Str) -> (F64, F64) {

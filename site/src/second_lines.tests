@@ -24,7 +24,7 @@ fn listed(tab: BrowserTab, column: Column) -> List<Text> {
   tab.texts(css("tbody td:nth-child({Int(column) + 1})"))
 }
 
-const missed_0945 = "{as_booked}09:45 on 20 of 20 days."
+const unkept_0945 = "{as_booked}09:45 on 20 of 20 days."
 
 test "on the example, counter 5 helps 17 walk-ins, and a reload changes nothing" {
   set_time_limit(120s)
@@ -102,7 +102,7 @@ test "a counter doesn't hold back for a booking, and its help makes the break la
 
 test "help that crowds out a booking brings a warning, and doesn't shut the door early" {
   tab = open_with(one_walk_in(30, next: block(0, :rest, 1000, 1030)))
-  expect figures(tab)[0] == "10:00" and warnings_in(tab) == [missed_0945]
+  expect figures(tab)[0] == "10:00" and warnings_in(tab) == [unkept_0945]
   tab.press_in("Counter 1, Break, 10:00–10:30", "enter")
   expect tab.is_visible("On the sample day, this break runs 10:00–10:30.")
 }
@@ -111,7 +111,7 @@ test "helping appointments keeps the bookings and adds no slots, until it's undo
   plan = morning([block(0, :appointments, 900, 1000), block(1, :collections, 900, 1200)])
   demand = Demand { ..steady(appointments: 4), appointment_minutes: 25 }
   tab = open_with(Setup { plan, demand })
-  expect warnings_in(tab) == [missed_0945]
+  expect warnings_in(tab) == [unkept_0945]
 
   set_second(tab, "Counter 2, Collections, 09:00–12:00", "Appointments")
   search_list(tab, "helping")
@@ -120,7 +120,7 @@ test "helping appointments keeps the bookings and adds no slots, until it's undo
   expect warnings_in(tab).is_empty() and tab.is_visible("4 slots for 4 wanted.")
 
   tab.click("Undo")
-  expect warnings_in(tab) == [missed_0945]
+  expect warnings_in(tab) == [unkept_0945]
 }
 
 test "a second line splits an appointments block and leaves the notice alone" {

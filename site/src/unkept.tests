@@ -1,15 +1,15 @@
 import ./clock { Hours }
 import ./demand { Demand }
 import ./forecast { forecast }
-import ./helpers { at, block, busy_morning, morning, steady, unkept_times }
+import ./helpers { at, block, busy_morning, morning, steady, warn_slowly }
 import ./plan { Plan }
 
-test "a day counts once for a time that two people miss" {
+test "a day counts once for a time that isn't kept for two people" {
   // Both counters call at 09:00 and 09:30, and have closed when they're free again.
   plan = morning([block(0, :appointments, 900, 1000), block(1, :appointments, 900, 1000)])
   demand = Demand { ..steady(appointments: 8), appointment_minutes: 30 }
   expect warnings(Setup { plan, demand }, at(900)).as_booked
-    == [MissedTime { time: at(930), days: 20 }, MissedTime { time: at(945), days: 20 }]
+    == [UnkeptTime { time: at(930), days: 20 }, UnkeptTime { time: at(945), days: 20 }]
 }
 
 test "walk-ins and collections who are never called aren't bookings" {
@@ -26,7 +26,7 @@ test "every slot is booked even if there are more than the 500 that can be wante
   demand = Demand { ..steady(appointments: 500), appointment_minutes: 6, slot_length: 5 }
   found = warnings(Setup { plan, demand }, at(600))
   expect found.as_booked.is_empty()
-  expect found.if_full == List.filled_by(119, i => MissedTime { time: at(1105) + 5 * i, days: 20 })
+  expect found.if_full == List.filled_by(119, i => UnkeptTime { time: at(1105) + 5 * i, days: 20 })
 }
 
 test "the times are those found by going through each day's visits" (seed: u32, sample: SampleDay) {
@@ -35,12 +35,12 @@ test "the times are those found by going through each day's visits" (seed: u32, 
   setup = Setup { plan: busy_morning(seed).0, demand }
   door_shuts = forecast(setup, sample).last_admission
   found = warnings(setup, door_shuts)
-  expect found.as_booked.map(it => (it.time, it.days)) == unkept_times(setup, door_shuts)
+  expect found.as_booked.map(it => (it.time, it.days)) == warn_slowly(setup, door_shuts)
 
-  // Whatever is wanted, every time that a full day would miss is in just one of the two.
+  // Whatever is wanted, every time that a full day wouldn't keep is in just one of the two.
   var full = copy setup
   full.demand.appointments_wanted = forecast(setup, 1).slots.size
-  at_risk = unkept_times(full, door_shuts)
+  at_risk = warn_slowly(full, door_shuts)
     .filter(((time, _)) => { not found.as_booked.any(it => it.time == time) })
   expect found.if_full.map(it => (it.time, it.days)) == at_risk
 }
