@@ -2,8 +2,8 @@
 // candidates, and a full forecast decides.
 import ./clock { Mark }
 import ./demand { SampleDay }
+import ./door { Door, door_limit }
 import ./forecast { Setup, Tally, forecast, turnout }
-import ./luck { Door, door_limit }
 import ./plan { Block, Counter, Duty, Line, Plan, Role }
 import ./waiting
 
@@ -69,12 +69,11 @@ pub fn with_block(take setup: Setup, block: Block) -> Setup {
 // Someone who isn't served counts for as much as a wait of this many minutes.
 const unserved_as_wait = 90
 
-// How hard the day is on its visitors, with the door left open unless she has chosen a time.
-// Squaring makes long waits count most.
+// How hard the day is on its visitors, where squaring makes long waits count most. Finding a last
+// admission for every block would be slow, so only her own time shuts the door before closing.
 pub fn strain(setup: Setup, sample: SampleDay, door: Door) -> Int {
   hours = setup.plan.hours
-  door_shuts = if door is :chosen(time) { time } else { hours.end() }
-  day = turnout(setup, sample).play(setup.plan, door_shuts)
+  day = turnout(setup, sample).play(setup.plan, door.limit(() => hours.end()))
   day.visits.sum(visit => (waiting.wait_of(visit, hours) else 0).pow(2))
     + day.tally.turned_away() * unserved_as_wait.pow(2)
 }

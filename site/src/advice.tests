@@ -1,5 +1,6 @@
 import ./day { play }
 import ./demand { Demand }
+import ./door { door_for }
 import ./edits
 import ./example
 import ./helpers { at, block, morning, steady }
@@ -65,8 +66,7 @@ test "a suggestion's figures are those of the sample day that was asked about" (
   set_time_limit(120s)
   demand = Demand { ..steady(walk_ins: 9, collections: 4, appointments: 6), variety: :erratic }
   var setup = Setup { plan: helpers.busy_morning(seed).0, demand }
-  door =
-    luck.door_for(setup.plan.hours, is_cautious, own_time.map(it => at(900) + 5 * (Int(it) % 37)))
+  door = door_for(setup.plan.hours, is_cautious, own_time.map(it => at(900) + 5 * (Int(it) % 37)))
   found = choose(setup, sample, door, candidates(setup.plan, seed % counter_count)) else return
   expect found.before == figures(setup, sample, door)
   edits.Edit.draw(found.block).apply(edit setup.plan)

@@ -3,8 +3,8 @@ import icons { Icon }
 import ./advice { Candidate, Suggestion }
 import ./clock { span_text, time_text }
 import ./demand { SampleDay }
+import ./door { Door }
 import ./forecast { Setup }
-import ./luck { Door }
 import ./plan { Block, Plan, counter_count }
 import ./planner
 

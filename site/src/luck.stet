@@ -1,6 +1,6 @@
 // Tries a setup on the other sample days, since one day's last admission may be a lucky one.
 import ./admission { can_shut_at, clears_line, strands_someone }
-import ./clock { Hours, Mark, minutes_a_day, step }
+import ./clock { Mark, step }
 import ./demand { SampleDay, sample_days }
 import ./forecast { Setup, forecast }
 import ./waiting
@@ -10,7 +10,7 @@ spec fn clears_day(setup: Setup, sample: SampleDay, time: Int) -> Bool {
   if forecast(setup, sample) returns day { clears_line(setup.plan, day.visitors(), time) }
 }
 
-spec fn overruns_day(setup: Setup, sample: SampleDay, time: Int) -> Bool {
+pub spec fn overruns_day(setup: Setup, sample: SampleDay, time: Int) -> Bool {
   if forecast(setup, sample) returns day { strands_someone(setup.plan, day.visitors(), time) }
 }
 
@@ -39,55 +39,6 @@ pub fn cautious_last_admission(setup: Setup) -> Mark {
   }
 
   unluckiest.last_admission
-}
-
-// How the last admission is set: by the picked day, to suit all twenty, or by the supervisor.
-pub type Door = automatic | cautious | chosen(Mark)
-
-// Her own time is ignored while it's outside the hours.
-pub fn door_for(hours: Hours, is_cautious: Bool, own_time: Mark?) -> Door {
-  claim (result == :cautious) == is_cautious
-  claim every time: Mark {
-    (result == :chosen(time))
-      == (not is_cautious and own_time == time and hours.start() <= time <= hours.end())
-  }
-
-  if is_cautious { return :cautious }
-  time = own_time else return :automatic
-  if hours.start() <= time <= hours.end() { :chosen(time) } else { :automatic }
-}
-
-// Returns the limit to give `forecast`, so that any day is played with the time on the notice. Her
-// own time is only a limit too, since a later door than the day's own would break its promise.
-pub fn door_limit(setup: Setup, door: Door) -> Mark {
-  claim every sample: SampleDay {
-    if forecast(setup, sample, door_limit: result) returns day {
-      match door {
-        :automatic => day.last_admission == forecast(setup, sample).last_admission
-        :cautious => day.last_admission == cautious_last_admission(setup)
-        :chosen(time) => if forecast(setup, sample) returns own {
-          day.last_admission == min(time, own.last_admission)
-        }
-      }
-    }
-  }
-
-  // Her time is only refused if it has to be, and then for the latest one that works.
-  claim every sample: SampleDay {
-    if door is :chosen(time) and forecast(setup, sample, door_limit: result) returns day {
-      every later: Mark {
-        if day.last_admission < later <= time and can_shut_at(setup.plan, later) {
-          overruns_day(setup, sample, later)
-        }
-      }
-    }
-  }
-
-  match door {
-    :automatic => minutes_a_day
-    :cautious => cautious_last_admission(setup)
-    :chosen(time) => time
-  }
 }
 
 pub data Trial { key sample: SampleDay, last_admission: Mark, longest_wait: Int }

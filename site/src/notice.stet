@@ -1,4 +1,5 @@
-// The notice for the office's door: the appointment times, and the last admission.
+// The notice for the office's door, with the appointment times and the last admission. Under it are
+// the warnings of times that aren't kept, and the choice of when the door shuts.
 import icons { Icon }
 import widgets/toasts
 import ./appointments { Opening }
@@ -21,7 +22,10 @@ live door_line = if @door_shuts == planner.hours.start() {
   "Walk-ins are admitted until {time_text(@door_shuts)}"
 }
 
-live warnings = unkept.warnings(planner.saved, planner.saved_last_admission)
+// The warnings play twenty days or more, so they wait for a drag's drop. Picking another day only
+// redoes them if it moves the door.
+live saved_door_shuts = planner.saved_day.last_admission
+live warnings = unkept.warnings(planner.saved, @saved_door_shuts)
 
 pub view Notice() {
   <section class="panel publish" aria-labelledby="publish-title">
@@ -73,14 +77,14 @@ view Warning(lead: Str, times: [UnkeptTime]) {
 view DoorChoices() {
   <label class="own-time">
     "Last admission"
-    <select value={planner.own_time} on.change={planner.choose_own_time(value)}>
+    <select value={planner.door.own_time()} on.change={planner.choose_own_time(value)}>
       <option value="">"Automatic"</option>
       for time in planner.hours.start()..=planner.hours.end() by step {
         <option value={time}>{time_text(time)}</option>
       }
     </select>
   </label>
-  if planner.own_time is some(own) and own > @door_shuts {
+  if planner.door.too_late_for(planner.today) is some(own) {
     <p class="too-late danger" role="status">
       "{time_text(own)} is too late for this plan on sample day {planner.sample}. The door shuts at "
       "{time_text(@door_shuts)} instead, so that every walk-in who's let in is served."
@@ -90,7 +94,7 @@ view DoorChoices() {
     <input
       type="checkbox"
       role="switch"
-      checked={planner.is_cautious}
+      checked={planner.door == :cautious}
       on.change={planner.set_cautious(checked)}
     />
     "Shut the door in time for all {sample_days} sample days"

@@ -1,5 +1,5 @@
 // The same plan on every sample day, since one day's last admission may be a lucky one.
-import ./clock { time_text }
+import ./clock { Mark, time_text }
 import ./demand { sample_days }
 import ./forecast { Setup }
 import ./luck { Trial }
@@ -25,23 +25,16 @@ task try_every_day {
 }
 
 pub view OtherDays() {
-  // All but her own time is from the trials, so that it agrees with itself while it's out of date.
-  live deciding_day = if planner.is_cautious {
-    @trials.min_by(trial => trial.last_admission)
-  } else {
-    @trials.get(planner.sample - 1)
-  }
-
-  live latest = @deciding_day?.last_admission else 0
-  live door_shuts = if planner.own_time is some(own) { min(own, @latest) } else { @latest }
+  // This comes from the trials, so that the panel agrees with itself while it's out of date.
+  live door_shuts = planner.door.shuts_at(@trials, planner.sample)
 
   <section class="panel" aria-labelledby="days-title" aria-busy={@tried != planner.setup}>
     <h2 id="days-title">"Was that a lucky day?"</h2>
-    <p class="verdict">{verdict(@trials, @door_shuts)}</p>
+    <p class="verdict">{verdict(@trials, @door_shuts) else "Playing {sample_days} days…"}</p>
     <div class="days">
       for trial in @trials {
         <button
-          class.overrun={not trial.is_cleared_at(@door_shuts)}
+          class.overrun={@door_shuts is some(time) and not trial.is_cleared_at(time)}
           aria-pressed={trial.sample == planner.sample}
           aria-label={describe(trial)}
           on.click={planner.choose_sample(trial.sample)}
@@ -58,9 +51,10 @@ pub view OtherDays() {
   </section>
 }
 
-fn verdict(days: [Trial], door_shuts: Int) -> Text {
-  found = luck.judge(days, door_shuts) else return "Playing {sample_days} days…"
-  start = "Shutting the door at {time_text(door_shuts)} clears the line on"
+fn verdict(days: [Trial], door_shuts: Mark?) -> Text? {
+  time = try door_shuts
+  found = try luck.judge(days, time)
+  start = "Shutting the door at {time_text(time)} clears the line on"
   if found.days_cleared == days.size { return "{start} all {days.size} sample days." }
   "{start} {found.days_cleared} of {days.size} sample days. {time_text(found.safest)} would on all of them."
 }

@@ -5,10 +5,10 @@ import storage
 import extra/undo
 import ./clock { Mark }
 import ./demand { SampleDay }
+import ./door { door_for, door_limit }
 import ./edits { Edit }
 import ./example
 import ./forecast { Setup, forecast }
-import ./luck
 import ./plan { Plan }
 
 live store = storage.slot("setup", example.setup(), on.outside_change: forget_history())
@@ -24,11 +24,9 @@ Choices is Json
 live choices = storage.slot("choices", Choices {})
 
 pub live sample = @choices.value.sample
-pub live is_cautious = @choices.value.is_cautious
-pub live door = luck.door_for(@saved.plan.hours, @is_cautious, @choices.value.own_time)
 
-// This is none while the choice shows Automatic.
-pub live own_time: Mark? = if @door is :chosen(time) { time } else { none }
+// How she has set the door. The time that it shuts is `today.last_admission`.
+pub live door = door_for(@saved.plan.hours, @choices.value.is_cautious, @choices.value.own_time)
 
 // A hidden tab may be asleep, and not hear what another one saves.
 task catch_up {
@@ -55,25 +53,22 @@ pub live setup = with_edit(@saved, @trial)
 pub live plan = @setup.plan
 pub live hours = @plan.hours
 
-// Trying all twenty days is too slow for a drag, so this waits for the drop.
-live door_limit = luck.door_limit(@saved, @door)
+// With the switch on, a limit takes twenty days to find. So these are kept while she drags a block,
+// or picks another day.
+live saved_limit = door_limit(@saved, @door)
+live previous_limit = @previous.map(it => door_limit(it, @door))
+
+// The picked day without the drag that's under way, for whatever waits for the drop.
+pub live saved_day = forecast(@saved, @sample, door_limit: @saved_limit)
 
 // The whole page shows this one day, and the notice gives its last admission.
-pub live today = forecast(@setup, @sample, door_limit: @door_limit)
-
-// This is today's last admission, except that it stays put during a drag.
-pub live saved_last_admission = forecast(@saved, @sample, door_limit: @door_limit).last_admission
+pub live today =
+  if @setup == @saved { @saved_day } else { forecast(@setup, @sample, door_limit: @saved_limit) }
 
 // What to compare today with. Another day's hours wouldn't fit the same axis.
-live compared = if @setup != @saved { some(@saved) } else { @previous }
-
-// A drag compares with the saved plan, whose twenty days have been tried already.
-live compared_limit =
-  @compared.map(it => if it == @saved { @door_limit } else { luck.door_limit(it, @door) })
-
-pub live before = if @compared is some(it)
-    and it.plan.hours == @hours
-    and @compared_limit is some(limit) {
+pub live before = if @setup != @saved {
+  some(@saved_day)
+} else if @previous is some(it) and it.plan.hours == @hours and @previous_limit is some(limit) {
   forecast(it, @sample, door_limit: limit)
 } else {
   none

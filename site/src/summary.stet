@@ -23,12 +23,10 @@ view LastAdmission() {
       <Change now={@time} before={planner.before?.last_admission} unit=" min" is_more_better/>
     </dd>
     <dd>
-      if planner.own_time is some(own) {
-        if own == @time {
-          "Your own time"
-        } else {
-          "Your {time_text(own)} is too late on day {planner.sample}"
-        }
+      if planner.door.too_late_for(planner.today) is some(own) {
+        "Your {time_text(own)} is too late on day {planner.sample}"
+      } else if planner.door is :chosen(_) {
+        "Your own time"
       } else if @is_shut_all_day {
         "No walk-ins can be let in"
       } else {
