@@ -1,5 +1,4 @@
 header { display: flex; align-items: center; justify-content: space-between; margin-bottom: .6rem }
-header button { width: 7.5rem }
 .answer { min-height: 5.4rem }
 p { margin: 0; max-width: none }
 

@@ -1,128 +1,23 @@
-// The panel that searches for a better plan, one block at a time.
-import icons { Icon }
-import ./advice { Candidate, Suggestion }
+// The panel that shows a suggested block, and what drawing it would change.
+import ./advice { Suggestion }
 import ./clock { span_text, time_text }
-import ./demand { SampleDay }
-import ./door { Door }
-import ./forecast { Setup }
-import ./plan { Block, Plan, counter_count }
+import ./plan { Block, Plan }
 import ./planner
-
-data Answer { setup: Setup, sample: SampleDay, door: Door, suggestion: Suggestion? }
-
-var latest: Answer? = none
-
-// An answer only holds for the day that it was worked out on, with the door set as it was.
-live answer = if @latest is some(it)
-    and it.setup == planner.saved
-    and it.sample == planner.sample
-    and it.door == planner.door {
-  some(it)
-} else {
-  none
-}
-
-pub live suggestion = @answer?.suggestion
-
-var is_searching = false
-
-task search {
-  run while @is_searching
-  restart on planner.saved, planner.sample, planner.door
-
-  (setup, sample, door) = (copy planner.saved, planner.sample, planner.door)
-  var rated = List<Candidate>()
-  for counter in 0..counter_count {
-    for block in advice.candidates(setup.plan, counter) {
-      // Pausing now and then keeps the page quick to answer.
-      if rated.size % 10 == 0 { await sleep(1ms) }
-      rated.push(Candidate {
-        block,
-        strain: advice.strain(advice.with_block(setup, block), sample, door),
-      })
-    }
-  }
-
-  var found: Suggestion? = none
-  for blocks in advice.rank(rated).chunks(5) {
-    await sleep(1ms)
-    found = advice.choose(setup, sample, door, blocks)
-    if found is not none { break }
-  }
-
-  @latest = Answer { setup, sample, door, suggestion: found }
-  @is_searching = false
-}
-
-// How long a suggestion has to be on show before a press draws it. Like the times of frames and
-// events, it's in milliseconds.
-const time_to_read = 500.0
-
-var shown_at: F64? = none
-
-task note_when_shown {
-  restart on @suggestion
-
-  loop {
-    @shown_at = none
-    if @suggestion is none { return }
-
-    // The first frame paints it, and on a busy page that frame's time may be long past.
-    _ = await Window.next_frame()
-    @shown_at = await Window.next_frame()
-
-    // A hidden tab has no frames, so the time starts again once it's back in view.
-    await Window.wait_for(["visibilitychange"])
-  }
-}
-
-// A press counts from when it began, however late it's let go or the page hears of it.
-var pressed_at: F64? = none
-
-fn note_key(event: KeyEvent) {
-  if event.key is not "Enter" | " " { return }
-
-  // The browser would otherwise click again each time that a held key repeats.
-  if event.repeat { event.prevent_default() } else { @pressed_at = event.time_stamp }
-}
-
-fn take_next_step(click: PointerEvent) {
-  // A screen reader may click with neither a pointer nor a key.
-  began = @pressed_at.take() else click.time_stamp
-  has_been_read = @shown_at is some(shown) and began - shown >= time_to_read
-  if @suggestion is not none and not has_been_read { return }
-
-  // Anything that another tab has saved withdraws the suggestion, whose figures would be wrong.
-  planner.read_again()
-  if has_been_read and @suggestion is some(it) { planner.make(:draw(it.block)) }
-  @is_searching = true
-}
+import ./search
+import ./suggest_button { SuggestButton }
 
 pub view Adviser() {
   <section class="panel" aria-labelledby="adviser-title">
     <header>
       <h2 id="adviser-title">"A better plan"</h2>
-      // It's one button throughout, so that it keeps the focus from one suggestion to the next.
-      <button
-        class.primary={@suggestion is not none}
-        aria-busy={@is_searching}
-        on.pointerdown={@pressed_at = event.time_stamp}
-        on.keydown={note_key(event)}
-        on.click={take_next_step(event)}
-      >
-        if @suggestion is none {
-          <Icon name={icons.lightbulb}/>"Suggest"
-        } else {
-          <Icon name={icons.check}/>"Draw it"
-        }
-      </button>
+      <SuggestButton/>
     </header>
     <div class="answer" role="status">
-      if @suggestion is some(it) {
+      if search.suggestion is some(it) {
         <Proposal suggestion={it}/>
-      } else if @is_searching {
+      } else if search.is_running {
         <p class="muted">"Trying each counter on other work and second lines…"</p>
-      } else if @answer is not none {
+      } else if search.has_answer {
         <p>
           "No block that was tried does better. Try moving a break out of the rush, or opening a closed counter."
         </p>

@@ -1,5 +1,7 @@
 import test_tabs { BrowserTab, css, open_tab, wait }
 import ./demand { Demand }
+import ./door { Door }
+import ./forecast { Setup }
 import ./helpers { at, block, morning, one_walk_in, steady }
 import ./pages { blocks, choose_time, door_time, drag, figures, flip_switch, open_with }
 import ./plan { Line }

@@ -1,5 +1,4 @@
 // A lane for each counter, with the blocks that are drawn on it and, under them, how the day went.
-import ./adviser
 import ./axis { place, width }
 import ./block_form
 import ./clock { span_text, step }
@@ -7,6 +6,7 @@ import ./drawing
 import ./edits
 import ./plan { Block, Counter, counter_count }
 import ./planner
+import ./search
 import ./visit { Spell }
 
 pub view Lanes() {
@@ -32,7 +32,7 @@ view Lane(counter: Counter) {
   >
     for block in planner.plan.blocks_of(counter) key block.from { <DrawnBlock block={block}/> }
     <Played counter={counter}/>
-    if adviser.suggestion?.block is some(block) and block.counter == counter {
+    if search.suggestion?.block is some(block) and block.counter == counter {
       <div
         class="suggested"
         data-duty={block.role.duty.name}

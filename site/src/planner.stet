@@ -62,8 +62,11 @@ live previous_limit = @previous.map(it => door_limit(it, @door))
 pub live saved_day = forecast(@saved, @sample, door_limit: @saved_limit)
 
 // The whole page shows this one day, and the notice gives its last admission.
-pub live today =
-  if @setup == @saved { @saved_day } else { forecast(@setup, @sample, door_limit: @saved_limit) }
+pub live today = if @setup == @saved {
+  @saved_day
+} else {
+  forecast(@setup, @sample, door_limit: @saved_limit)
+}
 
 // What to compare today with. Another day's hours wouldn't fit the same axis.
 pub live before = if @setup != @saved {

@@ -1,4 +1,3 @@
-// When a press of the button under "A better plan" draws a suggestion, and when it doesn't.
 import random
 import test_tabs { BrowserTab, css, open_tab, wait }
 import ./demand { Demand }

@@ -1,0 +1,1 @@
+button { width: 7.5rem }
