@@ -1,5 +1,5 @@
 // The panel that shows a suggested block, and what drawing it would change.
-import ./advice { Suggestion }
+import ./advice { Score, Suggestion }
 import ./clock { span_text, time_text }
 import ./plan { Block, Plan }
 import ./planner
@@ -43,62 +43,59 @@ fn instruction(plan: Plan, block: Block) -> Text {
 }
 
 view Proposal(suggestion: Suggestion) {
-  (block, before, after) = (suggestion.block, suggestion.before, suggestion.after)
+  block = suggestion.block
 
   <p class="proposal" data-duty={block.role.duty.name}>
     "{instruction(planner.saved.plan, block)}, {span_text(block.from, block.to)}"
   </p>
   <dl>
-    <Effect
-      label="Longest wait"
-      before={before.longest_wait}
-      after={after.longest_wait}
-      unit=" min"
-    />
-    <Effect
-      label="Average wait"
-      before={before.average_wait}
-      after={after.average_wait}
-      unit=" min"
-    />
-    <Effect label="Turned away" before={before.turned_away()} after={after.turned_away()}/>
-    <Reason
-      label="At the door"
-      before={before.tally.stopped_at_door}
-      after={after.tally.stopped_at_door}
-    />
-    <Reason label="With no slot" before={before.tally.no_slot} after={after.tally.no_slot}/>
-    <Reason label="At closing" before={before.tally.sent_home} after={after.tally.sent_home}/>
-    if after.slots != before.slots {
-      <Effect label="Slots" before={before.slots} after={after.slots} is_more_better/>
-    }
-    if after.last_admission != before.last_admission {
-      <Row
-        label="Last admission"
-        before={time_text(before.last_admission)}
-        after={time_text(after.last_admission)}
-        gain={after.last_admission - before.last_admission}
-      />
+    for row in Row.all {
+      (before, after) = (row.figure(suggestion.before), row.figure(suggestion.after))
+      if not row.is_shown(before, after) { continue }
+      gain = if row.is_more_better { after - before } else { before - after }
+      <div>
+        <dt>{row.label}</dt>
+        <dd>
+          "{row.written(before)} → "
+          <b class.success={gain > 0} class.danger={gain < 0}>"{row.written(after)}{row.unit}"</b>
+        </dd>
+      </div>
     }
   </dl>
 }
 
-view Reason(label: Str, before: Int, after: Int) {
-  if before > 0 or after > 0 { <Effect label={label} before={before} after={after}/> }
+table Row         | label: Str       | unit: Str | is_more_better: Bool {
+  longest_wait    | "Longest wait"   | " min"    | false
+  average_wait    | "Average wait"   | " min"    | false
+  turned_away     | "Turned away"    | ""        | false
+  stopped_at_door | "At the door"    | ""        | false
+  no_slot         | "With no slot"   | ""        | false
+  sent_home       | "At closing"     | ""        | false
+  slots           | "Slots"          | ""        | true
+  last_admission  | "Last admission" | ""        | true
 }
 
-view Effect(label: Str, before: Int, after: Int, unit: Str = "", is_more_better: Bool = false) {
-  gain = if is_more_better { after - before } else { before - after }
-
-  <Row label={label} before="{before}" after="{after}{unit}" gain={gain}/>
+fn Row.figure(self, score: Score) -> Int {
+  match self {
+    :longest_wait => score.longest_wait
+    :average_wait => score.average_wait
+    :turned_away => score.turned_away()
+    :stopped_at_door => score.tally.stopped_at_door
+    :no_slot => score.tally.no_slot
+    :sent_home => score.tally.sent_home
+    :slots => score.slots
+    :last_admission => score.last_admission
+  }
 }
 
-view Row(label: Str, before: Str, after: Str, gain: Int) {
-  <div>
-    <dt>{label}</dt>
-    <dd>
-      "{before} → "
-      <b class.success={gain > 0} class.danger={gain < 0}>{after}</b>
-    </dd>
-  </div>
+fn Row.is_shown(self, before: Int, after: Int) -> Bool {
+  match self {
+    :longest_wait | :average_wait | :turned_away => true
+    :stopped_at_door | :no_slot | :sent_home => before > 0 or after > 0
+    :slots | :last_admission => before != after
+  }
+}
+
+fn Row.written(self, figure: Int) -> Text {
+  if self == :last_admission { time_text(figure) } else { "{figure}" }
 }
