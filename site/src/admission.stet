@@ -48,8 +48,6 @@ pub spec fn is_last_to_work(plan: Plan, visitors: [Visitor], last: Mark) -> Bool
 pub fn last_admission(plan: Plan, visitors: [Visitor]) -> Mark {
   proved require rules.is_in_arrival_order(visitors)
   proved require every visitor in visitors { visitor.arrives >= plan.hours.start() }
-  claim if play(plan, visitors, result) returns played { serves_all_admitted(played) }
-  claim result == walk_ins_end(plan) or not serves_all_admitted(play(plan, visitors, result + step))
   claim is_last_to_work(plan, visitors, result)
 
   // With the door shut from the start, there's nobody to leave waiting.

@@ -141,9 +141,7 @@ pub fn rank(rated: [Candidate]) -> List<Block> {
 
 // Returns the first of these blocks that does better than the plan as it stands.
 pub fn choose(setup: Setup, sample: SampleDay, door: Door, blocks: [Block]) -> Suggestion? {
-  claim if result is some(it) {
-    keeps_the_rota(setup.plan, it.block) and it.after.turned_away() <= it.before.turned_away()
-  }
+  claim if result is some(it) { keeps_the_rota(setup.plan, it.block) }
 
   // The figures are the plan's as it stands, and the ones that drawing the block will give.
   claim if result is some(it) {

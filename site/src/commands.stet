@@ -38,6 +38,7 @@ pub fn press(event: KeyEvent) {
 }
 
 pub fn run(chosen: Action) {
+  // Every command drops a drag that's under way, which is all that `:cancel_drag` has to do.
   drawing.cancel()
   match chosen {
     :pick(tool) => drawing.pick(tool)

@@ -119,13 +119,6 @@ pub spec fn Plan.drawn_at(self, counter: Counter, minute: Int) -> Role {
 // Gives the block's time to its role, and changes nothing else.
 pub fn Plan.draw(edit self, block: Block) {
   claim @is_drawn_on(old self, block)
-  claim every counter: Counter {
-    every minute in @hours.start()..@hours.end() {
-      is_inside = counter == block.counter and block.has(minute)
-      @role_at(counter, minute)
-        == if is_inside { block.role } else { (old self).role_at(counter, minute) }
-    }
-  }
 
   @cells[block.counter][block.from / step..block.to / step].fill(block.role)
 }

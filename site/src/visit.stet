@@ -11,8 +11,8 @@ pub data Spell { counter: Counter, from: Int, to: Int }
 
 pub fn Spell.has(self, minute: Int) -> Bool { @from <= minute < @to }
 
-// A walk-in who comes after the last admission is stopped at the door. Anyone who's still in line
-// at closing time is sent home.
+// A walk-in who comes at the last admission or later is stopped at the door. Anyone who's still in
+// line at closing time is sent home.
 pub type Outcome = served(Spell) | stopped_at_door | sent_home
 
 pub data Visit { visitor: Visitor, outcome: Outcome }
