@@ -93,4 +93,10 @@ pub proof fn trials_agree_with_the_notice(
   claim if forecast(setup, sample, door_limit: door_limit(setup, door)) returns day {
     door.shuts_at(trials, sample) == day.last_admission
   }
+
+  // With the switch on, the earliest of the trials is the time that suits all twenty days.
+  prove if cautious_last_admission(setup) returns safest {
+    (every trial in trials { safest <= trial.last_admission })
+      and any trial in trials { safest == trial.last_admission }
+  }
 }

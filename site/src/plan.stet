@@ -56,6 +56,12 @@ pub fn Plan.new(hours: Hours, blocks: [Block]) -> Plan {
   plan
 }
 
+pub fn Plan.role_at(self, counter: Counter, minute: Int) -> Role {
+  claim result == if @hours.has(minute) { @drawn_at(counter, minute) } else { closed }
+
+  if @hours.has(minute) { @cells[counter][minute / step] } else { closed }
+}
+
 pub fn Plan.duty_at(self, counter: Counter, minute: Int) -> Duty {
   claim result
     == if @hours.opens * 60 <= minute < @hours.closes * 60 {
@@ -64,18 +70,14 @@ pub fn Plan.duty_at(self, counter: Counter, minute: Int) -> Duty {
       :closed
     }
 
-  if @hours.has(minute) { @cells[counter][minute / step].duty } else { :closed }
+  @role_at(counter, minute).duty
 }
 
 pub fn Plan.second_at(self, counter: Counter, minute: Int) -> Line? {
   claim result == if @hours.has(minute) { @drawn_at(counter, minute).second } else { none }
   claim @duty_at(counter, minute).allows(result)
 
-  if @hours.has(minute) { @cells[counter][minute / step].second } else { none }
-}
-
-pub fn Plan.role_at(self, counter: Counter, minute: Int) -> Role {
-  if @hours.has(minute) { @cells[counter][minute / step] } else { closed }
+  @role_at(counter, minute).second
 }
 
 // Whether the counter is given over to this line, or helps it.
