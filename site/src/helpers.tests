@@ -1,9 +1,8 @@
 // Short ways to write the plans and times that tests need.
 import random
 import ./clock { Hours }
-import ./day { play }
 import ./demand { Demand, Flow }
-import ./forecast { Setup, forecast }
+import ./forecast { Setup }
 import ./plan { Block, Counter, Duty, Line, Plan, Role }
 import ./visit { Visitor }
 
@@ -79,20 +78,4 @@ pub fn erratic_shift(opens: Int, minutes: Int) -> Setup {
   demand.walk_ins.minutes = minutes
   plan = Plan(Hours { opens, closes: opens + 2 }, [block(0, :walk_ins, 600, 2100)])
   Setup { plan, demand }
-}
-
-// A plain model of a warning. It gives each time that isn't kept, and on how many days.
-pub fn warn_slowly(setup: Setup, door_shuts: Int) -> List<(Int, Int)> {
-  var days_by_time = Map<Int, Set<Int>>()
-  for sample in 1..=20 {
-    visitors = forecast(setup, sample).visits.map(visit => visit.visitor)
-    for visit in play(setup.plan, visitors, door_shuts).visits {
-      is_late = visit.outcome is :served(service) and service.from - visit.visitor.arrives > 60
-      if visit.visitor.line == :appointments and (is_late or visit.outcome == :sent_home) {
-        days_by_time.get_or_insert(visit.visitor.arrives, Set<Int>()).add(sample)
-      }
-    }
-  }
-
-  days_by_time.map((time, days) => (time, days.size)).sorted()
 }

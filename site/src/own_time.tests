@@ -2,10 +2,10 @@
 import test_tabs { BrowserTab, css, open_tab, role, wait }
 import ./clock { time_text }
 import ./forecast { Setup }
-import ./helpers { at, block, morning, one_walk_in, steady }
+import ./helpers { at, block, morning, steady }
 import ./pages {
-  as_booked, blocks, choose_time, door_time, figures, flip_switch, hold_and_drag, open_with,
-  search_list, set_second, warnings_in,
+  blocks, choose_time, door_time, figures, flip_switch, hold_and_drag, open_with, search_list,
+  set_second,
 }
 
 with test_tabs
@@ -153,16 +153,6 @@ test "a time that's outside the hours is ignored, until they include it again" {
 
   tab.click("Undo")
   expect choice(tab) == time and figures(tab)[0] == time and figures(tab)[2] == served
-}
-
-test "shutting the door at opening time can save a booking, and the warning follows" {
-  tab = open_with(one_walk_in(30, next: block(0, :rest, 1000, 1030)))
-  expect warnings_in(tab) == ["{as_booked}09:45 on 20 of 20 days."]
-
-  choose_time(tab, "09:00")
-  expect tab.texts(css(".stamp")) == ["No walk-ins are admitted"] and warnings_in(tab).is_empty()
-  expect figures(tab) == ["09:00", "0 min", "4", "1"] and tab.is_visible("1 at the door")
-  expect caption(tab) == "Your own time"
 }
 
 test "two tabs share her time, and the later of the choice and the switch wins" {

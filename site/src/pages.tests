@@ -58,6 +58,12 @@ pub fn search_list(tab: BrowserTab, words: Str) {
   wait(1s)
 }
 
+pub type Column = arrived | line | waited | counter | called
+
+pub fn listed(tab: BrowserTab, column: Column) -> List<Text> {
+  tab.texts(css("tbody td:nth-child({Int(column) + 1})"))
+}
+
 // Draws a block with the form, on a counter that's numbered as it is on the page.
 pub fn add_block(tab: BrowserTab, counter: Int, duty: Str, from: Str, to: Str, helps: Str? = none) {
   tab.click("Add a block")

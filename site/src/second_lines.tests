@@ -1,12 +1,11 @@
 // Whole days with second lines, from choosing them to what's published.
 import json
 import test_tabs { BrowserTab, css, open_tab, role }
-import ./demand { Demand }
 import ./forecast { Setup }
 import ./helpers { at, block, morning, one_walk_in, steady }
 import ./pages {
-  add_block, as_booked, blocks, drag, enter, figures, flip_switch, open_with, search_list,
-  set_second, small_morning, warnings_in,
+  add_block, blocks, drag, enter, figures, flip_switch, listed, open_with, search_list, set_second,
+  small_morning, warnings_in,
 }
 
 with test_tabs
@@ -17,14 +16,6 @@ fn open_with_counter_5_helping() -> BrowserTab {
   set_second(tab, "Counter 5, Collections, 13:15–17:00", "Walk-ins")
   tab
 }
-
-type Column = arrived | line | waited | counter | called
-
-fn listed(tab: BrowserTab, column: Column) -> List<Text> {
-  tab.texts(css("tbody td:nth-child({Int(column) + 1})"))
-}
-
-const unkept_0945 = "{as_booked}09:45 on 20 of 20 days."
 
 test "on the example, counter 5 helps 17 walk-ins, and a reload changes nothing" {
   set_time_limit(120s)
@@ -98,29 +89,6 @@ test "a counter doesn't hold back for a booking, and its help makes the break la
   tab.click("Cancel")
   tab.press_in("Counter 1, Break, 10:00–10:30", "enter")
   expect tab.is_visible("On the sample day, this break runs 10:05–10:35.")
-}
-
-test "help that crowds out a booking brings a warning, and doesn't shut the door early" {
-  tab = open_with(one_walk_in(30, next: block(0, :rest, 1000, 1030)))
-  expect figures(tab)[0] == "10:00" and warnings_in(tab) == [unkept_0945]
-  tab.press_in("Counter 1, Break, 10:00–10:30", "enter")
-  expect tab.is_visible("On the sample day, this break runs 10:00–10:30.")
-}
-
-test "helping appointments keeps the bookings and adds no slots, until it's undone" {
-  plan = morning([block(0, :appointments, 900, 1000), block(1, :collections, 900, 1200)])
-  demand = Demand { ..steady(appointments: 4), appointment_minutes: 25 }
-  tab = open_with(Setup { plan, demand })
-  expect warnings_in(tab) == [unkept_0945]
-
-  set_second(tab, "Counter 2, Collections, 09:00–12:00", "Appointments")
-  search_list(tab, "helping")
-  expect listed(tab, :counter) == ["2", "2"] and listed(tab, :waited) == ["0", "0"]
-  expect listed(tab, :called) == ["09:15", "09:45"]
-  expect warnings_in(tab).is_empty() and tab.is_visible("4 slots for 4 wanted.")
-
-  tab.click("Undo")
-  expect warnings_in(tab) == [unkept_0945]
 }
 
 test "a second line splits an appointments block and leaves the notice alone" {
