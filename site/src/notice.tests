@@ -1,6 +1,5 @@
 import test_tabs { css, open_tab, wait }
-import ./helpers { block }
-import ./pages { drag, flip_switch, open_with, small_morning }
+import ./pages { choice, choose_time, drag, flip_switch, open_example_at, open_with, small_morning }
 
 with test_tabs
 
@@ -120,4 +119,24 @@ test "whatever is open on the page, the notice is all that's printed" {
 
   tab.set_printing(true)
   expect tab.screen() == notice_alone
+}
+
+test "the choice starts on Automatic, and offers every five minutes from opening to closing" {
+  tab = open_tab("/")
+  expect choice(tab) == "Automatic"
+  tab.type("Closes", "10:00")
+  expect tab.count(css(".own-time option")) == 14
+  for time in ["09:00", "09:05", "09:55", "10:00", "Automatic"] {
+    choose_time(tab, time)
+    expect choice(tab) == time
+  }
+}
+
+test "her time is printed and copied, but the choice isn't" {
+  tab = open_example_at("15:30")
+  tab.click("Copy")
+  expect (tab.copied() else "").lines().size == 4 and tab.is_visible("Last admission")
+  tab.set_printing(true)
+  expect tab.is_visible("Walk-ins are admitted until 15:30")
+  expect not tab.is_visible("Last admission") and not tab.is_visible(css(".own-time"))
 }

@@ -1,10 +1,14 @@
 import test_tabs { css, open_tab, wait }
 import ./admission
+import ./clock { time_text }
 import ./day
 import ./example
 import ./forecast { forecast }
 import ./helpers { erratic_shift }
-import ./pages { choose_time, drag, enter, figures, flip_switch, open_with, small_morning }
+import ./pages {
+  choose_time, door_time, drag, enter, figures, flip_switch, open_example_at, open_with,
+  small_morning,
+}
 
 with test_tabs
 
@@ -96,4 +100,26 @@ test "until the days have been played again, they're judged by their own plan's 
   flip_switch(tab)
   wait(1s)
   expect tab.has_text(css(".verdict"), "Shutting the door at 14:50")
+}
+
+test "each sample day is judged by her time, and keeps its own figures" {
+  tab = open_example_at("16:00")
+  expect figures(tab) == ["16:00", "87 min", "193", "16"]
+  expect tab.texts(css(".verdict")) == [
+    "Shutting the door at 16:00 clears the line on 19 of 20 sample days. 15:55 would on all of them.",
+  ]
+  expect tab.texts(css(".overrun b")) == ["15:55"]
+  expect tab.texts(css(".days [aria-pressed=true] b")) == ["16:15"]
+}
+
+test "with the switch on, a day's button keeps its own time, and a reload changes nothing" {
+  tab = open_tab("/")
+  wait(1s)
+  flip_switch(tab)
+  tab.click("Day 1: last admission 16:30, longest wait 74 min")
+  if each(false, true) { tab.reload() }
+  wait(1s)
+  expect door_time(tab) == "15:55"
+  expect figures(tab) == ["15:55", "74 min", "192", "17"] and tab.is_visible("24 min on average")
+  expect tab.texts(css(".days [aria-pressed=true] b")) == ["16:30"]
 }

@@ -42,6 +42,13 @@ pub fn open_with(setup: Setup) -> BrowserTab {
   tab
 }
 
+pub fn open_example_at(time: Str) -> BrowserTab {
+  tab = open_tab("/")
+  choose_time(tab, time)
+  wait(1s)
+  tab
+}
+
 // A typed number counts once the focus leaves its field.
 pub fn enter(tab: BrowserTab, field: Str, text: Str) {
   tab.type(field, text)
@@ -116,6 +123,11 @@ pub fn blocks(tab: BrowserTab, lane: Int) -> List<Text> {
 
 // The last admission, the longest wait, and the numbers served and turned away.
 pub fn figures(tab: BrowserTab) -> List<Text> { tab.texts(css(".summary .figure")) }
+
+// The option that the choice of a last admission shows.
+pub fn choice(tab: BrowserTab) -> Text {
+  tab.value("Last admission").to_int().map(time_text) else "Automatic"
+}
 
 // Returns the last admission, once it has checked that the summary, the chart, the notice, its copy
 // and the verdict on the twenty days all give the same one. It waits a second for that verdict.

@@ -1,9 +1,11 @@
 import json
-import test_tabs { BrowserTab, css, open_tab, wait }
+import test_tabs { BrowserTab, css, open_tab, role, wait }
 import ./clock { Hours }
+import ./forecast { Setup }
 import ./helpers { block, morning }
 import ./pages {
-  add_block, blocks, choose_time, drag, enter, flip_switch, open_with, small_morning,
+  add_block, blocks, choice, choose_time, drag, enter, figures, flip_switch, open_with,
+  small_morning,
 }
 
 with test_tabs
@@ -177,4 +179,31 @@ test "a time is refused if another tab's hours leave no room for it" {
   (field, time) = each(("Opens", "11:00"), ("Closes", "10:00"))
   tab.type(field, time)
   expect (tab.value("Opens"), tab.value("Closes")) == ("10", "11")
+}
+
+test "choices that were saved before there was an own time open on Automatic" {
+  (is_cautious, time) = each((false, "16:30"), (true, "15:55"))
+  tab = open_tab("/")
+  tab.store(:local, "choices", "\{\"sample\":1,\"is_cautious\":{is_cautious}}")
+  tab.reload()
+  expect choice(tab) == "Automatic" and tab.is_checked(role(:switch)) == is_cautious
+  expect figures(tab)[..2] == [time, "74 min"]
+}
+
+test "two tabs share her time, and the later of the choice and the switch wins" {
+  (tab, other) = (open_tab("/"), open_tab("/"))
+  choose_time(tab, "15:30")
+  wait(1s)
+  expect choice(other) == "15:30" and figures(other) == ["15:30", "87 min", "187", "22"]
+  flip_switch(other)
+  wait(1s)
+  expect choice(tab) == "Automatic" and figures(tab)[0] == "15:55"
+}
+
+test "a tab that hasn't heard of her time doesn't lose it by picking a day" {
+  tab = open_tab("/")
+  wait(1s)
+  tab.store(:local, "choices", `{"own_time":930}`, is_heard: false)
+  tab.click(css(".days button:first-child"))
+  expect choice(tab) == "15:30" and figures(tab) == ["15:30", "74 min", "185", "24"]
 }

@@ -1,5 +1,8 @@
-import test_tabs { css, open_tab }
-import ./pages { add_block, blocks, choose_time, figures, set_second }
+import test_tabs { css, open_tab, wait }
+import ./pages {
+  add_block, blocks, choice, choose_time, door_time, figures, flip_switch, open_example_at,
+  set_second,
+}
 
 with test_tabs
 
@@ -60,4 +63,30 @@ test "with the counters cleared, everyone is turned away for their own line's re
   tab.click("Copy")
   expect (tab.copied() else "").lines()
     == ["Passport desk", "Open 09:00–17:00", "No walk-ins are admitted", "Appointment times: none"]
+}
+
+test "the earlier plan is played with her time too, and undo leaves it alone" {
+  tab = open_example_at("16:00")
+  (lane, queue) = (blocks(tab, 5), tab.attribute(css(".queue path[data-duty=appointments]"), "d"))
+  set_second(tab, "Counter 5, Collections, 13:15–17:00", "Walk-ins")
+  expect figures(tab) == ["16:00", "81 min", "193", "16"]
+  expect tab.texts(css(".summary .badge")) == ["−6 min"]
+  expect tab.attribute(css(".queue .earlier"), "d") == queue
+
+  tab.click("Undo")
+  expect blocks(tab, 5) == lane and choice(tab) == "16:00"
+  expect figures(tab) == ["16:00", "87 min", "193", "16"]
+}
+
+test "with the switch on, a change is compared with the earlier plan at its own twenty-day time" {
+  tab = open_tab("/")
+  flip_switch(tab)
+  queue_before = tab.attribute(css(".queue path[data-duty=appointments]"), "d")
+  add_block(tab, 1, "Walk-ins", "14:00", "16:00")
+  wait(1s)
+  expect door_time(tab) == "16:35"
+  expect figures(tab) == ["16:35", "73 min", "193", "16"] and tab.is_visible("20 min on average")
+  expect tab.is_visible("8 at the door, 7 with no slot, 1 at closing")
+  expect tab.texts(css(".summary .badge")) == ["+40 min", "−14 min", "+2", "−2"]
+  expect tab.attribute(css(".queue .earlier"), "d") == queue_before
 }
