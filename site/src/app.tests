@@ -3,7 +3,10 @@ import test_tabs { css, open_tab, role, wait }
 import ./clock { Hours }
 import ./forecast { Setup }
 import ./helpers { block, steady }
-import ./pages { blocks, choose_time, drag, figures, flip_switch, open_with, small_morning }
+import ./pages {
+  blocks, choose_time, drag, figures, flip_switch, listed, open_with, open_with_counter_5_helping,
+  search_list, set_second, small_morning, warnings_in,
+}
 import ./plan { Plan }
 
 with test_tabs
@@ -128,4 +131,43 @@ test "after every control has been used, a reload changes no figure and nothing 
   expect tab.is_checked(role(:switch)) and tab.is_visible("Clears their line on sample day 20")
   tab.reload()
   expect tab.texts(relied_on) == before
+}
+
+test "on the example, counter 5 helps 17 walk-ins, and a reload changes nothing" {
+  set_time_limit(120s)
+  tab = open_with_counter_5_helping()
+  is_reloaded = each(false, true)
+  if is_reloaded { tab.reload() }
+  expect figures(tab) == ["16:50", "80 min", "207", "2"]
+  expect tab.is_visible("21 min on average") and tab.is_visible("2 at the door")
+  search_list(tab, "helping")
+  expect listed(tab, :line) == List.filled(17, "Walk-ins")
+  expect listed(tab, :counter) == List.filled(17, "5")
+
+  flip_switch(tab)
+  if is_reloaded { tab.reload() }
+  expect figures(tab) is ["16:35", _, "201", "8"]
+}
+
+test "with every block of the example helping, all are served, and the slots are the same" {
+  set_time_limit(120s)
+  tab = open_tab("/")
+  times = tab.texts(css(".sheet li"))
+  waits = css(".bar[data-duty=appointments] b")
+  expect tab.texts(waits).filter_map(it => it.to_int()).max() == 12
+  for counter in 1..=5 {
+    for name in blocks(tab, counter) {
+      if name.starts_with("Break") { continue }
+      line = if name.starts_with("Walk-ins") { "Collections" } else { "Walk-ins" }
+      set_second(tab, "Counter {counter}, {name}", line)
+    }
+  }
+
+  expect figures(tab) == ["17:00", "73 min", "209", "0"] and tab.is_visible("18 min on average")
+  expect tab.texts(waits).filter_map(it => it.to_int()).max() == 16
+  expect tab.texts(css(".sheet li")) == times and tab.has_text(css(".supply"), "37 slots")
+  expect warnings_in(tab).is_empty()
+
+  flip_switch(tab)
+  expect figures(tab) is ["16:55", _, "208", "1"]
 }

@@ -2,7 +2,10 @@ import json
 import test_tabs { css, open_tab }
 import ./forecast { Setup }
 import ./helpers { morning }
-import ./pages { blocks, drag, figures, hold_and_drag, open_with, point_at_time, small_morning }
+import ./pages {
+  blocks, drag, figures, hold_and_drag, open_with, open_with_counter_5_helping, point_at_time,
+  small_morning,
+}
 
 with test_tabs
 
@@ -120,4 +123,25 @@ test "a key in the middle of a drag doesn't slide or delete a block that isn't t
   tab.press(each("right", "delete"))
   tab.pointer_up()
   expect blocks(tab, 1) == ["Walk-ins, 09:00–10:00", "Break, 10:00–10:15", "Walk-ins, 10:15–12:00"]
+}
+
+test "second lines close up behind a break that slides, and a brush draws a block with none" {
+  set_time_limit(120s)
+  tab = open_with_counter_5_helping()
+  tab.click("Move")
+  drag(tab, 5, 1250, 1420)
+  expect blocks(tab, 5) == [
+    "Collections, helps walk-ins, 09:00–14:00",
+    "Break, 14:00–14:45",
+    "Collections, helps walk-ins, 14:45–17:00",
+  ]
+  expect figures(tab)[1] == "75 min" and tab.is_visible("18 min on average")
+
+  tab.click("Collections")
+  drag(tab, 5, 1000, 1100)
+  expect blocks(tab, 5)[..3] == [
+    "Collections, helps walk-ins, 09:00–10:00",
+    "Collections, 10:00–11:00",
+    "Collections, helps walk-ins, 11:00–14:00",
+  ]
 }

@@ -1,5 +1,8 @@
 import test_tabs { css, open_tab, wait }
-import ./pages { choice, choose_time, drag, flip_switch, open_example_at, open_with, small_morning }
+import ./pages {
+  add_block, blocks, choice, choose_time, drag, flip_switch, open_example_at, open_with, set_second,
+  small_morning,
+}
 
 with test_tabs
 
@@ -139,4 +142,20 @@ test "her time is printed and copied, but the choice isn't" {
   tab.set_printing(true)
   expect tab.is_visible("Walk-ins are admitted until 15:30")
   expect not tab.is_visible("Last admission") and not tab.is_visible(css(".own-time"))
+}
+
+test "a second line splits an appointments block and leaves the notice alone" {
+  tab = open_tab("/")
+  (notice, before) = (tab.texts(css(".sheet")), blocks(tab, 1))
+  add_block(tab, 1, "Appointments", "09:20", "10:00", helps: "Walk-ins")
+  expect blocks(tab, 1)[..3] == [
+    "Appointments, 09:00–09:20",
+    "Appointments, helps walk-ins, 09:20–10:00",
+    "Appointments, 10:00–13:00",
+  ]
+  expect tab.texts(css(".sheet")) == notice
+  expect tab.texts(css(".sheet li"))[1..3] == ["09:15 ×2", "09:30 ×2"]
+
+  set_second(tab, "Counter 1, Appointments, helps walk-ins, 09:20–10:00", "None")
+  expect blocks(tab, 1) == before and before[0] == "Appointments, 09:00–13:00"
 }

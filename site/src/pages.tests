@@ -49,6 +49,13 @@ pub fn open_example_at(time: Str) -> BrowserTab {
   tab
 }
 
+pub fn open_with_counter_5_helping() -> BrowserTab {
+  tab = open_tab("/")
+  set_second(tab, "Counter 5, Collections, 09:00–12:30", "Walk-ins")
+  set_second(tab, "Counter 5, Collections, 13:15–17:00", "Walk-ins")
+  tab
+}
+
 // A typed number counts once the focus leaves its field.
 pub fn enter(tab: BrowserTab, field: Str, text: Str) {
   tab.type(field, text)

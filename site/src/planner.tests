@@ -207,3 +207,14 @@ test "a tab that hasn't heard of her time doesn't lose it by picking a day" {
   tab.click(css(".days button:first-child"))
   expect choice(tab) == "15:30" and figures(tab) == ["15:30", "74 min", "185", "24"]
 }
+
+test "a day that was saved before there were second lines opens with the same figures" {
+  (start, some(rest)) =
+    json.encode(small_morning()).cut_text(`,"seconds":`) else panic("no seconds")
+  (_, some(demand)) = rest.cut_text("]]") else panic("the seconds don't end")
+  tab = open_tab("/")
+  tab.store(:local, "setup", start + demand)
+  tab.reload()
+  expect figures(tab) == ["11:10", "60 min", "21", "8"] and tab.texts(role(:alert)).is_empty()
+  expect blocks(tab, 3) == ["Collections, 09:00–11:00"]
+}

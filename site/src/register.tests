@@ -1,8 +1,8 @@
 import test_tabs { css, open_tab, role }
 import ./forecast { Setup }
-import ./helpers { block, morning, steady }
+import ./helpers { at, block, morning, one_walk_in, steady }
 import ./pages {
-  blocks, figures, hold_and_drag, open_with, search_list, small_morning, warnings_in,
+  blocks, enter, figures, hold_and_drag, listed, open_with, search_list, small_morning, warnings_in,
 }
 
 with test_tabs
@@ -70,4 +70,39 @@ test "work after closing shows in the list, and brings no warning" {
   tab.click("Show the list")
   expect tab.texts(css("tbody tr:last-child td"))
     == ["11:30", "Walk-ins", "25", "1", "11:55", "12:30", "Served"]
+}
+
+test "a counter only helps when the one that's given over to the line is busy" {
+  plan =
+    morning([block(0, :collections, 900, 1200, helps: :walk_ins), block(1, :walk_ins, 900, 1200)])
+  tab = open_with(Setup { plan, demand: steady(walk_ins: 6) })
+  tab.click("Show the list")
+  expect listed(tab, :counter) == List.filled(18, "2")
+
+  enter(tab, "A walk-in", "15")
+  expect listed(tab, :waited) == List.filled(18, "0")
+  search_list(tab, "helping")
+  expect listed(tab, :counter) == List.filled(9, "1")
+  expect listed(tab, :called)
+    == ["09:10", "09:30", "09:50", "10:10", "10:30", "10:50", "11:10", "11:30", "11:50"]
+}
+
+test "a counter doesn't hold back for a booking, and its help makes the break late" {
+  tab = open_with(one_walk_in(25, next: block(0, :rest, 1000, 1030)))
+  expect figures(tab)[0] == "10:00"
+  search_list(tab, "Appointments")
+  expect listed(tab, :called) == ["09:00", "09:35", "09:45", "09:55"]
+  search_list(tab, "Walk-ins")
+  expect listed(tab, :called) == ["09:10"]
+
+  tab.type("Time of day", "{at(920)}")
+  expect tab.texts(css(".booth text:not(.numeral)"))[0] == "Helping walk-ins"
+
+  tab.press_in("Counter 1, Appointments, helps walk-ins, 09:00–10:00", "enter")
+  expect tab.is_visible(
+    "On the sample day, this block serves 5 visitors, with 1 from its second line."
+  )
+  tab.click("Cancel")
+  tab.press_in("Counter 1, Break, 10:00–10:30", "enter")
+  expect tab.is_visible("On the sample day, this break runs 10:05–10:35.")
 }
