@@ -1,5 +1,6 @@
 import json
 import test_tabs { css, open_tab, role, wait }
+import ./adviser { effects }
 import ./clock { Hours }
 import ./forecast { Setup }
 import ./helpers { block, steady }
@@ -16,6 +17,35 @@ test "a first visit opens on the example, with its blocks and its figures" {
   expect tab.texts(css("#lane-2 .block b")) == ["Appointments", "Walk-ins", "Break", "Walk-ins"]
   expect tab.texts(css(".summary .figure")) == ["16:15", "87 min", "195", "14"]
   expect tab.is_visible("of 209 visitors") and tab.is_visible("14 at the door")
+}
+
+test "the README's worked example comes out as it's shown" {
+  tab = open_tab("/")
+  expect figures(tab) == ["16:15", "87 min", "195", "14"]
+  expect tab.is_visible("of 209 visitors") and tab.is_visible("Clears their line on sample day 3")
+
+  tab.click("Suggest")
+  wait(1s)
+  expect tab.is_visible("Let counter 5 help walk-ins, 13:15–17:00")
+  expect effects(tab).has("Turned away 14 → 3") and effects(tab).has("Last admission 16:15 → 16:45")
+
+  tab.click("Draw it")
+  wait(1s)
+  expect figures(tab) == ["16:45", "81 min", "206", "3"]
+  expect tab.texts(css(".verdict")) == [
+    "Shutting the door at 16:45 clears the line on 15 of 20 sample days. 16:25 would on all of them.",
+  ]
+
+  flip_switch(tab)
+  expect figures(tab) == ["16:25", "81 min", "198", "11"]
+  tab.click("Copy")
+  expect tab.copied() == """
+    Passport desk
+    Open 09:00–17:00
+    Walk-ins are admitted until 16:25
+    Appointment times: 09:00 (2 places), 09:15 (2 places), 09:30 (2 places), 09:45 (2 places), 10:00 (2 places), 10:15 (2 places), 10:30 (2 places), 10:45 (2 places), 11:00, 11:15, 11:30, 11:45, 12:00, 12:15, 12:30, 12:45, 13:45, 14:00, 14:15, 14:30, 14:45, 15:00, 15:15, 15:30, 15:45, 16:00, 16:15, 16:30, 16:45
+
+    """
 }
 
 test "the help opens from the menu and from its key" {

@@ -18,7 +18,7 @@ test "the figures follow a drag before it's let go, and the block is kept over a
   expect figures(tab) == ["12:00", "60 min", "26", "3"]
   tab.pointer_up()
   tab.reload()
-  expect blocks(tab, 4) == ["Walk-ins, 09:00–12:00"]
+  expect blocks(tab, 4) == ["Walk-ins, 09:00–12:00"] and tab.is_disabled("Undo")
 }
 
 test "each brush draws its own kind of block, and the eraser leaves a gap" {
