@@ -71,6 +71,7 @@ pub fn last_admission(plan: Plan, visitors: [Visitor]) -> Mark {
     }
   }
 
+  // No time is left between the two, so each has an answer from one side or the other.
   prove too_late == works + step
   prove every time: Mark {
     if time <= works and can_shut_at(plan, time) { clears_line(plan, visitors, time) }
