@@ -1,5 +1,4 @@
 // The supervisor's plan, which says what each counter does at each time of the day.
-import arrays
 import json { Json }
 import ./clock { Hours, Mark, minutes_a_day, step }
 
@@ -213,11 +212,15 @@ pub Plan is StandIn {
   fn stand_in(self) -> SavedPlan {
     claim @is_saved_as(result)
 
-    SavedPlan {
-      hours: @hours,
-      cells: arrays.map(@cells, row => arrays.map(row, role => role.duty)),
-      seconds: arrays.map(@cells, row => arrays.map(row, role => role.second)),
+    var saved = SavedPlan { hours: @hours, cells: [[Duty.closed; cells_a_day]; counter_count] }
+    for counter in 0..counter_count {
+      for cell, role in @cells[counter] {
+        saved.cells[counter][cell] = role.duty
+        saved.seconds[counter][cell] = role.second
+      }
     }
+
+    saved
   }
 
   fn from_stand_in(take saved: SavedPlan) -> Plan? {
